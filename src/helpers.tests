@@ -1,0 +1,18 @@
+// Short ways to write the records that tests need.
+import ./records { Catalog, Page, Record, RegionId, Version }
+
+pub const east = 0
+pub const west = 1
+
+pub fn version(edits: Int, author: RegionId = east) -> Version { Version { edits, author } }
+
+// A record of the show "Harbor", with a cast and no genres.
+pub fn harbor(version: Version, take cast: List<Text>) -> Record {
+  Record { show: "Harbor", version, page: Page { performers: Set.of(cast) } }
+}
+
+pub fn catalog_of(records: [Record]) -> Catalog {
+  var catalog = Catalog()
+  for record in records { catalog.merge(record) }
+  catalog
+}
