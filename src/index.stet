@@ -1,0 +1,106 @@
+// An index from one field's values to shows. Each entry has the version of the record that it came
+// from, so that updates can arrive late, twice or in any order.
+import ./records { Field, Record, Version }
+
+// What one version of a show's record says about one value. An entry that isn't live is a
+// tombstone, which keeps an older update from bringing the entry back.
+pub data Entry { version: Version, is_live: Bool }
+
+// An update whose entry isn't live is a cleanup.
+pub data Update { value: Text, show: Text, entry: Entry }
+
+// The only way that nodes make an update, so an update never contradicts its version's record.
+pub fn Update.from_record(record: Record, field: Field, value: Str) -> Update {
+  entry = Entry { version: record.version, is_live: record.matches(field, value) }
+  Update { value, show: record.show, entry }
+}
+
+// A live entry, as a lookup receives it.
+pub data Hit { show: Text, version: Version }
+
+// What an update did to the live entries.
+pub type Outcome =
+  | added
+  | cleared
+  | kept_newer(Version)  // A cleanup came too late for this live entry.
+  | unchanged
+
+pub type Index {
+  pub readonly field: Field,
+  entries: Map<Text, Map<Text, Entry>> = Map(),  // By value, and then by show.
+}
+
+pub fn Index.new(field: Field) -> Index { Index { field } }
+
+pub fn Index.entry(self, value: Str, show: Str) -> Entry? {
+  shows = try @entries.get(value)
+  try shows.get(show)
+}
+
+pub fn Index.lists(self, value: Str, show: Str) -> Bool {
+  @entry(value, show) is some(entry) and entry.is_live
+}
+
+// Says whether the index already knows about this version or a newer one.
+pub fn Index.is_past(self, value: Str, show: Str, version: Version) -> Bool {
+  @entry(value, show) is some(entry) and entry.version >= version
+}
+
+pub fn Index.hits(self, value: Str) -> List<Hit> {
+  claim every hit in result {
+    @entry(value, hit.show) == Entry { version: hit.version, is_live: true }
+  }
+
+  claim every show: Text {
+    if @lists(value, show) {
+      any hit in result { hit.show == show }
+    }
+  }
+
+  shows = @entries.get(value) else return []
+  var hits = List<Hit>()
+  for show, entry in shows {
+    if entry.is_live { hits.push(Hit { show, version: entry.version }) }
+  }
+
+  hits
+}
+
+pub fn Index.apply(edit self, update: Update) -> ignorable Outcome {
+  // An update takes effect unless it's late, and changes only its own entry.
+  claim if (old self).is_past(update.value, update.show, update.entry.version) {
+    identical(self, old self)
+  } else {
+    @entry(update.value, update.show) == update.entry
+  }
+
+  claim every value: Text, show: Text {
+    (value == update.value and show == update.show)
+      or @entry(value, show) == (old self).entry(value, show)
+  }
+
+  // A late cleanup never removes a newer entry, and a late addition never undoes a newer cleanup.
+  claim every value: Text, show: Text {
+    if (old self).entry(value, show) is some(held) and held.version >= update.entry.version {
+      @entry(value, show) == held
+    }
+  }
+
+  Update { value, show, entry } = update
+  if @is_past(value, show, entry.version) {
+    if not entry.is_live and @entry(value, show) is some(held) and held.is_live {
+      return :kept_newer(held.version)
+    }
+
+    return :unchanged
+  }
+
+  was_listed = @lists(value, show)
+  @put(value, show, entry)
+  if was_listed == entry.is_live { :unchanged } else if entry.is_live { :added } else { :cleared }
+}
+
+fn Index.put(edit self, value: Str, show: Str, entry: Entry) {
+  edit shows = @entries.get_or_insert(value, Map())
+  shows[show] = entry
+}
