@@ -1,6 +1,8 @@
 // An index from one field's values to shows. Each entry has the version of the record that it came
 // from, so that updates can arrive late, twice or in any order.
-import ./records { Field, Record, Version }
+import ./records { Catalog, Field, Record, Version }
+
+part repair
 
 // What one version of a show's record says about one value. An entry that isn't live is a
 // tombstone, which keeps an older update from bringing the entry back.
@@ -28,6 +30,8 @@ pub type Outcome =
 pub type Index {
   pub readonly field: Field,
   entries: Map<Text, Map<Text, Entry>> = Map(),  // By value, and then by show.
+  // The version at which a sweep last repaired each show. It stands in for that show's tombstones.
+  swept: Map<Text, Version> = Map(),
 }
 
 pub fn Index.new(field: Field) -> Index { Index { field } }
@@ -43,7 +47,8 @@ pub fn Index.lists(self, value: Str, show: Str) -> Bool {
 
 // Says whether the index already knows about this version or a newer one.
 pub fn Index.is_past(self, value: Str, show: Str, version: Version) -> Bool {
-  @entry(value, show) is some(entry) and entry.version >= version
+  (@entry(value, show) is some(entry) and entry.version >= version)
+    or (@swept.get(show) is some(swept) and swept >= version)
 }
 
 pub fn Index.hits(self, value: Str) -> List<Hit> {
@@ -103,4 +108,10 @@ pub fn Index.apply(edit self, update: Update) -> ignorable Outcome {
 fn Index.put(edit self, value: Str, show: Str, entry: Entry) {
   edit shows = @entries.get_or_insert(value, Map())
   shows[show] = entry
+}
+
+fn Index.drop(edit self, value: Str, show: Str) {
+  edit shows = @entries.get(value) else return
+  shows.swap_remove(show)
+  if shows.is_empty() { @entries.swap_remove(value) }
 }

@@ -1,4 +1,4 @@
-import ./helpers { east, harbor, version, west }
+import ./helpers { catalog_of, east, harbor, version, west }
 
 fn addition(version: Version) -> Update {
   Update.from_record(harbor(version, ["Ada"]), :performer, "Ada")
@@ -39,4 +39,36 @@ test "the newest update decides, whatever the order and the repeats" (arrivals: 
   }
 
   expect index.lists("Ada", "Harbor") == (arrivals.max() is some(newest) and newest % 2 == 1)
+}
+
+test "a repair reports the stray and the missing, and leaves nothing else behind" {
+  var index = Index(:performer)
+  first = harbor(version(1), ["Ada", "Ben"])
+  for name in ["Ada", "Ben", "Di"] { index.apply(Update.from_record(first, :performer, name)) }
+  winners = catalog_of([harbor(version(2), ["Ben", "Cy"])])
+  expect index.repair(winners) == [
+    Repair { fault: :stray, value: "Ada", show: "Harbor", version: version(2) },
+    Repair { fault: :missing, value: "Cy", show: "Harbor", version: version(2) },
+  ]
+  expect index.entries.keys().sorted() == ["Ben", "Cy"]
+  expect index.hits("Ben") == [Hit { show: "Harbor", version: version(2) }]
+  expect index.repair(winners).is_empty()
+}
+
+test "an addition that arrives after a sweep dropped its tombstone stays cleared" {
+  var index = Index(:performer)
+  index.apply(cleanup(version(2)))
+  _ = index.repair(catalog_of([harbor(version(2), [])]))
+  expect index.entries.is_empty()
+  expect index.apply(addition(version(1))) == :unchanged
+  expect index.apply(addition(version(3))) == :added
+}
+
+test "a sweep that read an older record leaves a newer entry, and a newer tombstone" {
+  is_live = each(true, false)
+  var index = Index(:performer)
+  index.apply(if is_live { addition(version(3)) } else { cleanup(version(3)) })
+  older = harbor(version(2), if is_live { [] } else { ["Ada"] })
+  expect index.repair(catalog_of([older])).is_empty()
+  expect index.entry("Ada", "Harbor") == Entry { version: version(3), is_live }
 }

@@ -1,0 +1,196 @@
+// Repairs an index from the winning records that a sweep has gathered. Edits go on during a sweep,
+// so the index may know of newer versions than those, and what it has from them is left alone.
+part of index
+
+pub type Fault = stray | missing
+
+// The version is that of the winning record.
+pub data Repair { fault: Fault, value: Text, show: Text, version: Version }
+
+// Where an entry is, or could be.
+pub data Slot { value: Text, show: Text }
+
+// What an index that's built from just these records has for a value and a show.
+pub spec fn rebuilt_entry(winners: Catalog, field: Field, value: Str, show: Str) -> Entry? {
+  record = try winners.get(show)
+  if record.matches(field, value) { Entry { version: record.version, is_live: true } } else { none }
+}
+
+// Says whether the records include every edit that the index has heard of, or one that beats it.
+pub spec fn Index.is_covered_by(self, winners: Catalog) -> Bool {
+  (every value: Text, show: Text {
+    if @entry(value, show) is some(entry) { winners.has_reached(show, entry.version) }
+  }) and (every show, version in @swept { winners.has_reached(show, version) })
+}
+
+// Returns the stray entries that it removed and the missing ones that it added.
+pub fn Index.repair(edit self, winners: Catalog) -> List<Repair> {
+  // The index ends up exactly as if it were rebuilt, with the same versions and no tombstones.
+  claim if (old self).is_covered_by(winners) {
+    every value: Text, show: Text {
+      @entry(value, show) == rebuilt_entry(winners, @field, value, show)
+    }
+  }
+
+  // A sweep that's been overtaken by an edit never removes that edit's entry or its tombstone.
+  claim every value: Text, show: Text {
+    if (old self).entry(value, show) is some(held) and not winners.has_reached(show, held.version) {
+      @entry(value, show) == held
+    }
+  }
+
+  // Although tombstones are dropped, an update that was too late before is still too late, and so
+  // is any that's no newer than the winning record.
+  claim every value: Text, show: Text, version: Version {
+    if (old self).is_past(value, show, version) or winners.has_reached(show, version) {
+      @is_past(value, show, version)
+    }
+  }
+
+  claim @field == old @field
+
+  // It reports exactly the entries that came or went.
+  claim every repair in result { is_change(old self, self, repair) }
+  claim every value: Text, show: Text {
+    if @lists(value, show) != (old self).lists(value, show) {
+      any repair in result { repair.value == value and repair.show == show }
+    }
+  }
+
+  repairs = @repair_slots(@slots_in_use() + slots_wanted(winners, @field), winners)
+  @mark_swept(winners)
+  repairs
+}
+
+spec fn is_change(before: Index, after: Index, repair: Repair) -> Bool {
+  before.lists(repair.value, repair.show) == (repair.fault == :stray)
+    and after.lists(repair.value, repair.show) == (repair.fault == :missing)
+}
+
+// What a repair leaves in one slot.
+spec fn Index.repaired_entry(self, winners: Catalog, value: Str, show: Str) -> Entry? {
+  if winners.get(show) is some(record) and not @is_ahead(value, show, record.version) {
+    rebuilt_entry(winners, @field, value, show)
+  } else {
+    @entry(value, show)
+  }
+}
+
+// Says whether the index has heard of an edit that beats this version.
+fn Index.is_ahead(self, value: Str, show: Str, version: Version) -> Bool {
+  (@entry(value, show) is some(entry) and entry.version > version)
+    or (@swept.get(show) is some(swept) and swept > version)
+}
+
+// A slot may be listed twice, and the second visit changes nothing.
+fn Index.repair_slots(edit self, slots: [Slot], winners: Catalog) -> List<Repair> {
+  claim @field == old @field and identical(@swept, old @swept)
+  claim every value: Text, show: Text {
+    @entry(value, show)
+      == if slots.has(Slot { value, show }) {
+        (old self).repaired_entry(winners, value, show)
+      } else {
+        (old self).entry(value, show)
+      }
+  }
+
+  claim every repair in result { is_change(old self, self, repair) }
+  claim every value: Text, show: Text {
+    if @lists(value, show) != (old self).lists(value, show) {
+      any repair in result { repair.value == value and repair.show == show }
+    }
+  }
+
+  var repairs = List<Repair>()
+  for at, slot in slots {
+    invariant @field == old @field and identical(@swept, old @swept)
+    invariant every value: Text, show: Text {
+      @entry(value, show)
+        == if slots[..at].has(Slot { value, show }) {
+          (old self).repaired_entry(winners, value, show)
+        } else {
+          (old self).entry(value, show)
+        }
+    }
+
+    invariant every repair in repairs { is_change(old self, self, repair) }
+    invariant every value: Text, show: Text {
+      if @lists(value, show) != (old self).lists(value, show) {
+        any repair in repairs { repair.value == value and repair.show == show }
+      }
+    }
+
+    if @repair_slot(slot, winners) is some(repair) { repairs.push(repair) }
+  }
+
+  repairs
+}
+
+fn Index.repair_slot(edit self, slot: Slot, winners: Catalog) -> Repair? {
+  claim @field == old @field and identical(@swept, old @swept)
+  claim @entry(slot.value, slot.show) == (old self).repaired_entry(winners, slot.value, slot.show)
+  claim every value: Text, show: Text {
+    slot == Slot { value, show } or @entry(value, show) == (old self).entry(value, show)
+  }
+
+  claim match result {
+    some(repair) =>
+      repair.value == slot.value and repair.show == slot.show and is_change(old self, self, repair)
+    none => @lists(slot.value, slot.show) == (old self).lists(slot.value, slot.show)
+  }
+
+  Slot { value, show } = slot
+  record = try winners.get(show)
+  version = record.version
+  if @is_ahead(value, show, version) { return none }
+  was_listed = @lists(value, show)
+  belongs = record.matches(@field, value)
+  if belongs { @put(value, show, Entry { version, is_live: true }) } else { @drop(value, show) }
+  if belongs == was_listed { return none }
+  Repair { fault: if belongs { :missing } else { :stray }, value, show, version }
+}
+
+fn Index.mark_swept(edit self, winners: Catalog) {
+  claim @field == old @field and identical(@entries, old @entries)
+  claim every show, version in old @swept { @swept.get(show) is some(swept) and swept >= version }
+  claim every show, record in winners.records {
+    @swept.get(show) is some(swept) and swept >= record.version
+  }
+
+  for show, record in winners.records {
+    if @swept.get(show) is some(swept) and swept > record.version { continue }
+    @swept[show] = record.version
+  }
+}
+
+fn Index.slots_in_use(self) -> List<Slot> {
+  claim every value: Text, show: Text {
+    if @entry(value, show) is not none { result.has(Slot { value, show }) }
+  }
+
+  var slots = List<Slot>()
+  for value, shows in @entries {
+    for show, _ in shows { slots.push(Slot { value, show }) }
+  }
+
+  slots
+}
+
+fn slots_wanted(winners: Catalog, field: Field) -> List<Slot> {
+  claim every value: Text, show: Text {
+    if rebuilt_entry(winners, field, value, show) is not none { result.has(Slot { value, show }) }
+  }
+
+  var slots = List<Slot>()
+  for show, record in winners.records {
+    invariant every value: Text, done: Text {
+      if not _rest.has(done) and rebuilt_entry(winners, field, value, done) is not none {
+        slots.has(Slot { value, show: done })
+      }
+    }
+
+    slots.append(record.values(field).map(value => Slot { value, show }))
+  }
+
+  slots
+}
