@@ -1,0 +1,39 @@
+// What nodes send each other. Any message may be lost, repeated, delayed or overtaken.
+import ./index { Update }
+import ./records { Field, Record, RegionId, Version }
+
+// The most records that a node sends to another in one go.
+pub const batch_size = 64
+
+// Each region keeps all the records, and each index lives on a node of its own.
+pub type NodeId = region(RegionId) | index(Field)
+
+pub type Message = to_region(RegionId, ToRegion) | to_index(Field, ToIndex)
+
+pub type ToRegion =
+  | replicate(from: RegionId, Record)
+  | stored(from: RegionId, show: Text, Version)  // The sender has this version or a newer one.
+
+pub type ToIndex = | update(Cause, List<Update>)
+
+// Why a region sent some updates.
+pub type Cause = new_edit | lost_write
+
+pub fn Message.recipient(self) -> NodeId {
+  match self {
+    :to_region(id, _) => :region(id)
+    :to_index(field, _) => :index(field)
+  }
+}
+
+// What a node has to send after one step. It saves its data first, so a crash can lose all of this
+// and leave the data changed.
+pub data Outbox { messages: List<Message> = [] }
+
+pub fn Outbox.to_region(edit self, id: RegionId, take message: ToRegion) {
+  @messages.push(:to_region(id, message))
+}
+
+pub fn Outbox.to_index(edit self, field: Field, take message: ToIndex) {
+  @messages.push(:to_index(field, message))
+}

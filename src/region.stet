@@ -1,0 +1,86 @@
+// The rules that a region follows. It takes edits, copies them to the other regions, and tells the
+// indexes. Records are sent until they arrive, but an index update is sent only once.
+import ./index { Update }
+import ./messages { Cause, Outbox, ToRegion, batch_size }
+import ./records { Catalog, Field, Page, Record, RegionId, Version }
+
+pub type Region {
+  id: RegionId,
+  pub readonly catalog: Catalog = Catalog(),
+  // For each region, the shows edited here that it hasn't confirmed. This is saved with the record.
+  unconfirmed: List<Set<Text>>,
+}
+
+pub fn Region.new(id: RegionId, region_count: Size) -> Region {
+  Region { id, unconfirmed: List.filled(region_count, Set<Text>()) }
+}
+
+// Replaces a show's page, and returns the version of this edit.
+pub fn Region.write(edit self, show: Str, take page: Page, edit out: Outbox) -> ignorable Version {
+  record = Record { show, version: @catalog.next_version(show, @id), page }
+  for field in Field.all {
+    var updates = record.values(field).map(value => Update.from_record(record, field, value))
+    if @catalog.get(show) is some(previous) { updates += cleanups(previous, record, field) }
+    send_updates(field, :new_edit, updates, edit out)
+  }
+
+  @catalog.merge(record)
+  for peer in 0..@unconfirmed.size {
+    if peer == @id { continue }
+    @unconfirmed[peer].add(show)
+    out.to_region(peer, :replicate(@id, record))
+  }
+
+  record.version
+}
+
+pub fn Region.receive(edit self, message: ToRegion, edit out: Outbox) {
+  match message {
+    :replicate(from, record) => {
+      @store(record, edit out)
+      out.to_region(from, :stored(@id, record.show, record.version))
+    }
+    :stored(from, show, version) => {
+      // A late confirmation of an earlier edit says nothing about the current one.
+      if version >= @saved(show).version { @unconfirmed[from].swap_remove(show) }
+    }
+  }
+}
+
+// Sends again whatever hasn't been answered.
+pub fn Region.retry(edit self, edit out: Outbox) {
+  for peer, shows in @unconfirmed {
+    for at in 0..min(shows.size, batch_size) {
+      out.to_region(peer, :replicate(@id, @saved(shows.key_at(at))))
+    }
+  }
+}
+
+pub fn Region.is_idle(self) -> Bool { @unconfirmed.all(shows => shows.is_empty()) }
+
+fn Region.saved(self, show: Str) -> read Record {
+  @catalog.get(show) else panic("a region never loses a record that it has spoken of")
+}
+
+// Keeps another region's record if it wins. Its author may never have seen the write that it beats,
+// so each region clears the entries of its own losing writes.
+fn Region.store(edit self, record: Record, edit out: Outbox) {
+  if @catalog.has_reached(record.show, record.version) { return }
+  if @catalog.get(record.show) is some(loser) and loser.version.author == @id {
+    for field in Field.all {
+      send_updates(field, :lost_write, cleanups(loser, record, field), edit out)
+    }
+  }
+
+  @catalog.merge(record)
+}
+
+// The cleanups for the values that only the loser has. They carry the winner's version.
+fn cleanups(loser: Record, winner: Record, field: Field) -> List<Update> {
+  dropped = loser.values(field).difference(winner.values(field))
+  dropped.map(value => Update.from_record(winner, field, value))
+}
+
+fn send_updates(field: Field, cause: Cause, take updates: List<Update>, edit out: Outbox) {
+  if not updates.is_empty() { out.to_index(field, :update(cause, updates)) }
+}
