@@ -1,0 +1,24 @@
+import ./helpers { catalog_of, harbor, version }
+
+fn check_ada(hit_edits: Int, records: [Record]) -> Answer {
+  hit = Hit { show: "Harbor", version: version(hit_edits) }
+  check(Term { field: :performer, value: "Ada" }, [hit], catalog_of(records))
+}
+
+test "a hit is returned if a record that's as new or newer matches" {
+  record = harbor(version(2), ["Ada"])
+  answer = check_ada(each(1, 2), [record])
+  expect answer.shows == [record] and answer.strays.is_empty() and answer.unchecked.is_empty()
+}
+
+test "a hit is a stray if a newer record doesn't match" {
+  record = harbor(version(2), ["Ben"])
+  answer = check_ada(1, [record])
+  expect answer.strays == [record] and answer.shows.is_empty() and answer.unchecked.is_empty()
+}
+
+test "an older record, or none, says nothing about a hit" {
+  held = [harbor(version(1), [each("Ada", "Ben")])]
+  answer = check_ada(2, held[..each(0, 1)])
+  expect answer.unchecked.size == 1 and answer.shows.is_empty() and answer.strays.is_empty()
+}
