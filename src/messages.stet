@@ -1,5 +1,6 @@
 // What nodes send each other. Any message may be lost, repeated, delayed or overtaken.
-import ./index { Update }
+import ./events { Event }
+import ./index { Hit, Update }
 import ./records { Field, Record, RegionId, Version }
 
 // The most records that a node sends to another in one go.
@@ -8,16 +9,22 @@ pub const batch_size = 64
 // Each region keeps all the records, and each index lives on a node of its own.
 pub type NodeId = region(RegionId) | index(Field)
 
+// A region never uses one of these twice, even after a crash.
+pub type LookupId = Int
+
 pub type Message = to_region(RegionId, ToRegion) | to_index(Field, ToIndex)
 
 pub type ToRegion =
   | replicate(from: RegionId, Record)
   | stored(from: RegionId, show: Text, Version)  // The sender has this version or a newer one.
+  | hits(LookupId, List<Hit>)
+  | fetch(from: RegionId, LookupId, shows: List<Text>)
+  | fetched(LookupId, List<Record>)
 
-pub type ToIndex = | update(Cause, List<Update>)
+pub type ToIndex = update(Cause, List<Update>) | query(from: RegionId, LookupId, value: Text)
 
 // Why a region sent some updates.
-pub type Cause = new_edit | lost_write
+pub type Cause = new_edit | lost_write | lookup
 
 pub fn Message.recipient(self) -> NodeId {
   match self {
@@ -26,9 +33,9 @@ pub fn Message.recipient(self) -> NodeId {
   }
 }
 
-// What a node has to send after one step. It saves its data first, so a crash can lose all of this
-// and leave the data changed.
-pub data Outbox { messages: List<Message> = [] }
+// What a node has to send and report after one step. It saves its data first, so a crash can lose
+// the messages and leave the data changed.
+pub data Outbox { messages: List<Message> = [], events: List<Event> = [] }
 
 pub fn Outbox.to_region(edit self, id: RegionId, take message: ToRegion) {
   @messages.push(:to_region(id, message))

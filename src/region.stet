@@ -1,14 +1,20 @@
 // The rules that a region follows. It takes edits, copies them to the other regions, and tells the
 // indexes. Records are sent until they arrive, but an index update is sent only once.
-import ./index { Update }
-import ./messages { Cause, Outbox, ToRegion, batch_size }
+import ./answer { Term }
+import ./index { Hit, Update }
+import ./messages { Cause, LookupId, Outbox, ToRegion, batch_size }
 import ./records { Catalog, Field, Page, Record, RegionId, Version }
 
+part lookups
+
+// All but `lookups` is on disk, and survives a crash.
 pub type Region {
   id: RegionId,
   pub readonly catalog: Catalog = Catalog(),
-  // For each region, the shows edited here that it hasn't confirmed. This is saved with the record.
+  // For each region, the shows edited here that it hasn't confirmed.
   unconfirmed: List<Set<Text>>,
+  lookups_begun: Int = 0,
+  lookups: Map<LookupId, Lookup> = Map(),
 }
 
 pub fn Region.new(id: RegionId, region_count: Size) -> Region {
@@ -44,6 +50,10 @@ pub fn Region.receive(edit self, message: ToRegion, edit out: Outbox) {
       // A late confirmation of an earlier edit says nothing about the current one.
       if version >= @saved(show).version { @unconfirmed[from].swap_remove(show) }
     }
+    :hits(id, hits) => @receive_hits(id, hits, edit out)
+    :fetch(from, id, shows) =>
+      out.to_region(from, :fetched(id, shows.map(show => copy @saved(show))))
+    :fetched(id, records) => @receive_fetched(id, records, edit out)
   }
 }
 
@@ -54,9 +64,19 @@ pub fn Region.retry(edit self, edit out: Outbox) {
       out.to_region(peer, :replicate(@id, @saved(shows.key_at(at))))
     }
   }
+
+  @retry_lookups(edit out)
 }
 
-pub fn Region.is_idle(self) -> Bool { @unconfirmed.all(shows => shows.is_empty()) }
+// Forgets what isn't on disk.
+pub fn Region.crash(edit self, edit out: Outbox) {
+  for _, lookup in @lookups { out.events.push(:lookup_failed(@id, lookup.term, :crashed)) }
+  @lookups.clear()
+}
+
+pub fn Region.is_idle(self) -> Bool {
+  not @has_lookups() and @unconfirmed.all(shows => shows.is_empty())
+}
 
 fn Region.saved(self, show: Str) -> read Record {
   @catalog.get(show) else panic("a region never loses a record that it has spoken of")

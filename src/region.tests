@@ -61,3 +61,57 @@ test "a record is sent again until its latest version is confirmed" {
   region.reply(:stored(west, "Harbor", version(2)))
   expect region.is_idle() and region.retried().is_empty()
 }
+
+fn ada() -> Term { Term { field: :performer, value: "Ada" } }
+
+// Begins lookup 1, and gives it one hit.
+fn Region.look_up_ada(edit self, hit_version: Version) -> Outbox {
+  var asked = Outbox {}, out = Outbox {}
+  @look_up(ada(), edit asked)
+  expect asked.messages == [:to_index(:performer, :query(east, 1, "Ada"))]
+  @receive(:hits(1, [Hit { show: "Harbor", version: hit_version }]), edit out)
+  out
+}
+
+test "a lookup leaves out a stray hit, and has it cleared at the record's version" {
+  var region = east_after([["Ada"], ["Ben"]])
+  out = region.look_up_ada(version(1))
+  expect out.events is [:answered(_, found)] and found.shows.is_empty()
+  expect out.messages
+    == [:to_index(:performer, :update(:lookup, [update("Ada", version(2), false)]))]
+}
+
+test "a hit that's newer than the record is checked against its author's, and answered once" {
+  var region = east_after([["Ben"]])
+  newer = harbor(version(2, west), ["Ada"])
+  var out = region.look_up_ada(newer.version)
+  expect out.events.is_empty() and out.messages == [:to_region(west, :fetch(east, 1, ["Harbor"]))]
+  for _ in 0..2 { region.receive(:fetched(1, [newer]), edit out) }
+  expect out.events is [:answered(_, found)] and found.shows == [newer]
+}
+
+test "a hit whose author can't be reached is neither returned nor cleared" {
+  var region = east_after([["Ben"]])
+  var out = region.look_up_ada(version(2, west))
+  for _ in 0..=max_retries { region.retry(edit out) }
+  expect out.events is [:answered(_, found)]
+    and found.shows.is_empty()
+    and found.unchecked.size == 1
+  expect not out.messages.any(message => message is :to_index(_, _))
+}
+
+test "a lookup fails if the index never answers" {
+  var region = east_after([]), out = Outbox {}
+  region.look_up(ada(), edit out)
+  for _ in 0..=max_retries { region.retry(edit out) }
+  expect out.events == [:lookup_failed(east, ada(), :no_answer)] and region.is_idle()
+}
+
+test "hits from before a crash don't answer a later lookup" {
+  var region = east_after([]), out = Outbox {}
+  region.look_up(ada(), edit out)
+  region.crash(edit out)
+  region.look_up(Term { field: :genre, value: "drama" }, edit out)
+  region.receive(:hits(1, []), edit out)
+  expect out.events == [:lookup_failed(east, ada(), :crashed)] and region.has_lookups()
+}

@@ -1,0 +1,74 @@
+// A region's lookups. It asks the index for hits, fetches the records that it needs to check the
+// doubtful ones, and then answers and has the index clear any strays.
+part of region
+
+// How many times a lookup asks again before it gives up on those who haven't answered.
+const max_retries = 20
+
+type Lookup { term: Term, hits: List<Hit>? = none, retries: Int = 0 }
+
+pub fn Region.look_up(edit self, term: Term, edit out: Outbox) {
+  @lookups_begun += 1
+  @lookups[@lookups_begun] = Lookup { term }
+  @advance(@lookups_begun, edit out)
+}
+
+pub fn Region.has_lookups(self) -> Bool { not @lookups.is_empty() }
+
+fn Region.receive_hits(edit self, id: LookupId, hits: [Hit], edit out: Outbox) {
+  edit lookup = @lookups.get(id) else return
+  if lookup.hits is not none { return }
+  lookup.hits = copy hits
+  @advance(id, edit out)
+}
+
+fn Region.receive_fetched(edit self, id: LookupId, records: [Record], edit out: Outbox) {
+  for record in records { @store(record, edit out) }
+  if @lookups.get(id)?.hits is some(hits) and @doubtful(hits).is_empty() { @finish(id, edit out) }
+}
+
+fn Region.retry_lookups(edit self, edit out: Outbox) {
+  for id in @lookups.keys() {
+    if @lookups[id].retries == max_retries {
+      @finish(id, edit out)
+    } else {
+      @lookups[id].retries += 1
+      @advance(id, edit out)
+    }
+  }
+}
+
+// Asks for whatever the lookup still lacks, or finishes it if that's nothing.
+fn Region.advance(edit self, id: LookupId, edit out: Outbox) {
+  Lookup { term, hits, .. } = @lookups[id]
+  some(received) = hits else {
+    out.to_index(term.field, :query(@id, id, term.value))
+    return
+  }
+
+  doubtful = @doubtful(received)
+  if doubtful.is_empty() { @finish(id, edit out) }
+
+  // An edit's author saved it before telling anyone, so it has that version or a newer one.
+  for author, group in doubtful.group_by(hit => hit.version.author) {
+    out.to_region(author, :fetch(@id, id, group.map(hit => copy hit.show)))
+  }
+}
+
+// The hits from edits that haven't reached this region.
+fn Region.doubtful(self, hits: [Hit]) -> List<Hit> {
+  hits.filter(hit => not answer.can_check(@catalog, hit))
+}
+
+fn Region.finish(edit self, id: LookupId, edit out: Outbox) {
+  Lookup { term, hits, .. } = @lookups.swap_remove(id) else panic("a lookup only finishes once")
+  some(received) = hits else {
+    out.events.push(:lookup_failed(@id, term, :no_answer))
+    return
+  }
+
+  checked = answer.check(term, received, @catalog)
+  updates = checked.strays.map(record => Update.from_record(record, term.field, term.value))
+  send_updates(term.field, :lookup, updates, edit out)
+  out.events.push(:answered(@id, checked))
+}
