@@ -1,8 +1,17 @@
 // What nodes tell the person who's watching them.
 import ./answer { Answer, Term }
-import ./records { RegionId }
+import ./index { Repair, Update }
+import ./records { Field, RegionId, Version }
 
-pub type Event = answered(RegionId, Answer) | lookup_failed(RegionId, Term, LookupFailure)
+pub type Event =
+  | answered(RegionId, Answer)
+  | lookup_failed(RegionId, Term, LookupFailure)
+  | cleared(Field, Update, Cause)
+  | cleanup_ignored(Field, Update, kept: Version)
+  | swept(Field, List<Repair>)
+
+// Why a region sent an update.
+pub type Cause = new_edit | lost_write | lookup
 
 pub table LookupFailure | message: Str {
   no_answer             | "the index didn't answer"

@@ -1,5 +1,5 @@
 // What nodes send each other. Any message may be lost, repeated, delayed or overtaken.
-import ./events { Event }
+import ./events { Cause, Event }
 import ./index { Hit, Update }
 import ./records { Field, Record, RegionId, Version }
 
@@ -9,8 +9,9 @@ pub const batch_size = 64
 // Each region keeps all the records, and each index lives on a node of its own.
 pub type NodeId = region(RegionId) | index(Field)
 
-// A region never uses one of these twice, even after a crash.
+// A node never uses one of these twice, even after a crash.
 pub type LookupId = Int
+pub type SweepId = Int
 
 pub type Message = to_region(RegionId, ToRegion) | to_index(Field, ToIndex)
 
@@ -20,11 +21,17 @@ pub type ToRegion =
   | hits(LookupId, List<Hit>)
   | fetch(from: RegionId, LookupId, shows: List<Text>)
   | fetched(LookupId, List<Record>)
+  | scan(Scan)
 
-pub type ToIndex = update(Cause, List<Update>) | query(from: RegionId, LookupId, value: Text)
+pub type ToIndex =
+  | update(Cause, List<Update>)
+  | query(from: RegionId, LookupId, value: Text)
+  | batch(Batch)
 
-// Why a region sent some updates.
-pub type Cause = new_edit | lost_write | lookup
+// Asks a region for its records from a position on.
+pub data Scan { field: Field, sweep: SweepId, start: Size }
+
+pub data Batch { from: RegionId, scan: Scan, records: List<Record>, is_last: Bool }
 
 pub fn Message.recipient(self) -> NodeId {
   match self {

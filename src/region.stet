@@ -1,8 +1,9 @@
 // The rules that a region follows. It takes edits, copies them to the other regions, and tells the
 // indexes. Records are sent until they arrive, but an index update is sent only once.
 import ./answer { Term }
+import ./events { Cause }
 import ./index { Hit, Update }
-import ./messages { Cause, LookupId, Outbox, ToRegion, batch_size }
+import ./messages { Batch, LookupId, Outbox, Scan, ToRegion, batch_size }
 import ./records { Catalog, Field, Page, Record, RegionId, Version }
 
 part lookups
@@ -54,6 +55,7 @@ pub fn Region.receive(edit self, message: ToRegion, edit out: Outbox) {
     :fetch(from, id, shows) =>
       out.to_region(from, :fetched(id, shows.map(show => copy @saved(show))))
     :fetched(id, records) => @receive_fetched(id, records, edit out)
+    :scan(scan) => out.to_index(scan.field, :batch(@read_batch(scan)))
   }
 }
 
@@ -80,6 +82,14 @@ pub fn Region.is_idle(self) -> Bool {
 
 fn Region.saved(self, show: Str) -> read Record {
   @catalog.get(show) else panic("a region never loses a record that it has spoken of")
+}
+
+// A catalog only adds shows at its end, so a position stays valid from one batch to the next.
+fn Region.read_batch(self, scan: Scan) -> Batch {
+  all = @catalog.records
+  end = min(scan.start + batch_size, all.size)
+  records = List.filled_by(end - scan.start, at => copy all.value_at(scan.start + at))
+  Batch { from: @id, scan, records, is_last: end == all.size }
 }
 
 // Keeps another region's record if it wins. Its author may never have seen the write that it beats,

@@ -115,3 +115,18 @@ test "hits from before a crash don't answer a later lookup" {
   region.receive(:hits(1, []), edit out)
   expect out.events == [:lookup_failed(east, ada(), :crashed)] and region.has_lookups()
 }
+
+test "a scan gets every record once, in batches" {
+  count = each(0, 1, 64, 65, 130)
+  var region = east_after([]), lost = Outbox {}, shows = List<Text>()
+  for number in 0..count { region.write("{number}", Page {}, edit lost) }
+  loop {
+    scan = Scan { field: :genre, sweep: 1, start: shows.size }
+    [:to_index(:genre, :batch(batch))] = region.reply(:scan(scan)) else panic("no batch")
+    expect batch.records.size <= 64
+    for record in batch.records { shows.push(record.show) }
+    if batch.is_last { break }
+  }
+
+  expect shows == List.filled_by(count, number => "{number}")
+}

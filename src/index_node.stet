@@ -1,0 +1,64 @@
+// The rules that an index's node follows. It applies updates, answers queries and runs sweeps.
+import ./index { Index, Update }
+import ./messages { Outbox, ToIndex }
+import ./events { Cause }
+import ./records { Field }
+import ./sweep { Sweep }
+
+// What a sweep has gathered is only in memory. The rest is on disk, and survives a crash.
+pub type IndexNode {
+  pub readonly index: Index,
+  region_count: Size,
+  sweeps_begun: Int = 0,
+  sweep: Sweep? = none,
+}
+
+pub fn IndexNode.new(field: Field, region_count: Size) -> IndexNode {
+  IndexNode { index: Index(field), region_count }
+}
+
+// This replaces a sweep that's under way, which may have read past the latest edits.
+pub fn IndexNode.begin_sweep(edit self, edit out: Outbox) {
+  @reset_sweep()
+  @retry(edit out)
+}
+
+pub fn IndexNode.receive(edit self, message: ToIndex, edit out: Outbox) {
+  match message {
+    :update(cause, updates) => for update in updates { @apply(update, cause, edit out) }
+    :query(from, lookup, value) => out.to_region(from, :hits(lookup, @index.hits(value)))
+    :batch(batch) => {
+      edit sweep = @sweep else return
+      sweep.receive(batch, edit out)
+      if sweep.is_finished() {
+        out.events.push(:swept(@index.field, @index.repair(sweep.winners)))
+        @sweep = none
+      }
+    }
+  }
+}
+
+// Sends again whatever hasn't been answered.
+pub fn IndexNode.retry(self, edit out: Outbox) {
+  if @sweep is some(sweep) { sweep.ask_all(edit out) }
+}
+
+// Forgets what isn't on disk, so that a sweep starts over once the node is back.
+pub fn IndexNode.crash(edit self) {
+  if @sweep is not none { @reset_sweep() }
+}
+
+pub fn IndexNode.is_idle(self) -> Bool { @sweep is none }
+
+fn IndexNode.reset_sweep(edit self) {
+  @sweeps_begun += 1
+  @sweep = Sweep(@sweeps_begun, @index.field, @region_count)
+}
+
+fn IndexNode.apply(edit self, update: Update, cause: Cause, edit out: Outbox) {
+  match @index.apply(update) {
+    :cleared => out.events.push(:cleared(@index.field, update, cause))
+    :kept_newer(kept) => out.events.push(:cleanup_ignored(@index.field, update, kept))
+    :added | :unchanged => {}
+  }
+}

@@ -1,0 +1,61 @@
+import ./helpers { east, harbor, version, west }
+import ./index { Hit, Repair }
+import ./messages { Batch, Scan }
+import ./records { Record, RegionId }
+
+fn batch(
+  from: RegionId,
+  sweep: Int,
+  records: [Record],
+  start: Size = 0,
+  is_last: Bool = true,
+) -> ToIndex {
+  scan = Scan { field: :performer, sweep, start }
+  :batch(Batch { from, scan, records: copy records, is_last })
+}
+
+fn sweeping_node() -> IndexNode {
+  var node = IndexNode(:performer, 2), lost = Outbox {}
+  node.begin_sweep(edit lost)
+  node
+}
+
+test "a sweep waits for every region, and repairs from the winner alone" {
+  var node = sweeping_node(), out = Outbox {}
+  node.receive(batch(west, 1, [harbor(version(1, west), ["Ben"])]), edit out)
+  expect out.events.is_empty()
+  node.receive(batch(east, 1, [harbor(version(1, east), ["Ada"])]), edit out)
+  added = Repair { fault: :missing, value: "Ben", show: "Harbor", version: version(1, west) }
+  expect out.events == [:swept(:performer, [added])] and node.is_idle()
+}
+
+test "a batch that comes twice asks for the next one once" {
+  var node = sweeping_node(), out = Outbox {}
+  for _ in 0..2 {
+    node.receive(batch(east, 1, [harbor(version(1), [])], is_last: false), edit out)
+  }
+
+  expect out.messages == [:to_region(east, :scan(Scan { field: :performer, sweep: 1, start: 1 }))]
+}
+
+test "a sweep that starts over doesn't use what was read for the one before" {
+  var node = sweeping_node(), out = Outbox {}
+  node.receive(batch(east, 1, []), edit out)
+  if each(true, false) { node.crash() } else { node.begin_sweep(edit out) }
+  node.receive(batch(east, 1, []), edit out)
+  node.receive(batch(west, 2, []), edit out)
+  expect not node.is_idle()
+  node.receive(batch(east, 2, []), edit out)
+  expect node.is_idle()
+}
+
+test "it reports a cleanup that comes too late, and still has the entry to give" {
+  var node = IndexNode(:performer, 2), out = Outbox {}
+  addition = Update.from_record(harbor(version(3), ["Ada"]), :performer, "Ada")
+  cleanup = Update.from_record(harbor(version(2), []), :performer, "Ada")
+  node.receive(:update(:new_edit, [addition]), edit out)
+  node.receive(:update(:lookup, [cleanup]), edit out)
+  node.receive(:query(west, 7, "Ada"), edit out)
+  expect out.events == [:cleanup_ignored(:performer, cleanup, version(3))]
+  expect out.messages == [:to_region(west, :hits(7, [Hit { show: "Harbor", version: version(3) }]))]
+}
