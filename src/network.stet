@@ -1,0 +1,89 @@
+// A simulated network that loses, repeats, delays and reorders messages. A seed repeats a run.
+import random
+import ./messages { Message, NodeId }
+
+// This stops short of 100, so that a message that's sent often enough gets through.
+pub type Percent = Int where 0 <= it <= 99
+pub type Delay = Int where 1 <= it <= 1000
+
+// Each copy of a message takes from one tick to `max_delay` ticks.
+pub data Faults { loss: Percent = 0, repeats: Percent = 0, max_delay: Delay = 1 }
+
+// A link that's cut loses its messages, and one that's held keeps them until it's healed.
+pub type Blockage = cut | held
+
+// The number orders packets that are due at the same tick.
+type Packet { due: Int, number: Int, from: NodeId, message: Message }
+
+fn is_earlier(a: Packet, b: Packet) -> Bool { (a.due, a.number) < (b.due, b.number) }
+
+pub type Network {
+  pub faults: Faults = Faults {},
+  pub readonly now: Int = 0,
+  rng: random.Rng,
+  packet_count: Int = 0,
+  in_flight: Heap<Packet> = Heap(),
+  blocked: Map<(NodeId, NodeId), Blockage> = Map(),  // By sender and recipient.
+  held: List<Packet> = [],
+}
+
+pub fn Network.new(seed: Int) -> Network { Network { rng: random.new(seed) } }
+
+pub fn Network.tick(edit self) { @now += 1 }
+
+pub fn Network.is_quiet(self) -> Bool { @in_flight.is_empty() and @held.is_empty() }
+
+pub fn Network.send(edit self, from: NodeId, take message: Message) {
+  if @happens(@faults.loss) { return }
+  if @happens(@faults.repeats) { @launch(from, message) }
+  @launch(from, message)
+}
+
+// Removes and returns the next message that has arrived by now.
+pub fn Network.next_arrival(edit self) -> Message? {
+  while @in_flight.peek() is some(first) and first.due <= @now {
+    arrived = try @in_flight.pop(is_earlier)
+    if @pass_link(arrived) is some(packet) { return packet.message }
+  }
+
+  none
+}
+
+// Blocks one direction of a link, also for the messages that are already on their way.
+pub fn Network.block(edit self, from: NodeId, to: NodeId, blockage: Blockage) {
+  @blocked[(from, to)] = blockage
+}
+
+// Opens both directions of a link.
+pub fn Network.heal(edit self, a: NodeId, b: NodeId) {
+  @blocked.swap_remove((a, b))
+  @blocked.swap_remove((b, a))
+  @release()
+}
+
+pub fn Network.heal_all(edit self) {
+  @blocked.clear()
+  @release()
+}
+
+fn Network.happens(edit self, chance: Percent) -> Bool { @rng.below(100) < chance }
+
+fn Network.launch(edit self, from: NodeId, take message: Message) {
+  @packet_count += 1
+  due = @now + 1 + @rng.below(@faults.max_delay)
+  if @pass_link(Packet { due, number: @packet_count, from, message }) is some(packet) {
+    @in_flight.push(packet, is_earlier)
+  }
+}
+
+// Returns the packet if its link is open.
+fn Network.pass_link(edit self, take packet: Packet) -> Packet? {
+  blockage = @blocked.get((packet.from, packet.message.recipient())) else return packet
+  if blockage == :held { @held.push(packet) }
+  none
+}
+
+// Sends the held packets afresh, so those whose links are still held come back.
+fn Network.release(edit self) {
+  for packet in replace(edit @held, []) { @launch(packet.from, packet.message) }
+}

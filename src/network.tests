@@ -1,0 +1,54 @@
+const sender = NodeId.index(:genre)
+const recipient = NodeId.region(0)
+
+fn Network.send_numbers(edit self, count: Int) {
+  for number in 0..count { @send(sender, :to_region(0, :hits(number, []))) }
+}
+
+fn Network.numbers_within(edit self, ticks: Int) -> List<Int> {
+  var numbers = List<Int>()
+  for _ in 0..ticks {
+    @tick()
+    while @next_arrival() is some(:to_region(_, :hits(number, _))) { numbers.push(number) }
+  }
+
+  numbers
+}
+
+test "without faults, messages arrive in order at the next tick" {
+  var network = Network(1)
+  network.send_numbers(3)
+  expect network.next_arrival() is none
+  expect network.numbers_within(1) == [0, 1, 2] and network.is_quiet()
+}
+
+fn arrivals(seed: Int, faults: Faults) -> List<Int> {
+  var network = Network(seed)
+  network.faults = faults
+  network.send_numbers(1000)
+  network.numbers_within(faults.max_delay)
+}
+
+test "each fault happens, about as often as asked" {
+  expect 650 < arrivals(1, Faults { loss: 30 }).size < 750
+  expect 1250 < arrivals(1, Faults { repeats: 30 }).size < 1350
+  delayed = arrivals(1, Faults { max_delay: 9 })
+  expect not delayed.is_sorted() and delayed.sorted() == List.filled_by(1000, number => number)
+}
+
+test "a seed repeats a run" {
+  faults = Faults { loss: 20, repeats: 20, max_delay: 9 }
+  expect arrivals(5, faults) == arrivals(5, faults) and arrivals(5, faults) != arrivals(6, faults)
+}
+
+test "a cut loses messages and a hold keeps them, whether they were sent before it or after" {
+  blockage = each(Blockage.all)
+  var network = Network(1)
+  network.send_numbers(1)
+  network.block(sender, recipient, blockage)
+  network.send_numbers(2)
+  network.heal(sender, :region(1))
+  expect network.numbers_within(5).is_empty()
+  network.heal(recipient, sender)
+  expect network.numbers_within(1).size == if blockage == :held { 3 } else { 0 }
+}
