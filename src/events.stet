@@ -1,9 +1,13 @@
 // What nodes tell the person who's watching them.
 import ./answer { Answer, Term }
 import ./index { Repair, Update }
+import ./messages { NodeId }
 import ./records { Field, RegionId, Version }
 
 pub type Event =
+  | saved(show: Text, Version)
+  | crashed(NodeId)
+  | refused(NodeId)  // The node was down when it was given a command.
   | answered(RegionId, Answer)
   | lookup_failed(RegionId, Term, LookupFailure)
   | cleared(Field, Update, Cause)

@@ -1,0 +1,64 @@
+import ./helpers { east, version, west }
+import ./index { Repair }
+
+fn recast(region: RegionId, name: Str, crashes: Bool = false) -> Command {
+  :write(Write { region, show: "Harbor", page: Page { performers: Set.of([copy name]) }, crashes })
+}
+
+fn Cluster.play(edit self, commands: [Command]) -> ignorable List<Event> {
+  var events = List<Event>()
+  for command in commands {
+    for happening in @run(command) { events.push(happening.event) }
+  }
+
+  events
+}
+
+fn Cluster.lists(self, name: Str) -> Bool { @index_nodes[0].index.lists(name, "Harbor") }
+
+fn look_up(region: RegionId, name: Str) -> Command {
+  :look_up(region, Term { field: :performer, value: name })
+}
+
+test "of two concurrent edits, only the winner's entry stays" {
+  var cluster = Cluster(2, 1)
+  cluster.play([recast(east, "Ada"), recast(west, "Ben"), :wait(1)])
+  expect cluster.lists("Ada") and cluster.lists("Ben")
+  expect cluster.play([:settle]) is [:cleared(:performer, _, :lost_write)]
+  expect not cluster.lists("Ada") and cluster.lists("Ben")
+}
+
+test "after a crash in an edit, a lookup clears the stray entry and a sweep adds the missing one" {
+  var cluster = Cluster(2, 1)
+  cluster.play([recast(east, "Ada"), :settle, recast(east, "Ben", crashes: true), :settle])
+  expect cluster.lists("Ada") and not cluster.lists("Ben")
+  expect cluster.play([look_up(west, "Ada"), :settle])
+      is [:answered(_, found), :cleared(_, _, :lookup)]
+    and found.shows.is_empty()
+  added = Repair { fault: :missing, value: "Ben", show: "Harbor", version: version(2) }
+  expect cluster.play([:sweep, :settle]).has(:swept(:performer, [added]))
+}
+
+test "a cleanup that's held up doesn't remove the entry of a later edit" {
+  var cluster = Cluster(2, 1)
+  cluster.play([recast(east, "Ada"), :settle, :block(:held, :region(west), :index(:performer))])
+  cluster.play([recast(west, "Ben"), :wait(5), recast(east, "Ada"), :wait(5)])
+  expect cluster.play([:settle]).any(event => event is :cleanup_ignored(_, _, _))
+  expect cluster.lists("Ada") and not cluster.lists("Ben")
+}
+
+test "a region that's behind fetches the record for a doubtful hit" {
+  var cluster = Cluster(2, 1)
+  cluster.play([:block(:cut, :region(east), :region(west)), recast(east, "Ada")])
+  cluster.play([:heal(:region(east), :region(west))])
+  expect cluster.play([look_up(west, "Ada"), :wait(4)]) is [:answered(_, found)]
+    and found.shows.size == 1
+}
+
+test "a sweep waits for a region that's down, and that region refuses commands" {
+  var cluster = Cluster(2, 1)
+  cluster.play([recast(east, "Ada", crashes: true)])
+  expect cluster.play([:sweep, recast(east, "Ben"), :wait(500)]) == [:refused(:region(east))]
+  cluster.play([:restart(:region(east)), :wait(20)])
+  expect cluster.lists("Ada") and cluster.is_idle()
+}
