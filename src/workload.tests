@@ -1,0 +1,207 @@
+// Runs stormy days on the whole cluster, and checks the rules after every tick against a plain list
+// of all the edits that were ever saved. That model calls none of the nodes' code.
+import ./cluster { Cluster, Happening }
+import ./events { Event }
+
+// A version, as (edits, author).
+type Stamp = (Int, Int)
+
+data Edit { show: Text, stamp: Stamp, pairs: Set<(Field, Text)> }
+
+// An index's entry, as (field, value, show).
+type Place = (Field, Text, Text)
+
+type Watcher {
+  cluster: Cluster,
+  edits: List<Edit> = [],
+  // For each index, how many edits had been saved when its latest sweep was asked for.
+  edits_before_sweep: [Int; 2] = [0, 0],
+  listed: Map<Place, Stamp> = Map(),
+  removed: Map<Place, Stamp> = Map(),  // The last stamp of each entry that has gone.
+  seen: Set<Text> = Set(),             // The kinds of thing that have happened.
+}
+
+fn terms() -> List<(Field, Text)> {
+  performers.map(name => (Field.performer, copy name))
+    + genres.map(name => (Field.genre, copy name))
+}
+
+fn pairs_of(page: Page) -> Set<(Field, Text)> {
+  Set.of(
+    page.performers.map(name => (Field.performer, copy name))
+      + page.genres.map(name => (Field.genre, copy name))
+  )
+}
+
+fn Watcher.winners(self) -> Map<Text, Edit> {
+  var winners = Map<Text, Edit>()
+  for each_edit in @edits.sorted_by(saved => saved.stamp) { winners[each_edit.show] = each_edit }
+  winners
+}
+
+fn Watcher.run(edit self, command: Command) {
+  if command is :wait(ticks) and ticks > 1 {
+    for _ in 0..ticks { @run(:wait(1)) }
+    return
+  }
+
+  happenings = @cluster.run(command)
+  if command is :sweep {
+    for field in Field.all {
+      refused = happenings.any(happening => happening.event == :refused(:index(field)))
+      if not refused { @edits_before_sweep[Int(field)] = @edits.size }
+    }
+  }
+
+  for happening in happenings { @check_event(command, happening.event) }
+  @check_entries()
+}
+
+fn Watcher.check_event(edit self, command: Command, event: Event) {
+  match event {
+    :saved(show, version) => {
+      :write(write) = command else panic("only a write saves a record")
+      stamp = (version.edits, Int(version.author))
+      expect not @edits.any(saved => saved.show == show and saved.stamp == stamp)
+      @edits.push(Edit { show, stamp, pairs: pairs_of(write.page) })
+    }
+    :answered(_, found) => {
+      for record in found.shows {
+        stamp = (record.version.edits, Int(record.version.author))
+        expect @edits.any(
+          saved => saved.show == record.show
+            and saved.stamp == stamp
+            and saved.pairs.has((found.term.field, found.term.value))
+        )
+      }
+
+      if not found.shows.is_empty() { @seen.add("show returned") }
+      if not found.unchecked.is_empty() { @seen.add("hit unchecked") }
+    }
+    :swept(field, repairs) => {
+      @check_swept(field)
+      for repair in repairs { @seen.add("{repair.fault} repaired") }
+    }
+    :cleared(_, _, cause) => { @seen.add("cleared by {cause}") }
+    :lookup_failed(_, _, why) => { @seen.add("lookup failed: {why}") }
+    :cleanup_ignored(_, _, _) => { @seen.add("late cleanup") }
+    else => {}
+  }
+}
+
+// An entry only goes if a newer edit drops its value, and only comes back with a newer version.
+fn Watcher.check_entries(edit self) {
+  var listed = Map<Place, Stamp>()
+  for (field, value) in terms() {
+    for hit in @cluster.index_nodes[Int(field)].index.hits(value) {
+      listed[(field, value, hit.show)] = (hit.version.edits, Int(hit.version.author))
+    }
+  }
+
+  for place, stamp in @listed {
+    (field, value, show) = place
+    if listed.get(place) is some(now) {
+      expect now >= stamp
+    } else {
+      expect @edits.any(
+        saved => saved.show == show and saved.stamp > stamp and not saved.pairs.has((field, value))
+      )
+      @removed[place] = stamp
+    }
+  }
+
+  for place, stamp in listed {
+    if @removed.get(place) is some(gone) { expect stamp > gone }
+  }
+
+  @listed = listed
+}
+
+// Each show that hasn't been edited since the sweep was asked for has just its winner's entries.
+fn Watcher.check_swept(self, field: Field) {
+  index = @cluster.index_nodes[Int(field)].index
+  later = @edits[@edits_before_sweep[Int(field)]..]
+  for show, winner in @winners() {
+    if later.any(saved => saved.show == show) { continue }
+    for term in terms().filter(term => term.0 == field) {
+      found = index.entry(term.1, show)
+        .map(entry => (entry.is_live, (entry.version.edits, Int(entry.version.author))))
+      expect found == if winner.pairs.has(term) { some((true, winner.stamp)) } else { none }
+    }
+  }
+}
+
+// Once all is quiet, every region has the winners, and every lookup returns just what they say.
+fn Watcher.check_end(edit self) {
+  for command in [Command.settle, :sweep, :settle, :faults(Faults {})] { @run(command) }
+  winners = @winners()
+  for field in Field.all { @check_swept(field) }
+  for id, region in copy @cluster.regions {
+    held = region.catalog.records.map(
+      (show, record) => (
+        copy show,
+        Edit {
+          show,
+          stamp: (record.version.edits, Int(record.version.author)),
+          pairs: pairs_of(record.page),
+        },
+      )
+    )
+    expect Map.of_pairs(held) == winners
+    for (field, value) in terms() {
+      @cluster.run(:look_up(id, Term { field, value }))
+      matching = winners.filter((_, winner) => winner.pairs.has((field, value))).keys()
+      expect @cluster.run(:wait(2)) is [Happening { event: :answered(_, found), .. }]
+        and found.shows.map(record => copy record.show).sorted() == matching.sorted()
+    }
+  }
+}
+
+// Returns the kinds of thing that happened.
+fn watch_day(seed: Int, region_count: Count, show_count: Count, steps: Int) -> ignorable Set<Text> {
+  var workload = Workload(seed, region_count, show_count)
+  var watcher = Watcher { cluster: Cluster(region_count, seed) }
+  watcher.run(:faults(workload.faults()))
+  for _ in 0..steps { watcher.run(workload.next()) }
+  watcher.check_end()
+  watcher.seen
+}
+
+type Few = Int where 1 <= it <= 4
+
+test "the rules hold on any day" (seed: Int, region_count: Few, show_count: Few, steps: u8) {
+  set_time_limit(120s)
+  watch_day(seed, region_count, show_count, steps)
+}
+
+test "the rules hold on long days, which reach every kind of repair" {
+  set_time_limit(120s)
+  var seen = Set<Text>()
+  for seed in 0..10 { seen.add_all(watch_day(seed, 3, 4, 1000)) }
+  expect seen.keys().sorted() == [
+    "cleared by lookup",
+    "cleared by lost_write",
+    "cleared by new_edit",
+    "hit unchecked",
+    "late cleanup",
+    "lookup failed: crashed",
+    "lookup failed: no_answer",
+    "missing repaired",
+    "show returned",
+    "stray repaired",
+  ]
+}
+
+test "the rules hold when sweeps and retries take several batches" {
+  set_time_limit(120s)
+  var workload = Workload(1, 3, 200), watcher = Watcher { cluster: Cluster(3, 1) }
+  watcher.run(:faults(Faults { loss: 50, repeats: 20, max_delay: 15 }))
+  for number in 0..600 {
+    watcher.run(:write(Write { ..workload.write(), crashes: false }))
+    if number == 500 { watcher.run(:sweep) }
+    if number > 500 { watcher.run(:wait(3)) }
+  }
+
+  expect watcher.winners().size > 128
+  watcher.check_end()
+}
