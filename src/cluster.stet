@@ -1,5 +1,6 @@
 // Runs the regions and the index nodes on the simulated network, and carries out commands on them.
 import ./answer { Term }
+import ./audit
 import ./events { Event }
 import ./index_node { IndexNode }
 import ./messages { Message, NodeId, Outbox }
@@ -27,6 +28,7 @@ pub type Command =
   | faults(Faults)
   | wait(Ticks)
   | settle
+  | check
 
 pub data Happening { tick: Int, event: Event }
 
@@ -62,6 +64,7 @@ pub fn Cluster.run(edit self, command: Command) -> ignorable List<Happening> {
     :faults(faults) => @network.faults = faults
     :wait(ticks) => for _ in 0..ticks { @tick() }
     :settle => @settle()
+    :check => @check()
   }
 
   replace(edit @log, [])
@@ -113,6 +116,12 @@ fn Cluster.settle(edit self) {
   @down.clear()
   @network.heal_all()
   while not @is_idle() { @tick() }
+}
+
+fn Cluster.check(edit self) {
+  catalogs = @regions.map(region => copy region.catalog)
+  indexes = @index_nodes.map(node => copy node.index)
+  @report(:audited(audit.compare(catalogs, indexes)))
 }
 
 fn Cluster.is_idle(self) -> Bool {

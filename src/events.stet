@@ -1,5 +1,6 @@
 // What nodes tell the person who's watching them.
 import ./answer { Answer, Term }
+import ./audit { Audit }
 import ./index { Repair, Update }
 import ./messages { NodeId }
 import ./records { Field, RegionId, Version }
@@ -13,6 +14,7 @@ pub type Event =
   | cleared(Field, Update, Cause)
   | cleanup_ignored(Field, Update, kept: Version)
   | swept(Field, List<Repair>)
+  | audited(Audit)
 
 // Why a region sent an update.
 pub type Cause = new_edit | lost_write | lookup

@@ -51,6 +51,8 @@ pub fn Index.is_past(self, value: Str, show: Str, version: Version) -> Bool {
     or (@swept.get(show) is some(swept) and swept >= version)
 }
 
+pub fn Index.has_same_entries(self, other: Index) -> Bool { @entries == other.entries }
+
 pub fn Index.hits(self, value: Str) -> List<Hit> {
   claim every hit in result {
     @entry(value, hit.show) == Entry { version: hit.version, is_live: true }

@@ -136,6 +136,9 @@ fn Watcher.check_end(edit self) {
   for command in [Command.settle, :sweep, :settle, :faults(Faults {})] { @run(command) }
   winners = @winners()
   for field in Field.all { @check_swept(field) }
+  expect @cluster.run(:check) is [Happening { event: :audited(audit), .. }]
+    and audit.lagging.is_empty()
+    and audit.verdicts.all(verdict => verdict.1 == :exact)
   for id, region in copy @cluster.regions {
     held = region.catalog.records.map(
       (show, record) => (
