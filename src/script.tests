@@ -1,0 +1,46 @@
+fn command_of(line: Str) -> Command { parse("regions east west\n{line}").steps[0].command }
+
+fn error_in(text: Str) -> Text {
+  _ = parse(text) catch e { return "{e.line_number}: {e.message}" }
+  "no error"
+}
+
+test "an edit's names are trimmed, and may repeat or be left out" {
+  page = Page { performers: Set.of(["Ada Voss", "Zoë"]) }
+  expect command_of(" edit\twest  Harbor Lights| Ada Voss ,Zoë, Ada Voss |")
+    == :write(Write { region: 1, show: "Harbor Lights", page })
+  expect command_of("crashing delete east Love, Again")
+    == :write(Write { region: 0, show: "Love, Again", page: Page {}, crashes: true })
+}
+
+test command_of {
+  "lookup west genre science fiction"    => :look_up(1, Term { field: :genre, value: "science fiction" })
+  "hold east genres"                     => :block(:held, :region(0), :index(:genre))
+  "cut performers west"                  => :block(:cut, :index(:performer), :region(1))
+  "network loss 99 repeats 0 delay 1000" => :faults(Faults { loss: 99, repeats: 0, max_delay: 1000 })
+  "wait 1000000"                         => :wait(1_000_000)
+}
+
+test "comments, blank lines, CR LF and a byte-order mark are passed over" {
+  expect parse("\u{feff}# hello\r\n\r\nregions east\r\n  # sweep\r\nsettle\r\n")
+    == Script { regions: ["east"], steps: [Step { line: "settle", command: :settle }] }
+}
+
+test error_in {
+  ""                                  => "1: a script begins with its regions, as in: regions east west"
+  "\nsweep"                           => "2: a script begins with its regions, as in: regions east west"
+  "regions a a"                       => "1: there's already a node named a"
+  "regions genres"                    => "1: there's already a node named genres"
+  "regions a\nregions b"              => "2: expected: regions NAME..., once, at the top"
+  "regions a\ndance"                  => "2: there's no command named dance"
+  "regions a\ncrash b"                => "2: there's no node named b"
+  "regions a\ndelete genres X"        => "2: there's no region named genres"
+  "regions a\ndelete a X | Ada"       => "2: expected: delete REGION SHOW"
+  "regions a\nedit a X | Ada"         => "2: expected: edit REGION SHOW | PERFORMER, ... | GENRE, ..."
+  "regions a\nedit a | Ada |"         => "2: expected: edit REGION SHOW | PERFORMER, ... | GENRE, ..."
+  "regions a\nedit a X | Ada,, Ben |" => "2: a list has an empty name in it"
+  "regions a\ncrashing sweep"         => "2: expected: crashing edit ..., or crashing delete ..."
+  "regions a\nwait -1"                => "2: expected 0 to 1000000 ticks, not -1"
+  "regions a\nnetwork loss 100 repeats 0 delay 1" => "2: expected a percentage from 0 to 99, not 100"
+  "regions a\nnetwork loss 0 repeats 0 delay 0" => "2: expected a delay from 1 to 1000 ticks, not 0"
+}
