@@ -48,6 +48,8 @@ pub fn Cluster.new(region_count: Size, seed: Int) -> Cluster {
   }
 }
 
+pub fn Cluster.now(self) -> Int { @network.now }
+
 // Returns what happened meanwhile.
 pub fn Cluster.run(edit self, command: Command) -> ignorable List<Happening> {
   match command {
@@ -124,7 +126,7 @@ fn Cluster.check(edit self) {
   @report(:audited(audit.compare(catalogs, indexes)))
 }
 
-fn Cluster.is_idle(self) -> Bool {
+pub fn Cluster.is_idle(self) -> Bool {
   @network.is_quiet()
     and @regions.all(region => region.is_idle())
     and @index_nodes.all(node => node.is_idle())

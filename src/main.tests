@@ -1,0 +1,76 @@
+// These tests run the real main on a simulated machine.
+import server/scenarios { CommandResult, run_command }
+
+const examples = embed "../examples/"
+const transcripts = embed "../test/golden/"
+
+fn with_tool(scene: fn()) {
+  scenarios.run(main, autostart: false, files: [("day", "regions east\n")], scene)
+}
+
+fn lines(lines: [Str]) -> Text { lines.join("\n") + "\n" }
+
+test "each example prints its transcript" with scenarios {
+  at = each(0..examples.size)
+  ((name, input), (golden_name, expected)) = (examples[at], transcripts[at])
+  expect name == golden_name
+  with_tool(() => {
+    expect run_command("run", input: input) == CommandResult { stdout: expected.utf8_lossy() }
+  })
+}
+
+test "it says what it couldn't do, and shows no control characters" with scenarios {
+  input = lines([
+    "regions east",
+    "edit east A\u{1b}B | Ada |",
+    "crash genres",
+    "lookup east genre drama",
+    "wait 250",
+    "sweep",
+    "lookup east genre drama",
+    "crash east",
+    "delete east X",
+  ])
+  expected = lines([
+    "    0 > edit east A\u{fffd}B | Ada |",
+    "    0   east: saved A\u{fffd}B (1@east)",
+    "    0 > crash genres",
+    "    0   genres: crashed",
+    "    0 > lookup east genre drama",
+    "    0 > wait 250",
+    "  210   east: genre drama failed, as the index didn't answer",
+    "  250 > sweep",
+    "  250   genres: is down, so it didn't take the command",
+    "  250 > lookup east genre drama",
+    "  250 > crash east",
+    "  250   east: crashed",
+    "  250   east: genre drama failed, as the region crashed",
+    "  250 > delete east X",
+    "  250   east: is down, so it didn't take the command",
+    "  250 > settle",
+    "  252   performers: sweep finished, and repaired 0 stray and 0 missing",
+  ])
+  with_tool(() => {
+    expect run_command("run", input: input) == CommandResult { stdout: expected }
+  })
+}
+
+test "a script with a mistake isn't played at all" with scenarios {
+  with_tool(() => {
+    expect run_command("run", input: "regions east\nsweep\ncrash west\n") == CommandResult {
+      exit_code: 1,
+      stderr: "cast-indexes: line 3: there's no node named west\n",
+    }
+
+    expect run_command("run", input: [0xff])
+      == CommandResult { exit_code: 1, stderr: "cast-indexes: the script isn't UTF-8\n" }
+  })
+}
+
+test "it reads the file that's named" with scenarios {
+  with_tool(() => {
+    expect run_command("run day") == CommandResult {}
+    expect run_command("run x")
+      == CommandResult { exit_code: 2, stderr: "cast-indexes: \"x\": no such file or folder\n" }
+  })
+}
