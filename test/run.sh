@@ -1,0 +1,27 @@
+#!/bin/sh
+# Plays generated days through the built program, $PROGRAM, including a large one.
+set -eu
+
+# Takes a seed and then options for `generate`. The day has to end with every node right.
+play_day() {
+  seed=$1
+  shift
+  "$PROGRAM" generate --seed "$seed" "$@" > day
+  "$PROGRAM" run day --seed "$seed" > transcript
+  tail -n 3 transcript | sed 's/^ *[0-9]* *//' > ending
+  diff - ending <<END
+every region has the winning records
+performers: equals a rebuilt index
+genres: equals a rebuilt index
+END
+}
+
+for seed in $(seq 1 30); do play_day "$seed" --steps 2000; done
+play_day 1 --regions 1 --shows 1
+play_day 1 --regions 20 --steps 5000
+play_day 1 --regions 5 --shows 2000 --steps 30000
+grep -q ' stray .* won$' transcript
+grep -q ' missing .* won$' transcript
+
+# A seed repeats a run exactly.
+"$PROGRAM" run --seed 1 < day | cmp - transcript
