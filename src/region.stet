@@ -11,16 +11,15 @@ part lookups
 // All but `lookups` is on disk, and survives a crash.
 pub type Region {
   id: RegionId,
+  region_count: Size,
   pub readonly catalog: Catalog = Catalog(),
-  // For each region, the shows edited here that it hasn't confirmed.
-  unconfirmed: List<Set<Text>>,
+  // The shows edited here that another region hasn't confirmed, for each region that has any.
+  unconfirmed: Map<RegionId, Set<Text>> = Map(),
   lookups_begun: Int = 0,
   lookups: Map<LookupId, Lookup> = Map(),
 }
 
-pub fn Region.new(id: RegionId, region_count: Size) -> Region {
-  Region { id, unconfirmed: List.filled(region_count, Set<Text>()) }
-}
+pub fn Region.new(id: RegionId, region_count: Size) -> Region { Region { id, region_count } }
 
 // Replaces a show's page, and returns the version of this edit.
 pub fn Region.write(edit self, show: Str, take page: Page, edit out: Outbox) -> ignorable Version {
@@ -32,9 +31,9 @@ pub fn Region.write(edit self, show: Str, take page: Page, edit out: Outbox) -> 
   }
 
   @catalog.merge(record)
-  for peer in 0..@unconfirmed.size {
+  for peer in 0..@region_count {
     if peer == @id { continue }
-    @unconfirmed[peer].add(show)
+    @unconfirmed.get_or_insert(peer, Set()).add(show)
     out.to_region(peer, :replicate(@id, record))
   }
 
@@ -49,7 +48,7 @@ pub fn Region.receive(edit self, message: ToRegion, edit out: Outbox) {
     }
     :stored(from, show, version) => {
       // A late confirmation of an earlier edit says nothing about the current one.
-      if version >= @saved(show).version { @unconfirmed[from].swap_remove(show) }
+      if version >= @saved(show).version { @confirm(from, show) }
     }
     :hits(id, hits) => @receive_hits(id, hits, edit out)
     :fetch(from, id, shows) =>
@@ -76,8 +75,12 @@ pub fn Region.crash(edit self, edit out: Outbox) {
   @lookups.clear()
 }
 
-pub fn Region.is_idle(self) -> Bool {
-  not @has_lookups() and @unconfirmed.all(shows => shows.is_empty())
+pub fn Region.is_idle(self) -> Bool { not @has_lookups() and @unconfirmed.is_empty() }
+
+fn Region.confirm(edit self, peer: RegionId, show: Str) {
+  edit shows = @unconfirmed.get(peer) else return
+  shows.swap_remove(show)
+  if shows.is_empty() { @unconfirmed.swap_remove(peer) }
 }
 
 fn Region.saved(self, show: Str) -> read Record {
