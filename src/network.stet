@@ -12,6 +12,10 @@ pub data Faults { loss: Percent = 0, repeats: Percent = 0, max_delay: Delay = 1 
 // A link that's cut loses its messages, and one that's held keeps them until it's healed.
 pub type Blockage = cut | held
 
+// Nodes keep retrying into a held link, so the network only has room for so many, as a real one
+// does. It loses the rest.
+const max_held = 100_000
+
 // The number orders packets that are due at the same tick.
 type Packet { due: Int, number: Int, from: NodeId, message: Message }
 
@@ -79,7 +83,7 @@ fn Network.launch(edit self, from: NodeId, take message: Message) {
 // Returns the packet if its link is open.
 fn Network.pass_link(edit self, take packet: Packet) -> Packet? {
   blockage = @blocked.get((packet.from, packet.message.recipient())) else return packet
-  if blockage == :held { @held.push(packet) }
+  if blockage == :held and @held.size < max_held { @held.push(packet) }
   none
 }
 

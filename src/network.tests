@@ -52,3 +52,11 @@ test "a cut loses messages and a hold keeps them, whether they were sent before 
   network.heal(recipient, sender)
   expect network.numbers_within(1).size == if blockage == :held { 3 } else { 0 }
 }
+
+test "a held link loses what there's no room for" {
+  var network = Network(1)
+  network.block(sender, recipient, :held)
+  network.send_numbers(100_001)
+  network.heal_all()
+  expect network.numbers_within(1) == List.filled_by(100_000, number => number)
+}
