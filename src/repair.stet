@@ -40,11 +40,10 @@ pub fn Index.repair(edit self, winners: Catalog) -> List<Repair> {
   }
 
   // Although tombstones are dropped, an update that was too late before is still too late, and so
-  // is any that's no newer than the winning record.
+  // is any that's no newer than the winning record. No other update is.
   claim every value: Text, show: Text, version: Version {
-    if (old self).is_past(value, show, version) or winners.has_reached(show, version) {
-      @is_past(value, show, version)
-    }
+    @is_past(value, show, version)
+      == ((old self).is_past(value, show, version) or winners.has_reached(show, version))
   }
 
   claim @field == old @field
@@ -155,6 +154,10 @@ fn Index.mark_swept(edit self, winners: Catalog) {
   claim every show, version in old @swept { @swept.get(show) is some(swept) and swept >= version }
   claim every show, record in winners.records {
     @swept.get(show) is some(swept) and swept >= record.version
+  }
+
+  claim every show, version in @swept {
+    (old @swept).get(show) == version or winners.has_reached(show, version)
   }
 
   for show, record in winners.records {
