@@ -16,3 +16,17 @@
 4. An update that's late or repeated never brings back an entry that a newer edit has cleared.
 5. Every region ends up with the same winning records, whatever was lost, repeated or reordered on
    the way, and whoever crashed.
+
+## Other rules
+- Names are compared exactly, after trimming, so `Drama` isn't `drama`. In an edit, a title can't
+  hold `|`, and a performer or a genre can't hold `|` or `,`.
+- Nodes send unanswered requests again every 10 ticks. A lookup gives up after 20 retries. If the
+  index never answered, it fails. Otherwise it returns what it could check, and names the hits that
+  it couldn't, even those whose older record matches.
+- A crash ends a region's lookups, and makes an index node's sweep start over.
+- A node that's down refuses edits, lookups and sweeps, and loses the messages that reach it.
+- Sweeps run only when a script asks. A sweep waits for every region, however long that takes, and a
+  new one replaces one that's under way.
+- Held links keep up to 100,000 messages in all, and lose the rest.
+- An entry that's cleared by the edit that dropped it isn't printed as a repair.
+- A script is read in full before it's played, so one with a mistake prints only the mistake.
