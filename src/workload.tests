@@ -160,12 +160,27 @@ fn Watcher.check_end(edit self) {
   }
 }
 
-// Returns the kinds of thing that happened.
-fn watch_day(seed: Int, region_count: Count, show_count: Count, steps: Int) -> ignorable Set<Text> {
-  var workload = Workload(seed, region_count, show_count)
+// Returns the kinds of thing that happened. A workload's own faults are mild, so if `weather` has
+// any, the network takes those in turn instead, each time that it changes.
+fn watch_day(
+  seed: Int,
+  region_count: Count,
+  show_count: Count,
+  steps: Int,
+  weather: [Faults] = [],
+) -> ignorable Set<Text> {
+  var workload = Workload(seed, region_count, show_count), changes = 0
   var watcher = Watcher { cluster: Cluster(region_count, seed) }
-  watcher.run(:faults(workload.faults()))
-  for _ in 0..steps { watcher.run(workload.next()) }
+  for step in 0..=steps {
+    var command = if step == 0 { Command.faults(workload.faults()) } else { workload.next() }
+    if command is :faults(_) and not weather.is_empty() {
+      command = :faults(weather[changes % weather.size])
+      changes += 1
+    }
+
+    watcher.run(command)
+  }
+
   watcher.check_end()
   watcher.seen
 }
@@ -175,6 +190,32 @@ type Few = Int where 1 <= it <= 4
 test "the rules hold on any day" (seed: Int, region_count: Few, show_count: Few, steps: u8) {
   set_time_limit(120s)
   watch_day(seed, region_count, show_count, steps)
+}
+
+test "the rules hold under any faults that a script may ask for" (
+  seed: Int,
+  region_count: Few,
+  show_count: Few,
+  steps: u8,
+  first: Faults,
+  second: Faults,
+) {
+  set_time_limit(120s)
+  watch_day(seed, region_count, show_count, steps, [first, second])
+}
+
+test "the rules hold on a day that has the worst faults throughout" {
+  set_time_limit(120s)
+  faults = Faults { loss: each(0, 99), repeats: each(0, 99), max_delay: each(1, 1000) }
+  watch_day(1, 3, 2, 300, [faults])
+}
+
+// In a calm spell, many edits and sweeps overtake what was sent in a slow one.
+test "the rules hold when messages come up to 1,000 ticks late" {
+  set_time_limit(120s)
+  weather = [Faults { repeats: 99, max_delay: 1000 }, Faults {}, Faults { loss: 99 }, Faults {}]
+  seen = watch_day(each(0..4), 3, 2, 1000, weather)
+  expect seen.has("late cleanup") and seen.has("show returned") and seen.has("missing repaired")
 }
 
 test "the rules hold on long days, which reach every kind of repair" {

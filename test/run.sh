@@ -3,10 +3,12 @@
 set -eu
 
 # Takes a seed and then options for `generate`. The day has to end with every node right.
+# If $faults is set, it replaces the day's own, which are mild.
+faults=
 play_day() {
   seed=$1
   shift
-  "$PROGRAM" generate --seed "$seed" "$@" > day
+  "$PROGRAM" generate --seed "$seed" "$@" | sed "s/^network .*/${faults:-&}/" > day
   "$PROGRAM" run day --seed "$seed" > transcript
   tail -n 3 transcript | sed 's/^ *[0-9]* *//' > ending
   diff - ending <<END
@@ -25,3 +27,12 @@ grep -q ' missing .* won$' transcript
 
 # A seed repeats a run exactly.
 "$PROGRAM" run --seed 1 < day | cmp - transcript
+
+# The worst networks that a script may ask for, with enough shows for several batches.
+for loss in 0 99; do
+  for repeats in 0 99; do
+    faults="network loss $loss repeats $repeats delay 1000"
+    play_day 1 --shows 200 --steps 1000
+    grep -q "> $faults" transcript
+  done
+done
