@@ -73,6 +73,21 @@ pub fn Index.hits(self, value: Str) -> List<Hit> {
   hits
 }
 
+// What someone who only compared the index before and after would say that an update did.
+pub spec fn outcome_of(update: Update, before: Index, after: Index) -> Outcome {
+  was_listed = before.lists(update.value, update.show)
+  match after.entry(update.value, update.show) {
+    some(held) if held.is_live => if not was_listed {
+      :added
+    } else if update.entry.is_live {
+      :unchanged
+    } else {
+      :kept_newer(held.version)
+    }
+    else => if was_listed { :cleared } else { :unchanged }
+  }
+}
+
 pub fn Index.apply(edit self, update: Update) -> ignorable Outcome {
   // An update takes effect unless it's late, and changes only its own entry.
   claim if (old self).is_past(update.value, update.show, update.entry.version) {
@@ -92,6 +107,9 @@ pub fn Index.apply(edit self, update: Update) -> ignorable Outcome {
       @entry(value, show) == held
     }
   }
+
+  // The outcome says what happened to the live entry, since that's what gets printed.
+  claim result == outcome_of(update, old self, self)
 
   Update { value, show, entry } = update
   if @is_past(value, show, entry.version) {

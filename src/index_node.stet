@@ -1,7 +1,7 @@
 // The rules that an index's node follows. It applies updates, answers queries and runs sweeps.
 import ./index { Index, Update }
 import ./messages { Outbox, ToIndex }
-import ./events { Cause }
+import ./events { Cause, Event }
 import ./records { Field }
 import ./sweep { Sweep }
 
@@ -55,7 +55,18 @@ fn IndexNode.reset_sweep(edit self) {
   @sweep = Sweep(@sweeps_begun, @index.field, @region_count)
 }
 
+spec fn events_for(update: Update, cause: Cause, before: Index, after: Index) -> [Event] {
+  match index.outcome_of(update, before, after) {
+    :cleared => [:cleared(before.field, update, cause)]
+    :kept_newer(kept) => [:cleanup_ignored(before.field, update, kept)]
+    :added | :unchanged => []
+  }
+}
+
 fn IndexNode.apply(edit self, update: Update, cause: Cause, edit out: Outbox) {
+  // It reports a clearing only if a live entry went, and a late cleanup only if one outlasted it.
+  claim identical(out.events, old out.events + events_for(update, cause, old @index, @index))
+
   match @index.apply(update) {
     :cleared => out.events.push(:cleared(@index.field, update, cause))
     :kept_newer(kept) => out.events.push(:cleanup_ignored(@index.field, update, kept))

@@ -48,8 +48,9 @@ pub fn Index.repair(edit self, winners: Catalog) -> List<Repair> {
 
   claim @field == old @field
 
-  // It reports exactly the entries that came or went.
-  claim every repair in result { is_change(old self, self, repair) }
+  // It reports exactly the entries that came or went, once each, with the winner's version.
+  claim every repair in result { is_change(old self, self, winners, repair) }
+  claim has_no_repeats(result)
   claim every value: Text, show: Text {
     if @lists(value, show) != (old self).lists(value, show) {
       any repair in result { repair.value == value and repair.show == show }
@@ -61,9 +62,17 @@ pub fn Index.repair(edit self, winners: Catalog) -> List<Repair> {
   repairs
 }
 
-spec fn is_change(before: Index, after: Index, repair: Repair) -> Bool {
+spec fn is_change(before: Index, after: Index, winners: Catalog, repair: Repair) -> Bool {
   before.lists(repair.value, repair.show) == (repair.fault == :stray)
     and after.lists(repair.value, repair.show) == (repair.fault == :missing)
+    and winners.get(repair.show) is some(winner)
+    and repair.version == winner.version
+}
+
+spec fn has_no_repeats(repairs: [Repair]) -> Bool {
+  every later in 0..repairs.size, earlier in 0..later {
+    repairs[earlier].value != repairs[later].value or repairs[earlier].show != repairs[later].show
+  }
 }
 
 // What a repair leaves in one slot.
@@ -93,7 +102,8 @@ fn Index.repair_slots(edit self, slots: [Slot], winners: Catalog) -> List<Repair
       }
   }
 
-  claim every repair in result { is_change(old self, self, repair) }
+  claim every repair in result { is_change(old self, self, winners, repair) }
+  claim has_no_repeats(result)
   claim every value: Text, show: Text {
     if @lists(value, show) != (old self).lists(value, show) {
       any repair in result { repair.value == value and repair.show == show }
@@ -112,7 +122,8 @@ fn Index.repair_slots(edit self, slots: [Slot], winners: Catalog) -> List<Repair
         }
     }
 
-    invariant every repair in repairs { is_change(old self, self, repair) }
+    invariant every repair in repairs { is_change(old self, self, winners, repair) }
+    invariant has_no_repeats(repairs)
     invariant every value: Text, show: Text {
       if @lists(value, show) != (old self).lists(value, show) {
         any repair in repairs { repair.value == value and repair.show == show }
@@ -133,8 +144,9 @@ fn Index.repair_slot(edit self, slot: Slot, winners: Catalog) -> Repair? {
   }
 
   claim match result {
-    some(repair) =>
-      repair.value == slot.value and repair.show == slot.show and is_change(old self, self, repair)
+    some(repair) => repair.value == slot.value
+      and repair.show == slot.show
+      and is_change(old self, self, winners, repair)
     none => @lists(slot.value, slot.show) == (old self).lists(slot.value, slot.show)
   }
 
