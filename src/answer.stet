@@ -14,11 +14,16 @@ pub type Answer {
   // A lookup returns a show only if its record matches, and never calls such a show a stray.
   claim every record in @shows { record.matches(@term.field, @term.value) }
   claim every record in @strays { not record.matches(@term.field, @term.value) }
+  // No show is returned twice.
+  claim every later in 0..@shows.size, earlier in 0..later {
+    @shows[earlier].show != @shows[later].show
+  }
 
 // A record that's older than a hit can neither confirm that hit nor refute it.
 pub fn can_check(catalog: Catalog, hit: Hit) -> Bool { catalog.has_reached(hit.show, hit.version) }
 
 pub fn check(term: Term, hits: [Hit], catalog: Catalog) -> Answer {
+  proved require index.names_each_show_once(hits)
   claim result.term == term
 
   // Each show that's returned was a hit, and its record is the region's own, at least as new.
@@ -35,6 +40,27 @@ pub fn check(term: Term, hits: [Hit], catalog: Catalog) -> Answer {
       any record in result.shows { record.show == hit.show }
     }
   }
+
+  // The same goes for strays, so a hit is never refuted by a record that's older than it is.
+  claim every record in result.strays {
+    identical(catalog.get(record.show), some(record))
+      and any hit in hits { hit.show == record.show and record.version >= hit.version }
+  }
+
+  claim every hit in hits {
+    if catalog.get(hit.show) is some(held)
+        and held.version >= hit.version
+        and not held.matches(term.field, term.value) {
+      any record in result.strays { record.show == hit.show }
+    }
+  }
+
+  // It names exactly the hits that it has no record for, or only an older one.
+  claim result.unchecked
+    == hits.filter(hit => not (catalog.get(hit.show) is some(held) and held.version >= hit.version))
+
+  // So each hit is accounted for once.
+  claim result.shows.size + result.strays.size + result.unchecked.size == hits.size
 
   var answer = Answer { term }
   for hit in hits {

@@ -20,6 +20,20 @@ pub fn Update.from_record(record: Record, field: Field, value: Str) -> Update {
 // A live entry, as a lookup receives it.
 pub data Hit { show: Text, version: Version }
 
+pub spec fn names_each_show_once(hits: [Hit]) -> Bool {
+  every later in 0..hits.size, earlier in 0..later { hits[earlier].show != hits[later].show }
+}
+
+// An index's reply to a query. The type carries its rule across the network.
+pub type Hits { pub readonly list: List<Hit> }
+  claim names_each_show_once(@list)
+
+pub fn Hits.new(take list: List<Hit>) -> Hits {
+  proved require names_each_show_once(list)
+
+  Hits { list }
+}
+
 // What an update did to the live entries.
 pub type Outcome =
   | added
@@ -54,6 +68,7 @@ pub fn Index.is_past(self, value: Str, show: Str, version: Version) -> Bool {
 pub fn Index.has_same_entries(self, other: Index) -> Bool { @entries == other.entries }
 
 pub fn Index.hits(self, value: Str) -> List<Hit> {
+  claim names_each_show_once(result)
   claim every hit in result {
     @entry(value, hit.show) == Entry { version: hit.version, is_live: true }
   }

@@ -1,5 +1,5 @@
 // The rules that an index's node follows. It applies updates, answers queries and runs sweeps.
-import ./index { Index, Update }
+import ./index { Hits, Index, Update }
 import ./messages { Outbox, ToIndex }
 import ./events { Cause, Event }
 import ./records { Field }
@@ -26,7 +26,7 @@ pub fn IndexNode.begin_sweep(edit self, edit out: Outbox) {
 pub fn IndexNode.receive(edit self, message: ToIndex, edit out: Outbox) {
   match message {
     :update(cause, updates) => for update in updates { @apply(update, cause, edit out) }
-    :query(from, lookup, value) => out.to_region(from, :hits(lookup, @index.hits(value)))
+    :query(from, lookup, value) => out.to_region(from, :hits(lookup, Hits(@index.hits(value))))
     :batch(batch) => {
       edit sweep = @sweep else return
       sweep.receive(batch, edit out)

@@ -57,5 +57,6 @@ test "it reports a cleanup that comes too late, and still has the entry to give"
   node.receive(:update(:lookup, [cleanup]), edit out)
   node.receive(:query(west, 7, "Ada"), edit out)
   expect out.events == [:cleanup_ignored(:performer, cleanup, version(3))]
-  expect out.messages == [:to_region(west, :hits(7, [Hit { show: "Harbor", version: version(3) }]))]
+  hits = Hits([Hit { show: "Harbor", version: version(3) }])
+  expect out.messages == [:to_region(west, :hits(7, hits))]
 }

@@ -5,7 +5,7 @@ part of region
 // How many times a lookup asks again before it gives up on those who haven't answered.
 const max_retries = 20
 
-type Lookup { term: Term, hits: List<Hit>? = none, retries: Int = 0 }
+type Lookup { term: Term, hits: Hits? = none, retries: Int = 0 }
 
 pub fn Region.look_up(edit self, term: Term, edit out: Outbox) {
   @lookups_begun += 1
@@ -15,7 +15,7 @@ pub fn Region.look_up(edit self, term: Term, edit out: Outbox) {
 
 pub fn Region.has_lookups(self) -> Bool { not @lookups.is_empty() }
 
-fn Region.receive_hits(edit self, id: LookupId, hits: [Hit], edit out: Outbox) {
+fn Region.receive_hits(edit self, id: LookupId, hits: Hits, edit out: Outbox) {
   edit lookup = @lookups.get(id) else return
   if lookup.hits is not none { return }
   lookup.hits = copy hits
@@ -56,8 +56,8 @@ fn Region.advance(edit self, id: LookupId, edit out: Outbox) {
 }
 
 // The hits from edits that haven't reached this region.
-fn Region.doubtful(self, hits: [Hit]) -> List<Hit> {
-  hits.filter(hit => not answer.can_check(@catalog, hit))
+fn Region.doubtful(self, hits: Hits) -> List<Hit> {
+  hits.list.filter(hit => not answer.can_check(@catalog, hit))
 }
 
 fn Region.finish(edit self, id: LookupId, edit out: Outbox) {
@@ -67,7 +67,7 @@ fn Region.finish(edit self, id: LookupId, edit out: Outbox) {
     return
   }
 
-  checked = answer.check(term, received, @catalog)
+  checked = answer.check(term, received.list, @catalog)
   updates = checked.strays.map(record => Update.from_record(record, term.field, term.value))
   send_updates(term.field, :lookup, updates, edit out)
   out.events.push(:answered(@id, checked))

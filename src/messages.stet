@@ -1,6 +1,6 @@
 // What nodes send each other. Any message may be lost, repeated, delayed or overtaken.
 import ./events { Cause, Event }
-import ./index { Hit, Update }
+import ./index { Hits, Update }
 import ./records { Field, Record, RegionId, Version }
 
 // The most records that a node sends to another in one go.
@@ -18,7 +18,7 @@ pub type Message = to_region(RegionId, ToRegion) | to_index(Field, ToIndex)
 pub type ToRegion =
   | replicate(from: RegionId, Record)
   | stored(from: RegionId, show: Text, Version)  // The sender has this version or a newer one.
-  | hits(LookupId, List<Hit>)
+  | hits(LookupId, Hits)
   | fetch(from: RegionId, LookupId, shows: List<Text>)
   | fetched(LookupId, List<Record>)
   | scan(Scan)

@@ -1,8 +1,10 @@
+import ./index { Hits }
+
 const sender = NodeId.index(:genre)
 const recipient = NodeId.region(0)
 
 fn Network.send_numbers(edit self, count: Int) {
-  for number in 0..count { @send(sender, :to_region(0, :hits(number, []))) }
+  for number in 0..count { @send(sender, :to_region(0, :hits(number, Hits([])))) }
 }
 
 fn Network.numbers_within(edit self, ticks: Int) -> List<Int> {

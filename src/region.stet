@@ -2,7 +2,7 @@
 // indexes. Records are sent until they arrive, but an index update is sent only once.
 import ./answer { Term }
 import ./events { Cause }
-import ./index { Hit, Update }
+import ./index { Hit, Hits, Update }
 import ./messages { Batch, LookupId, Outbox, Scan, ToRegion, batch_size }
 import ./records { Catalog, Field, Page, Record, RegionId, Version }
 

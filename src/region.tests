@@ -69,7 +69,7 @@ fn Region.look_up_ada(edit self, hit_version: Version) -> Outbox {
   var asked = Outbox {}, out = Outbox {}
   @look_up(ada(), edit asked)
   expect asked.messages == [:to_index(:performer, :query(east, 1, "Ada"))]
-  @receive(:hits(1, [Hit { show: "Harbor", version: hit_version }]), edit out)
+  @receive(:hits(1, Hits([Hit { show: "Harbor", version: hit_version }])), edit out)
   out
 }
 
@@ -112,7 +112,7 @@ test "hits from before a crash don't answer a later lookup" {
   region.look_up(ada(), edit out)
   region.crash(edit out)
   region.look_up(Term { field: :genre, value: "drama" }, edit out)
-  region.receive(:hits(1, []), edit out)
+  region.receive(:hits(1, Hits([])), edit out)
   expect out.events == [:lookup_failed(east, ada(), :crashed)] and region.has_lookups()
 }
 
