@@ -1,7 +1,7 @@
 // What nodes send each other. Any message may be lost, repeated, delayed or overtaken.
 import ./events { Cause, Event }
 import ./index { Hits, Update }
-import ./records { Field, Record, RegionId, Version }
+import ./records { Catalog, Field, Record, RegionId, Version }
 
 // The most records that a node sends to another in one go.
 pub const batch_size = 64
@@ -32,6 +32,17 @@ pub type ToIndex =
 pub data Scan { field: Field, sweep: SweepId, start: Size }
 
 pub data Batch { from: RegionId, scan: Scan, records: List<Record>, is_last: Bool }
+
+// Says whether the batch has what the catalog has at its positions, or newer records of those
+// shows, and is only called the last if the catalog has no more.
+pub spec fn Batch.covers_its_part_of(self, catalog: Catalog) -> Bool {
+  end = @scan.start + @records.size
+  (if @is_last { end >= catalog.records.size })
+    and every at in @scan.start..min(end, catalog.records.size) {
+      @records[at - @scan.start].show == catalog.records.value_at(at).show
+        and @records[at - @scan.start].version >= catalog.records.value_at(at).version
+    }
+}
 
 pub fn Message.recipient(self) -> NodeId {
   match self {

@@ -38,6 +38,7 @@ pub fn Record.matches(self, field: Field, value: Str) -> Bool {
 // The winning record of each show, among those that one node has seen.
 pub type Catalog { pub readonly records: Map<Text, Record> = Map() }
   claim every show, record in @records { record.show == show }
+  claim every method { @extends(old self) }
 
 pub fn Catalog.new() -> Catalog { Catalog {} }
 
@@ -46,6 +47,14 @@ pub fn Catalog.get(self, show: Str) -> read Record? { @records.get(show) }
 // Says whether the catalog has this version of the show, or a newer one.
 pub fn Catalog.has_reached(self, show: Str, version: Version) -> Bool {
   @records.get(show) is some(held) and held.version >= version
+}
+
+// Says whether each show of an earlier catalog is still at its position, and no older. A sweep
+// reads a catalog by position while edits go on, so it counts on this.
+pub spec fn Catalog.extends(self, earlier: Catalog) -> Bool {
+  @records.size >= earlier.records.size
+    and (every at in 0..earlier.records.size { @records.key_at(at) == earlier.records.key_at(at) })
+    and (every show, held in earlier.records { @has_reached(show, held.version) })
 }
 
 // The version for a new edit, which wins over every edit of the show that its author has seen.

@@ -89,6 +89,16 @@ fn Region.saved(self, show: Str) -> read Record {
 
 // A catalog only adds shows at its end, so a position stays valid from one batch to the next.
 fn Region.read_batch(self, scan: Scan) -> Batch {
+  claim result.from == @id and result.scan == scan
+  claim every record in result.records { identical(@catalog.get(record.show), some(record)) }
+  claim every earlier: Catalog {
+    if @catalog.extends(earlier) { result.covers_its_part_of(earlier) }
+  }
+
+  // A sweep gets further with each batch, and is told when it has reached the end.
+  claim result.is_last or result.records.size == batch_size
+  claim result.is_last == (scan.start + result.records.size == @catalog.records.size)
+
   all = @catalog.records
   end = min(scan.start + batch_size, all.size)
   records = List.filled_by(end - scan.start, at => copy all.value_at(scan.start + at))

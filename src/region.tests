@@ -130,3 +130,13 @@ test "a scan gets every record once, in batches" {
 
   expect shows == List.filled_by(count, number => "{number}")
 }
+
+test "an edit between two batches moves no show past the scan" {
+  var region = east_after([]), lost = Outbox {}
+  for number in 0..66 { region.write("{number}", Page {}, edit lost) }
+  first = region.read_batch(Scan { field: :genre, sweep: 1, start: 0 })
+  for show in ["0", "65", "new"] { region.write(show, cast(["Ada"]), edit lost) }
+  second = region.read_batch(Scan { field: :genre, sweep: 1, start: first.records.size })
+  expect not first.is_last and second.is_last
+  expect second.records.map(record => copy record.show) == ["64", "65", "new"]
+}

@@ -13,14 +13,41 @@ pub type Sweep {
 }
 
 pub fn Sweep.new(id: SweepId, field: Field, region_count: Size) -> Sweep {
+  claim result.winners.records.is_empty()
+  claim every region in 0..region_count {
+    every catalog: Catalog { result.has_kept_up_with(region, catalog) }
+  }
+
   Sweep { id, field, progress: List.filled(region_count, Progress.reading(0)) }
 }
 
-pub fn Sweep.is_finished(self) -> Bool { @progress.all(progress => progress is :done) }
+pub fn Sweep.is_finished(self) -> Bool {
+  claim every region: RegionId, catalog: Catalog {
+    if result and @has_kept_up_with(region, catalog) {
+      every show, record in catalog.records { @winners.has_reached(show, record.version) }
+    }
+  }
+
+  @progress.all(progress => progress is :done)
+}
 
 // Asks each region that has more to send for its next batch.
 pub fn Sweep.ask_all(self, edit out: Outbox) {
   for region in 0..@progress.size { @ask(region, edit out) }
+}
+
+// Says whether the sweep has all that the catalog has before the point that it has reached in this
+// region, or newer records. Once the region is done, that's the whole catalog.
+pub spec fn Sweep.has_kept_up_with(self, region: RegionId, catalog: Catalog) -> Bool {
+  match @progress.get(region) {
+    some(:reading(next)) => every at in 0..min(next, catalog.records.size) {
+      @winners.has_reached(catalog.records.value_at(at).show, catalog.records.value_at(at).version)
+    }
+    some(:done) => every show, record in catalog.records {
+      @winners.has_reached(show, record.version)
+    }
+    none => false
+  }
 }
 
 pub fn Sweep.receive(edit self, batch: Batch, edit out: Outbox) {
@@ -30,6 +57,36 @@ pub fn Sweep.receive(edit self, batch: Batch, edit out: Outbox) {
   }
 
   claim every show, held in old @winners.records { @winners.has_reached(show, held.version) }
+
+  // It takes just the batch that it's waiting for, and then waits for the one right after it.
+  claim if batch.scan.sweep == @id
+      and (old @progress).get(batch.from) == :reading(batch.scan.start) {
+    match @progress[batch.from] {
+      :reading(next) => not batch.is_last and next == batch.scan.start + batch.records.size
+      :done => batch.is_last
+    }
+  } else {
+    identical(self, old self)
+  }
+
+  claim @id == old @id and @field == old @field and @progress.size == (old @progress).size
+  claim every other in 0..@progress.size {
+    other == batch.from or @progress[other] == (old @progress)[other]
+  }
+
+  // It never skips a record, or calls a region done that has more.
+  claim every region: RegionId, catalog: Catalog {
+    if (old self).has_kept_up_with(region, catalog)
+        and (region != batch.from or batch.scan.sweep != @id or batch.covers_its_part_of(catalog)) {
+      @has_kept_up_with(region, catalog)
+    }
+  }
+
+  // It holds no record that it wasn't sent.
+  claim every show, held in @winners.records {
+    identical((old @winners).get(show), some(held))
+      or any record in batch.records { identical(record, held) }
+  }
 
   // A batch for an earlier sweep may have been read before an edit that this one has to find.
   if batch.scan.sweep != @id or @progress[batch.from] != :reading(batch.scan.start) { return }
