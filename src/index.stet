@@ -1,5 +1,6 @@
 // An index from one field's values to shows. Each entry has the version of the record that it came
 // from, so that updates can arrive late, twice or in any order.
+import ./history { History }
 import ./records { Catalog, Field, Record, Version }
 
 part repair
@@ -8,13 +9,20 @@ part repair
 // tombstone, which keeps an older update from bringing the entry back.
 pub data Entry { version: Version, is_live: Bool }
 
-// An update whose entry isn't live is a cleanup.
-pub data Update { value: Text, show: Text, entry: Entry }
+// An update whose entry isn't live is a cleanup. Other modules can only make one from a record.
+pub type Update { pub readonly value: Text, pub readonly show: Text, pub readonly entry: Entry }
 
-// The only way that nodes make an update, so an update never contradicts its version's record.
 pub fn Update.from_record(record: Record, field: Field, value: Str) -> Update {
+  claim result.value == value and result.show == record.show
+  claim result.entry == Entry { version: record.version, is_live: record.matches(field, value) }
+
   entry = Entry { version: record.version, is_live: record.matches(field, value) }
   Update { value, show: record.show, entry }
+}
+
+// Says whether the update agrees with the record that was saved at its version.
+pub spec fn Update.is_true_to(self, history: History, field: Field) -> Bool {
+  history.says(@show, @entry.version, field, @value) == some(@entry.is_live)
 }
 
 // A live entry, as a lookup receives it.
@@ -63,6 +71,36 @@ pub fn Index.lists(self, value: Str, show: Str) -> Bool {
 pub fn Index.is_past(self, value: Str, show: Str, version: Version) -> Bool {
   (@entry(value, show) is some(entry) and entry.version >= version)
     or (@swept.get(show) is some(swept) and swept >= version)
+}
+
+// Says whether a sweep has repaired the show from this version or a newer one.
+pub spec fn Index.has_swept(self, show: Text, version: Version) -> Bool {
+  @swept.get(show) is some(swept) and swept >= version
+}
+
+// Says whether each entry agrees with the record of its version, and whether each show that was
+// swept has just that record's entries, apart from what newer edits have put there.
+pub spec fn Index.is_true_to(self, history: History) -> Bool {
+  every value: Text, show: Text {
+    match @entry(value, show) {
+      some(entry) => history.says(show, entry.version, @field, value) == some(entry.is_live)
+        and if @swept.get(show) is some(swept) {
+          entry.version > swept or (entry.version == swept and entry.is_live)
+        }
+      none => if @swept.get(show) is some(swept) {
+        history.says(show, swept, @field, value) == some(false)
+      }
+    }
+  }
+}
+
+// Says whether the index has forgotten none of the versions that an earlier one knew about.
+pub spec fn Index.follows(self, earlier: Index) -> Bool {
+  @field == earlier.field
+    and (every show, version in earlier.swept { @has_swept(show, version) })
+    and every value: Text, show: Text {
+      if earlier.entry(value, show) is some(entry) { @is_past(value, show, entry.version) }
+    }
 }
 
 pub fn Index.has_same_entries(self, other: Index) -> Bool { @entries == other.entries }
@@ -125,6 +163,13 @@ pub fn Index.apply(edit self, update: Update) -> ignorable Outcome {
 
   // The outcome says what happened to the live entry, since that's what gets printed.
   claim result == outcome_of(update, old self, self)
+
+  claim @follows(old self)
+  claim every history: History {
+    if (old self).is_true_to(history) and update.is_true_to(history, @field) {
+      @is_true_to(history)
+    }
+  }
 
   Update { value, show, entry } = update
   if @is_past(value, show, entry.version) {

@@ -1,11 +1,10 @@
 import ./helpers { east, harbor, version, west }
-import ./index { Entry }
 import ./messages { Message }
 
 fn cast(take names: List<Text>) -> Page { Page { performers: Set.of(names) } }
 
 fn update(name: Str, version: Version, is_live: Bool) -> Update {
-  Update { value: name, show: "Harbor", entry: Entry { version, is_live } }
+  Update.from_record(harbor(version, if is_live { [copy name] } else { [] }), :performer, name)
 }
 
 fn Region.reply(edit self, message: ToRegion) -> ignorable List<Message> {

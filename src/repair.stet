@@ -47,6 +47,11 @@ pub fn Index.repair(edit self, winners: Catalog) -> List<Repair> {
   }
 
   claim @field == old @field
+  claim @follows(old self)
+  claim every show, record in winners.records { @has_swept(show, record.version) }
+  claim every history: History {
+    if (old self).is_true_to(history) and history.has_all(winners) { @is_true_to(history) }
+  }
 
   // It reports exactly the entries that came or went, once each, with the winner's version.
   claim every repair in result { is_change(old self, self, winners, repair) }

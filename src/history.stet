@@ -1,0 +1,24 @@
+// Every edit that any region has ever saved. No node stores this: it's what the claims compare the
+// nodes and their messages with.
+import ./records { Catalog, Field, Record, Version }
+
+pub spec data History { edits: SpecMap<(Text, Version), Record> }
+
+pub spec fn History.get(self, show: Text, version: Version) -> Record? {
+  @edits.get((show, version))
+}
+
+// Says whether this very record was saved, with this page at this version.
+pub spec fn History.has(self, record: Record) -> Bool {
+  identical(@get(record.show, record.version), some(record))
+}
+
+pub spec fn History.has_all(self, catalog: Catalog) -> Bool {
+  every _, record in catalog.records { @has(record) }
+}
+
+// Whether that edit of the show had the value. It's none if there was no such edit.
+pub spec fn History.says(self, show: Text, version: Version, field: Field, value: Text) -> Bool? {
+  record = try @get(show, version)
+  record.matches(field, value)
+}
