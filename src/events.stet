@@ -1,6 +1,7 @@
 // What nodes tell the person who's watching them.
 import ./answer { Answer, Term }
 import ./audit { Audit }
+import ./history { History }
 import ./index { Repair, Update }
 import ./messages { NodeId }
 import ./records { Field, RegionId, Version }
@@ -15,6 +16,16 @@ pub type Event =
   | cleanup_ignored(Field, Update, kept: Version)
   | swept(Field, List<Repair>)
   | audited(Audit)
+
+// Says whether each record that a lookup judged a hit by was really saved.
+pub spec fn Event.is_true_to(self, history: History) -> Bool {
+  if self is :answered(_, answer) {
+    (every record in answer.shows { history.has(record) })
+      and every record in answer.strays { history.has(record) }
+  } else {
+    true
+  }
+}
 
 // Why a region sent an update.
 pub type Cause = new_edit | lost_write | lookup

@@ -1,4 +1,5 @@
 // The rules that an index's node follows. It applies updates, answers queries and runs sweeps.
+import ./history { History }
 import ./index { Hits, Index, Update }
 import ./messages { Outbox, ToIndex }
 import ./events { Cause, Event }
@@ -12,18 +13,38 @@ pub type IndexNode {
   sweeps_begun: Int = 0,
   sweep: Sweep? = none,
 }
+  claim every method { @index.follows(old @index) }
 
 pub fn IndexNode.new(field: Field, region_count: Size) -> IndexNode {
   IndexNode { index: Index(field), region_count }
 }
 
+// Says whether all that the node holds comes from edits that were saved.
+pub spec fn IndexNode.is_true_to(self, history: History) -> Bool {
+  @index.is_true_to(history) and if @sweep is some(sweep) { history.has_all(sweep.winners) }
+}
+
 // This replaces a sweep that's under way, which may have read past the latest edits.
 pub fn IndexNode.begin_sweep(edit self, edit out: Outbox) {
+  claim every history: History {
+    if (old self).is_true_to(history) and (old out).is_true_to(history) {
+      @is_true_to(history) and out.is_true_to(history)
+    }
+  }
+
   @reset_sweep()
   @retry(edit out)
 }
 
 pub fn IndexNode.receive(edit self, message: ToIndex, edit out: Outbox) {
+  claim every history: History {
+    if (old self).is_true_to(history)
+        and (old out).is_true_to(history)
+        and message.is_true_to(history, @index.field) {
+      @is_true_to(history) and out.is_true_to(history)
+    }
+  }
+
   match message {
     :update(cause, updates) => for update in updates { @apply(update, cause, edit out) }
     :query(from, lookup, value) => out.to_region(from, :hits(lookup, Hits(@index.hits(value))))
@@ -40,11 +61,19 @@ pub fn IndexNode.receive(edit self, message: ToIndex, edit out: Outbox) {
 
 // Sends again whatever hasn't been answered.
 pub fn IndexNode.retry(self, edit out: Outbox) {
+  claim every history: History {
+    if (old out).is_true_to(history) { out.is_true_to(history) }
+  }
+
   if @sweep is some(sweep) { sweep.ask_all(edit out) }
 }
 
 // Forgets what isn't on disk, so that a sweep starts over once the node is back.
 pub fn IndexNode.crash(edit self) {
+  claim every history: History {
+    if (old self).is_true_to(history) { @is_true_to(history) }
+  }
+
   if @sweep is not none { @reset_sweep() }
 }
 

@@ -8,6 +8,10 @@ const max_retries = 20
 type Lookup { term: Term, hits: Hits? = none, retries: Int = 0 }
 
 pub fn Region.look_up(edit self, term: Term, edit out: Outbox) {
+  claim every history: History {
+    if (old self).is_true_to(history, old out) { @is_true_to(history, out) }
+  }
+
   @lookups_begun += 1
   @lookups[@lookups_begun] = Lookup { term }
   @advance(@lookups_begun, edit out)
@@ -23,11 +27,21 @@ fn Region.receive_hits(edit self, id: LookupId, hits: Hits, edit out: Outbox) {
 }
 
 fn Region.receive_fetched(edit self, id: LookupId, records: [Record], edit out: Outbox) {
+  claim every history: History {
+    if (old self).is_true_to(history, old out) and every record in records { history.has(record) } {
+      @is_true_to(history, out)
+    }
+  }
+
   for record in records { @store(record, edit out) }
   if @lookups.get(id)?.hits is some(hits) and @doubtful(hits).is_empty() { @finish(id, edit out) }
 }
 
 fn Region.retry_lookups(edit self, edit out: Outbox) {
+  claim every history: History {
+    if (old self).is_true_to(history, old out) { @is_true_to(history, out) }
+  }
+
   for id in @lookups.keys() {
     if @lookups[id].retries == max_retries {
       @finish(id, edit out)
@@ -40,6 +54,10 @@ fn Region.retry_lookups(edit self, edit out: Outbox) {
 
 // Asks for whatever the lookup still lacks, or finishes it if that's nothing.
 fn Region.advance(edit self, id: LookupId, edit out: Outbox) {
+  claim every history: History {
+    if (old self).is_true_to(history, old out) { @is_true_to(history, out) }
+  }
+
   Lookup { term, hits, .. } = @lookups[id]
   some(received) = hits else {
     out.to_index(term.field, :query(@id, id, term.value))
@@ -61,6 +79,10 @@ fn Region.doubtful(self, hits: Hits) -> List<Hit> {
 }
 
 fn Region.finish(edit self, id: LookupId, edit out: Outbox) {
+  claim every history: History {
+    if (old self).is_true_to(history, old out) { @is_true_to(history, out) }
+  }
+
   Lookup { term, hits, .. } = @lookups.swap_remove(id) else panic("a lookup only finishes once")
   some(received) = hits else {
     out.events.push(:lookup_failed(@id, term, :no_answer))

@@ -1,5 +1,6 @@
 // What nodes send each other. Any message may be lost, repeated, delayed or overtaken.
 import ./events { Cause, Event }
+import ./history { History }
 import ./index { Hits, Update }
 import ./records { Catalog, Field, Record, RegionId, Version }
 
@@ -51,9 +52,38 @@ pub fn Message.recipient(self) -> NodeId {
   }
 }
 
+// Says whether each record in the message was really saved, and each update agrees with one.
+pub spec fn Message.is_true_to(self, history: History) -> Bool {
+  match self {
+    :to_region(_, content) => content.is_true_to(history)
+    :to_index(field, content) => content.is_true_to(history, field)
+  }
+}
+
+pub spec fn ToRegion.is_true_to(self, history: History) -> Bool {
+  match self {
+    :replicate(_, record) => history.has(record)
+    :fetched(_, records) => every record in records { history.has(record) }
+    :stored(_, _, _) | :hits(_, _) | :fetch(_, _, _) | :scan(_) => true
+  }
+}
+
+pub spec fn ToIndex.is_true_to(self, history: History, field: Field) -> Bool {
+  match self {
+    :update(_, updates) => every update in updates { update.is_true_to(history, field) }
+    :batch(batch) => every record in batch.records { history.has(record) }
+    :query(_, _, _) => true
+  }
+}
+
 // What a node has to send and report after one step. It saves its data first, so a crash can lose
 // the messages and leave the data changed.
 pub data Outbox { messages: List<Message> = [], events: List<Event> = [] }
+
+pub spec fn Outbox.is_true_to(self, history: History) -> Bool {
+  (every message in @messages { message.is_true_to(history) })
+    and every event in @events { event.is_true_to(history) }
+}
 
 pub fn Outbox.to_region(edit self, id: RegionId, take message: ToRegion) {
   @messages.push(:to_region(id, message))

@@ -2,6 +2,7 @@
 // indexes. Records are sent until they arrive, but an index update is sent only once.
 import ./answer { Term }
 import ./events { Cause }
+import ./history { History }
 import ./index { Hit, Hits, Update }
 import ./messages { Batch, LookupId, Outbox, Scan, ToRegion, batch_size }
 import ./records { Catalog, Field, Page, Record, RegionId, Version }
@@ -10,19 +11,36 @@ part lookups
 
 // All but `lookups` is on disk, and survives a crash.
 pub type Region {
-  id: RegionId,
-  region_count: Size,
+  pub readonly id: RegionId,
+  pub readonly region_count: Size,
   pub readonly catalog: Catalog = Catalog(),
   // The shows edited here that another region hasn't confirmed, for each region that has any.
   unconfirmed: Map<RegionId, Set<Text>> = Map(),
   lookups_begun: Int = 0,
   lookups: Map<LookupId, Lookup> = Map(),
 }
+  claim every method {
+    @id == old @id and @region_count == old @region_count and @catalog.extends(old @catalog)
+  }
 
 pub fn Region.new(id: RegionId, region_count: Size) -> Region { Region { id, region_count } }
 
+// Says whether all that the region holds, sends and answers comes from edits that were saved.
+pub spec fn Region.is_true_to(self, history: History, out: Outbox) -> Bool {
+  history.has_all(@catalog) and out.is_true_to(history)
+}
+
 // Replaces a show's page, and returns the version of this edit.
 pub fn Region.write(edit self, show: Str, take page: Page, edit out: Outbox) -> ignorable Version {
+  claim result.author == @id and not (old @catalog).has_reached(show, result)
+  claim identical(@catalog.get(show), some(Record { show, version: result, page: old page }))
+  claim every history: History {
+    if (old self).is_true_to(history, old out)
+        and history.has(Record { show, version: result, page: old page }) {
+      @is_true_to(history, out)
+    }
+  }
+
   record = Record { show, version: @catalog.next_version(show, @id), page }
   for field in Field.all {
     var updates = record.values(field).map(value => Update.from_record(record, field, value))
@@ -41,6 +59,12 @@ pub fn Region.write(edit self, show: Str, take page: Page, edit out: Outbox) -> 
 }
 
 pub fn Region.receive(edit self, message: ToRegion, edit out: Outbox) {
+  claim every history: History {
+    if (old self).is_true_to(history, old out) and message.is_true_to(history) {
+      @is_true_to(history, out)
+    }
+  }
+
   match message {
     :replicate(from, record) => {
       @store(record, edit out)
@@ -60,6 +84,10 @@ pub fn Region.receive(edit self, message: ToRegion, edit out: Outbox) {
 
 // Sends again whatever hasn't been answered.
 pub fn Region.retry(edit self, edit out: Outbox) {
+  claim every history: History {
+    if (old self).is_true_to(history, old out) { @is_true_to(history, out) }
+  }
+
   for peer, shows in @unconfirmed {
     for at in 0..min(shows.size, batch_size) {
       out.to_region(peer, :replicate(@id, @saved(shows.key_at(at))))
@@ -71,6 +99,10 @@ pub fn Region.retry(edit self, edit out: Outbox) {
 
 // Forgets what isn't on disk.
 pub fn Region.crash(edit self, edit out: Outbox) {
+  claim every history: History {
+    if (old self).is_true_to(history, old out) { @is_true_to(history, out) }
+  }
+
   for _, lookup in @lookups { out.events.push(:lookup_failed(@id, lookup.term, :crashed)) }
   @lookups.clear()
 }
@@ -108,6 +140,10 @@ fn Region.read_batch(self, scan: Scan) -> Batch {
 // Keeps another region's record if it wins. Its author may never have seen the write that it beats,
 // so each region clears the entries of its own losing writes.
 fn Region.store(edit self, record: Record, edit out: Outbox) {
+  claim every history: History {
+    if (old self).is_true_to(history, old out) and history.has(record) { @is_true_to(history, out) }
+  }
+
   if @catalog.has_reached(record.show, record.version) { return }
   if @catalog.get(record.show) is some(loser) and loser.version.author == @id {
     for field in Field.all {
@@ -120,6 +156,12 @@ fn Region.store(edit self, record: Record, edit out: Outbox) {
 
 // The cleanups for the values that only the loser has. They carry the winner's version.
 fn cleanups(loser: Record, winner: Record, field: Field) -> List<Update> {
+  claim every history: History {
+    if history.has(winner) {
+      every update in result { update.is_true_to(history, field) }
+    }
+  }
+
   dropped = loser.values(field).difference(winner.values(field))
   dropped.map(value => Update.from_record(winner, field, value))
 }
