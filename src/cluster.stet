@@ -2,11 +2,10 @@
 import ./answer { Term }
 import ./audit
 import ./events { Event }
-import ./index_node { IndexNode }
 import ./messages { Message, NodeId, Outbox }
 import ./network { Blockage, Faults, Network }
+import ./nodes { Nodes }
 import ./records { Field, Page, RegionId }
-import ./region { Region }
 
 // How many ticks pass before a node sends again what hasn't been answered.
 const retry_interval = 10
@@ -33,19 +32,14 @@ pub type Command =
 pub data Happening { tick: Int, event: Event }
 
 pub type Cluster {
-  pub readonly regions: List<Region>,
-  pub readonly index_nodes: List<IndexNode>,  // In the order of Field.
+  pub readonly nodes: Nodes,
   network: Network,
   down: Set<NodeId> = Set(),
   log: List<Happening> = [],
 }
 
 pub fn Cluster.new(region_count: Size, seed: Int) -> Cluster {
-  Cluster {
-    regions: List.filled_by(region_count, id => Region(id, region_count)),
-    index_nodes: Field.all.map(field => IndexNode(field, region_count)),
-    network: Network(seed),
-  }
+  Cluster { nodes: Nodes(region_count), network: Network(seed) }
 }
 
 pub fn Cluster.now(self) -> Int { @network.now }
@@ -75,23 +69,20 @@ pub fn Cluster.run(edit self, command: Command) -> ignorable List<Happening> {
 fn Cluster.write(edit self, write: Write) {
   node = NodeId.region(write.region)
   if @refuses(node) { return }
-  var out = Outbox {}
-  version = @regions[write.region].write(write.show, write.page, edit out)
+  (version, out) = @nodes.write(write.region, write.show, write.page)
   @report(:saved(write.show, version))
   if write.crashes { @crash(node) } else { @post(node, out) }
 }
 
 fn Cluster.look_up(edit self, id: RegionId, term: Term) {
   if @refuses(:region(id)) { return }
-  var out = Outbox {}
-  @regions[id].look_up(term, edit out)
+  out = @nodes.look_up(id, term)
   @post(:region(id), out)
 }
 
 fn Cluster.begin_sweep(edit self, field: Field) {
   if @refuses(:index(field)) { return }
-  var out = Outbox {}
-  @index_nodes[Int(field)].begin_sweep(edit out)
+  out = @nodes.begin_sweep(field)
   @post(:index(field), out)
 }
 
@@ -104,12 +95,7 @@ fn Cluster.refuses(edit self, node: NodeId) -> Bool {
 fn Cluster.crash(edit self, node: NodeId) {
   if not @down.add(node) { return }
   @report(:crashed(node))
-  var out = Outbox {}
-  match node {
-    :region(id) => @regions[id].crash(edit out)
-    :index(field) => @index_nodes[Int(field)].crash()
-  }
-
+  out = @nodes.crash(node)
   @post(node, out)
 }
 
@@ -121,45 +107,31 @@ fn Cluster.settle(edit self) {
 }
 
 fn Cluster.check(edit self) {
-  catalogs = @regions.map(region => copy region.catalog)
-  indexes = @index_nodes.map(node => copy node.index)
+  catalogs = @nodes.regions.map(region => copy region.catalog)
+  indexes = @nodes.index_nodes.map(node => copy node.index)
   @report(:audited(audit.compare(catalogs, indexes)))
 }
 
-pub fn Cluster.is_idle(self) -> Bool {
-  @network.is_quiet()
-    and @regions.all(region => region.is_idle())
-    and @index_nodes.all(node => node.is_idle())
-}
+pub fn Cluster.is_idle(self) -> Bool { @network.is_quiet() and @nodes.is_idle() }
 
 fn Cluster.tick(edit self) {
   @network.tick()
   while @network.next_arrival() is some(message) { @deliver(message) }
   if @network.now % retry_interval == 0 {
-    for id in 0..@regions.size { @retry(:region(id)) }
+    for id in 0..@nodes.regions.size { @retry(:region(id)) }
     for field in Field.all { @retry(:index(field)) }
   }
 }
 
 fn Cluster.deliver(edit self, message: Message) {
   if @down.has(message.recipient()) { return }
-  var out = Outbox {}
-  match message {
-    :to_region(id, content) => @regions[id].receive(content, edit out)
-    :to_index(field, content) => @index_nodes[Int(field)].receive(content, edit out)
-  }
-
+  out = @nodes.receive(message)
   @post(message.recipient(), out)
 }
 
 fn Cluster.retry(edit self, node: NodeId) {
   if @down.has(node) { return }
-  var out = Outbox {}
-  match node {
-    :region(id) => @regions[id].retry(edit out)
-    :index(field) => @index_nodes[Int(field)].retry(edit out)
-  }
-
+  out = @nodes.retry(node)
   @post(node, out)
 }
 

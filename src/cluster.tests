@@ -14,7 +14,7 @@ fn Cluster.play(edit self, commands: [Command]) -> ignorable List<Event> {
   events
 }
 
-fn Cluster.lists(self, name: Str) -> Bool { @index_nodes[0].index.lists(name, "Harbor") }
+fn Cluster.lists(self, name: Str) -> Bool { @nodes.index_nodes[0].index.lists(name, "Harbor") }
 
 fn look_up(region: RegionId, name: Str) -> Command {
   :look_up(region, Term { field: :performer, value: name })

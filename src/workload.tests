@@ -93,7 +93,7 @@ fn Watcher.check_event(edit self, command: Command, event: Event) {
 fn Watcher.check_entries(edit self) {
   var listed = Map<Place, Stamp>()
   for (field, value) in terms() {
-    for hit in @cluster.index_nodes[Int(field)].index.hits(value) {
+    for hit in @cluster.nodes.index_nodes[Int(field)].index.hits(value) {
       listed[(field, value, hit.show)] = (hit.version.edits, Int(hit.version.author))
     }
   }
@@ -119,7 +119,7 @@ fn Watcher.check_entries(edit self) {
 
 // Each show that hasn't been edited since the sweep was asked for has just its winner's entries.
 fn Watcher.check_swept(self, field: Field) {
-  index = @cluster.index_nodes[Int(field)].index
+  index = @cluster.nodes.index_nodes[Int(field)].index
   later = @edits[@edits_before_sweep[Int(field)]..]
   for show, winner in @winners() {
     if later.any(saved => saved.show == show) { continue }
@@ -139,7 +139,7 @@ fn Watcher.check_end(edit self) {
   expect @cluster.run(:check) is [Happening { event: :audited(audit), .. }]
     and audit.lagging.is_empty()
     and audit.verdicts.all(verdict => verdict.1 == :exact)
-  for id, region in copy @cluster.regions {
+  for id, region in copy @cluster.nodes.regions {
     held = region.catalog.records.map(
       (show, record) => (
         copy show,
