@@ -31,13 +31,36 @@ pub type Network {
   held: List<Packet> = [],
 }
 
-pub fn Network.new(seed: Int) -> Network { Network { rng: random.new(seed) } }
+pub fn Network.new(seed: Int) -> Network {
+  claim every message: Message { not result.carries(message) }
+
+  Network { rng: random.new(seed) }
+}
+
+// Says whether the message is on its way, or waiting in a held link. Whatever else the network does
+// to messages, it never makes one up or alters one, and that's all that the nodes count on.
+pub spec fn Network.carries(self, message: Message) -> Bool {
+  (any packet in @in_flight.items() { identical(packet.message, message) })
+    or any packet in @held { identical(packet.message, message) }
+}
+
+pub spec fn Network.carries_no_more_than(self, earlier: Network) -> Bool {
+  every message: Message {
+    if @carries(message) { earlier.carries(message) }
+  }
+}
 
 pub fn Network.tick(edit self) { @now += 1 }
 
 pub fn Network.is_quiet(self) -> Bool { @in_flight.is_empty() and @held.is_empty() }
 
 pub fn Network.send(edit self, from: NodeId, take message: Message) {
+  claim every carried: Message {
+    if @carries(carried) {
+      (old self).carries(carried) or identical(carried, old message)
+    }
+  }
+
   if @happens(@faults.loss) { return }
   if @happens(@faults.repeats) { @launch(from, message) }
   @launch(from, message)
@@ -45,6 +68,9 @@ pub fn Network.send(edit self, from: NodeId, take message: Message) {
 
 // Removes and returns the next message that has arrived by now.
 pub fn Network.next_arrival(edit self) -> Message? {
+  claim if result is some(message) { (old self).carries(message) }
+  claim @carries_no_more_than(old self)
+
   while @in_flight.peek() is some(first) and first.due <= @now {
     arrived = try @in_flight.pop(is_earlier)
     if @pass_link(arrived) is some(packet) { return packet.message }
@@ -60,12 +86,16 @@ pub fn Network.block(edit self, from: NodeId, to: NodeId, blockage: Blockage) {
 
 // Opens both directions of a link.
 pub fn Network.heal(edit self, a: NodeId, b: NodeId) {
+  claim @carries_no_more_than(old self)
+
   @blocked.swap_remove((a, b))
   @blocked.swap_remove((b, a))
   @release()
 }
 
 pub fn Network.heal_all(edit self) {
+  claim @carries_no_more_than(old self)
+
   @blocked.clear()
   @release()
 }
@@ -73,6 +103,12 @@ pub fn Network.heal_all(edit self) {
 fn Network.happens(edit self, chance: Percent) -> Bool { @rng.below(100) < chance }
 
 fn Network.launch(edit self, from: NodeId, take message: Message) {
+  claim every carried: Message {
+    if @carries(carried) {
+      (old self).carries(carried) or identical(carried, old message)
+    }
+  }
+
   @packet_count += 1
   due = @now + 1 + @rng.below(@faults.max_delay)
   if @pass_link(Packet { due, number: @packet_count, from, message }) is some(packet) {
@@ -89,5 +125,7 @@ fn Network.pass_link(edit self, take packet: Packet) -> Packet? {
 
 // Sends the held packets afresh, so those whose links are still held come back.
 fn Network.release(edit self) {
+  claim @carries_no_more_than(old self)
+
   for packet in replace(edit @held, []) { @launch(packet.from, packet.message) }
 }
