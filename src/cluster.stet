@@ -37,6 +37,11 @@ pub type Cluster {
   down: Set<NodeId> = Set(),
   log: List<Happening> = [],
 }
+  claim every message: Message {
+    if @network.carries(message) { @nodes.is_sound(message) }
+  }
+  claim every happening in @log { happening.event.is_true_to(@nodes.history) }
+  claim every method { @nodes.follows(old @nodes) }
 
 pub fn Cluster.new(region_count: Size, seed: Int) -> Cluster {
   Cluster { nodes: Nodes(region_count), network: Network(seed) }
@@ -46,6 +51,9 @@ pub fn Cluster.now(self) -> Int { @network.now }
 
 // Returns what happened meanwhile.
 pub fn Cluster.run(edit self, command: Command) -> ignorable List<Happening> {
+  // A lookup judges its hits by records that were really saved.
+  claim every happening in result { happening.event.is_true_to(@nodes.history) }
+
   match command {
     :write(write) => @write(write)
     :look_up(id, term) => @look_up(id, term)
@@ -124,6 +132,8 @@ fn Cluster.tick(edit self) {
 }
 
 fn Cluster.deliver(edit self, message: Message) {
+  proved require @nodes.is_sound(message)
+
   if @down.has(message.recipient()) { return }
   out = @nodes.receive(message)
   @post(message.recipient(), out)
@@ -136,10 +146,14 @@ fn Cluster.retry(edit self, node: NodeId) {
 }
 
 fn Cluster.post(edit self, from: NodeId, take out: Outbox) {
+  proved require @nodes.may_post(out)
+
   for message in take out.messages { @network.send(from, message) }
   for event in take out.events { @report(event) }
 }
 
 fn Cluster.report(edit self, take event: Event) {
+  proved require event.is_true_to(@nodes.history)
+
   @log.push(Happening { tick: @network.now, event })
 }

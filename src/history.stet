@@ -4,6 +4,8 @@ import ./records { Catalog, Field, Record, Version }
 
 pub spec data History { edits: SpecMap<(Text, Version), Record> }
 
+pub spec fn History.new() -> History { History { edits: SpecMap<(Text, Version), Record>() } }
+
 pub spec fn History.get(self, show: Text, version: Version) -> Record? {
   @edits.get((show, version))
 }
@@ -21,4 +23,15 @@ pub spec fn History.has_all(self, catalog: Catalog) -> Bool {
 pub spec fn History.says(self, show: Text, version: Version, field: Field, value: Text) -> Bool? {
   record = try @get(show, version)
   record.matches(field, value)
+}
+
+pub spec fn History.with_edit(self, record: Record) -> History {
+  History { edits: @edits.with_entry((record.show, record.version), record) }
+}
+
+// Says whether each edit of an earlier history is still there, with the same page.
+pub spec fn History.extends(self, earlier: History) -> Bool {
+  every show: Text, version: Version {
+    if earlier.get(show, version) is some(record) { identical(@get(show, version), some(record)) }
+  }
 }
