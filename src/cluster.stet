@@ -54,6 +54,9 @@ pub fn Cluster.run(edit self, command: Command) -> ignorable List<Happening> {
   // A lookup judges its hits by records that were really saved.
   claim every happening in result { happening.event.is_true_to(@nodes.history) }
 
+  // Once things have settled, every region has the winning record of every show.
+  claim if command is :settle { @nodes.regions_have_winners() }
+
   match command {
     :write(write) => @write(write)
     :look_up(id, term) => @look_up(id, term)

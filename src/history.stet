@@ -19,6 +19,21 @@ pub spec fn History.has_all(self, catalog: Catalog) -> Bool {
   every _, record in catalog.records { @has(record) }
 }
 
+// Says whether the record was saved, and no edit of its show beats it.
+pub spec fn History.is_winner(self, record: Record) -> Bool {
+  @has(record) and every version: Version {
+    @get(record.show, version) is none or version <= record.version
+  }
+}
+
+// Says whether the catalog has the winner of each show that was ever edited, and nothing else.
+pub spec fn History.has_winners_in(self, catalog: Catalog) -> Bool {
+  (every _, record in catalog.records { @is_winner(record) })
+    and every show: Text, version: Version {
+      @get(show, version) is none or catalog.records.has(show)
+    }
+}
+
 // Whether that edit of the show had the value. It's none if there was no such edit.
 pub spec fn History.says(self, show: Text, version: Version, field: Field, value: Text) -> Bool? {
   record = try @get(show, version)

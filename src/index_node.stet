@@ -26,6 +26,7 @@ pub spec fn IndexNode.is_true_to(self, history: History) -> Bool {
 
 // This replaces a sweep that's under way, which may have read past the latest edits.
 pub fn IndexNode.begin_sweep(edit self, edit out: Outbox) {
+  claim if (old out).has_no_promise() { out.has_no_promise() }
   claim every history: History {
     if (old self).is_true_to(history) and (old out).is_true_to(history) {
       @is_true_to(history) and out.is_true_to(history)
@@ -37,6 +38,7 @@ pub fn IndexNode.begin_sweep(edit self, edit out: Outbox) {
 }
 
 pub fn IndexNode.receive(edit self, message: ToIndex, edit out: Outbox) {
+  claim if (old out).has_no_promise() { out.has_no_promise() }
   claim every history: History {
     if (old self).is_true_to(history)
         and (old out).is_true_to(history)
@@ -61,6 +63,7 @@ pub fn IndexNode.receive(edit self, message: ToIndex, edit out: Outbox) {
 
 // Sends again whatever hasn't been answered.
 pub fn IndexNode.retry(self, edit out: Outbox) {
+  claim if (old out).has_no_promise() { out.has_no_promise() }
   claim every history: History {
     if (old out).is_true_to(history) { out.is_true_to(history) }
   }

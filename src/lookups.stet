@@ -8,6 +8,7 @@ const max_retries = 20
 type Lookup { term: Term, hits: Hits? = none, retries: Int = 0 }
 
 pub fn Region.look_up(edit self, term: Term, edit out: Outbox) {
+  claim if (old out).has_no_promise() { out.has_no_promise() }
   claim every history: History {
     if (old self).is_true_to(history, old out) { @is_true_to(history, out) }
   }
@@ -27,6 +28,7 @@ fn Region.receive_hits(edit self, id: LookupId, hits: Hits, edit out: Outbox) {
 }
 
 fn Region.receive_fetched(edit self, id: LookupId, records: [Record], edit out: Outbox) {
+  claim if (old out).has_no_promise() { out.has_no_promise() }
   claim every history: History {
     if (old self).is_true_to(history, old out) and every record in records { history.has(record) } {
       @is_true_to(history, out)
@@ -38,6 +40,7 @@ fn Region.receive_fetched(edit self, id: LookupId, records: [Record], edit out: 
 }
 
 fn Region.retry_lookups(edit self, edit out: Outbox) {
+  claim if (old out).has_no_promise() { out.has_no_promise() }
   claim every history: History {
     if (old self).is_true_to(history, old out) { @is_true_to(history, out) }
   }
@@ -54,6 +57,7 @@ fn Region.retry_lookups(edit self, edit out: Outbox) {
 
 // Asks for whatever the lookup still lacks, or finishes it if that's nothing.
 fn Region.advance(edit self, id: LookupId, edit out: Outbox) {
+  claim if (old out).has_no_promise() { out.has_no_promise() }
   claim every history: History {
     if (old self).is_true_to(history, old out) { @is_true_to(history, out) }
   }
@@ -79,6 +83,7 @@ fn Region.doubtful(self, hits: Hits) -> List<Hit> {
 }
 
 fn Region.finish(edit self, id: LookupId, edit out: Outbox) {
+  claim if (old out).has_no_promise() { out.has_no_promise() }
   claim every history: History {
     if (old self).is_true_to(history, old out) { @is_true_to(history, out) }
   }

@@ -76,6 +76,9 @@ pub spec fn ToIndex.is_true_to(self, history: History, field: Field) -> Bool {
   }
 }
 
+// Says whether the message tells how far its sender has got, which its recipient then relies on.
+pub spec fn Message.is_promise(self) -> Bool { self is :to_region(_, :stored(_, _, _)) }
+
 // What a node has to send and report after one step. It saves its data first, so a crash can lose
 // the messages and leave the data changed.
 pub data Outbox { messages: List<Message> = [], events: List<Event> = [] }
@@ -83,6 +86,10 @@ pub data Outbox { messages: List<Message> = [], events: List<Event> = [] }
 pub spec fn Outbox.is_true_to(self, history: History) -> Bool {
   (every message in @messages { message.is_true_to(history) })
     and every event in @events { event.is_true_to(history) }
+}
+
+pub spec fn Outbox.has_no_promise(self) -> Bool {
+  every message in @messages { not message.is_promise() }
 }
 
 pub fn Outbox.to_region(edit self, id: RegionId, take message: ToRegion) {

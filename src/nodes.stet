@@ -30,6 +30,15 @@ pub type Nodes {
     }
   }
 
+  // An edit's author goes on sending it to each region that lacks it.
+  claim every show: Text, version: Version {
+    if @history.get(show, version) is not none and version.author < @regions.size {
+      every id, region in @regions {
+        region.catalog.has_reached(show, version) or @regions[version.author].owes(id, show)
+      }
+    }
+  }
+
   // No step undoes another, and a message stays safe to deliver however long it takes.
   claim every method { @follows(old self) }
   claim every method {
@@ -40,18 +49,34 @@ pub type Nodes {
 
 // Says whether these nodes could have come from earlier ones, having forgotten no version.
 pub spec fn Nodes.follows(self, earlier: Nodes) -> Bool {
+  opaque
   @history.extends(earlier.history)
     and @regions.size == earlier.regions.size
     and (every id, region in @regions { region.catalog.extends(earlier.regions[id].catalog) })
     and every at, node in @index_nodes { node.index.follows(earlier.index_nodes[at].index) }
 }
 
+proof fn follows_is_transitive(first: Nodes, second: Nodes, third: Nodes) {
+  about second.follows(first), third.follows(second)
+  claim if second.follows(first) and third.follows(second) { third.follows(first) }
+}
+
 // Says whether all that the message tells its recipient is true.
-pub spec fn Nodes.is_sound(self, message: Message) -> Bool { message.is_true_to(@history) }
+pub spec fn Nodes.is_sound(self, message: Message) -> Bool {
+  message.is_true_to(@history) and match message {
+    :to_region(_, :stored(from, show, version)) =>
+      from < @regions.size and @regions[from].catalog.has_reached(show, version)
+    else => true
+  }
+}
 
 pub spec fn Nodes.may_post(self, out: Outbox) -> Bool {
   (every message in out.messages { @is_sound(message) })
     and every event in out.events { event.is_true_to(@history) }
+}
+
+pub spec fn Nodes.regions_have_winners(self) -> Bool {
+  every region in @regions { @history.has_winners_in(region.catalog) }
 }
 
 pub fn Nodes.new(region_count: Size) -> Nodes {
@@ -127,5 +152,7 @@ pub fn Nodes.crash(edit self, node: NodeId) -> Outbox {
 }
 
 pub fn Nodes.is_idle(self) -> Bool {
+  claim if result { @regions_have_winners() }
+
   @regions.all(region => region.is_idle()) and @index_nodes.all(node => node.is_idle())
 }

@@ -4,7 +4,7 @@ import ./answer { Term }
 import ./events { Cause }
 import ./history { History }
 import ./index { Hit, Hits, Update }
-import ./messages { Batch, LookupId, Outbox, Scan, ToRegion, batch_size }
+import ./messages { Batch, LookupId, Message, Outbox, Scan, ToRegion, batch_size }
 import ./records { Catalog, Field, Page, Record, RegionId, Version }
 
 part lookups
@@ -30,6 +30,18 @@ pub spec fn Region.is_true_to(self, history: History, out: Outbox) -> Bool {
   history.has_all(@catalog) and out.is_true_to(history)
 }
 
+// Says whether the region will go on sending its record of the show to the peer.
+pub spec fn Region.owes(self, peer: RegionId, show: Text) -> Bool {
+  @unconfirmed.get(peer) is some(shows) and shows.has(show)
+}
+
+// Says whether this is a promise that the region can truly make.
+pub spec fn Region.can_promise(self, sent: Message) -> Bool {
+  sent is :to_region(_, :stored(from, show, version))
+    and from == @id
+    and @catalog.has_reached(show, version)
+}
+
 // Replaces a show's page, and returns the version of this edit.
 pub fn Region.write(edit self, show: Str, take page: Page, edit out: Outbox) -> ignorable Version {
   claim result.author == @id and not (old @catalog).has_reached(show, result)
@@ -40,6 +52,14 @@ pub fn Region.write(edit self, show: Str, take page: Page, edit out: Outbox) -> 
       @is_true_to(history, out)
     }
   }
+
+  // It owes this edit to each other region, along with all that it owed before.
+  claim every peer in 0..@region_count { peer == @id or @owes(peer, show) }
+  claim every peer: RegionId, other: Text {
+    if (old self).owes(peer, other) { @owes(peer, other) }
+  }
+
+  claim if (old out).has_no_promise() { out.has_no_promise() }
 
   record = Record { show, version: @catalog.next_version(show, @id), page }
   for field in Field.all {
@@ -65,6 +85,21 @@ pub fn Region.receive(edit self, message: ToRegion, edit out: Outbox) {
     }
   }
 
+  // It only stops sending a record once the peer has confirmed that version or a newer one.
+  claim every peer: RegionId, show: Text {
+    if (old self).owes(peer, show) and not @owes(peer, show) {
+      message is :stored(from, confirmed, version)
+        and from == peer
+        and confirmed == show
+        and @catalog.get(show) is some(held)
+        and version >= held.version
+    }
+  }
+
+  claim if (old out).has_no_promise() {
+    every sent in out.messages { not sent.is_promise() or @can_promise(sent) }
+  }
+
   match message {
     :replicate(from, record) => {
       @store(record, edit out)
@@ -84,6 +119,7 @@ pub fn Region.receive(edit self, message: ToRegion, edit out: Outbox) {
 
 // Sends again whatever hasn't been answered.
 pub fn Region.retry(edit self, edit out: Outbox) {
+  claim if (old out).has_no_promise() { out.has_no_promise() }
   claim every history: History {
     if (old self).is_true_to(history, old out) { @is_true_to(history, out) }
   }
@@ -99,6 +135,7 @@ pub fn Region.retry(edit self, edit out: Outbox) {
 
 // Forgets what isn't on disk.
 pub fn Region.crash(edit self, edit out: Outbox) {
+  claim if (old out).has_no_promise() { out.has_no_promise() }
   claim every history: History {
     if (old self).is_true_to(history, old out) { @is_true_to(history, out) }
   }
@@ -107,7 +144,13 @@ pub fn Region.crash(edit self, edit out: Outbox) {
   @lookups.clear()
 }
 
-pub fn Region.is_idle(self) -> Bool { not @has_lookups() and @unconfirmed.is_empty() }
+pub fn Region.is_idle(self) -> Bool {
+  claim if result {
+    every peer: RegionId, show: Text { not @owes(peer, show) }
+  }
+
+  not @has_lookups() and @unconfirmed.is_empty()
+}
 
 fn Region.confirm(edit self, peer: RegionId, show: Str) {
   edit shows = @unconfirmed.get(peer) else return
@@ -140,6 +183,7 @@ fn Region.read_batch(self, scan: Scan) -> Batch {
 // Keeps another region's record if it wins. Its author may never have seen the write that it beats,
 // so each region clears the entries of its own losing writes.
 fn Region.store(edit self, record: Record, edit out: Outbox) {
+  claim if (old out).has_no_promise() { out.has_no_promise() }
   claim every history: History {
     if (old self).is_true_to(history, old out) and history.has(record) { @is_true_to(history, out) }
   }
