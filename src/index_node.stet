@@ -1,19 +1,22 @@
 // The rules that an index's node follows. It applies updates, answers queries and runs sweeps.
 import ./history { History }
 import ./index { Hits, Index, Update }
-import ./messages { Outbox, ToIndex }
+import ./messages { Message, Outbox, ToIndex }
 import ./events { Cause, Event }
-import ./records { Field }
+import ./records { Catalog, Field, RegionId }
 import ./sweep { Sweep }
 
 // What a sweep has gathered is only in memory. The rest is on disk, and survives a crash.
 pub type IndexNode {
   pub readonly index: Index,
-  region_count: Size,
-  sweeps_begun: Int = 0,
+  pub readonly region_count: Size,
+  pub readonly sweeps_begun: Int = 0,
   sweep: Sweep? = none,
 }
-  claim every method { @index.follows(old @index) }
+  claim if @sweep is some(sweep) { sweep.id == @sweeps_begun and sweep.field == @index.field }
+  claim every method {
+    @index.follows(old @index) and @region_count == old @region_count
+  }
 
 pub fn IndexNode.new(field: Field, region_count: Size) -> IndexNode {
   IndexNode { index: Index(field), region_count }
@@ -24,9 +27,34 @@ pub spec fn IndexNode.is_true_to(self, history: History) -> Bool {
   @index.is_true_to(history) and if @sweep is some(sweep) { history.has_all(sweep.winners) }
 }
 
+// Says whether the latest sweep has passed over nothing in this catalog of a region's. Once that
+// sweep has finished, it means that each of those shows was repaired from a record as new.
+pub spec fn IndexNode.has_kept_up_with(self, region: RegionId, catalog: Catalog) -> Bool {
+  match @sweep {
+    some(sweep) => sweep.has_kept_up_with(region, catalog)
+    none => every show, record in catalog.records { @index.has_swept(show, record.version) }
+  }
+}
+
+// Says whether a sweep has just begun, with an id that no earlier one had.
+pub spec fn IndexNode.has_restarted(self, before: IndexNode) -> Bool {
+  @sweeps_begun > before.sweeps_begun and every region in 0..@region_count {
+    every catalog: Catalog { @has_kept_up_with(region, catalog) }
+  }
+}
+
+// The only promise that an index's node makes is that its latest sweep has begun.
+pub spec fn IndexNode.can_promise(self, sent: Message) -> Bool {
+  sent is :to_region(_, :scan(scan)) and scan.field == @index.field and scan.sweep == @sweeps_begun
+}
+
 // This replaces a sweep that's under way, which may have read past the latest edits.
 pub fn IndexNode.begin_sweep(edit self, edit out: Outbox) {
-  claim if (old out).has_no_promise() { out.has_no_promise() }
+  claim @has_restarted(old self)
+  claim if (old out).has_no_promise() {
+    every sent in out.messages { not sent.is_promise() or @can_promise(sent) }
+  }
+
   claim every history: History {
     if (old self).is_true_to(history) and (old out).is_true_to(history) {
       @is_true_to(history) and out.is_true_to(history)
@@ -38,12 +66,28 @@ pub fn IndexNode.begin_sweep(edit self, edit out: Outbox) {
 }
 
 pub fn IndexNode.receive(edit self, message: ToIndex, edit out: Outbox) {
-  claim if (old out).has_no_promise() { out.has_no_promise() }
+  claim if (old out).has_no_promise() {
+    every sent in out.messages { not sent.is_promise() or @can_promise(sent) }
+  }
+
   claim every history: History {
     if (old self).is_true_to(history)
         and (old out).is_true_to(history)
         and message.is_true_to(history, @index.field) {
       @is_true_to(history) and out.is_true_to(history)
+    }
+  }
+
+  // Only a batch that was read for this sweep counts, and a sweep only ends in a repair.
+  claim @sweeps_begun == old @sweeps_begun
+  claim every region: RegionId, catalog: Catalog {
+    if (old self).has_kept_up_with(region, catalog)
+        and if message is :batch(batch)
+            and batch.from == region
+            and batch.scan.sweep == @sweeps_begun {
+              batch.covers_its_part_of(catalog)
+            } {
+      @has_kept_up_with(region, catalog)
     }
   }
 
@@ -63,7 +107,10 @@ pub fn IndexNode.receive(edit self, message: ToIndex, edit out: Outbox) {
 
 // Sends again whatever hasn't been answered.
 pub fn IndexNode.retry(self, edit out: Outbox) {
-  claim if (old out).has_no_promise() { out.has_no_promise() }
+  claim if (old out).has_no_promise() {
+    every sent in out.messages { not sent.is_promise() or @can_promise(sent) }
+  }
+
   claim every history: History {
     if (old out).is_true_to(history) { out.is_true_to(history) }
   }
@@ -73,6 +120,7 @@ pub fn IndexNode.retry(self, edit out: Outbox) {
 
 // Forgets what isn't on disk, so that a sweep starts over once the node is back.
 pub fn IndexNode.crash(edit self) {
+  claim if (old self).is_idle() { identical(self, old self) } else { @has_restarted(old self) }
   claim every history: History {
     if (old self).is_true_to(history) { @is_true_to(history) }
   }

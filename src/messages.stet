@@ -77,7 +77,9 @@ pub spec fn ToIndex.is_true_to(self, history: History, field: Field) -> Bool {
 }
 
 // Says whether the message tells how far its sender has got, which its recipient then relies on.
-pub spec fn Message.is_promise(self) -> Bool { self is :to_region(_, :stored(_, _, _)) }
+pub spec fn Message.is_promise(self) -> Bool {
+  self is :to_region(_, :stored(_, _, _) | :scan(_)) | :to_index(_, :batch(_))
+}
 
 // What a node has to send and report after one step. It saves its data first, so a crash can lose
 // the messages and leave the data changed.

@@ -7,14 +7,20 @@ import ./messages { Message, NodeId, Outbox }
 import ./records { Field, Page, Record, RegionId, Version }
 import ./region { Region }
 
+// How things stood when a sweep was asked for. Like the history, it's only kept for proofs.
+spec data Snapshot { history: History, regions: List<Region> }
+
 pub type Nodes {
   pub readonly regions: List<Region>,
   pub readonly index_nodes: List<IndexNode>,  // In the order of Field.
   pub readonly history: ProofOnly<History> = proof_only(History()),
+  sweep_starts: ProofOnly<List<Snapshot>>,  // For each index's latest sweep.
 }
   claim every id, region in @regions { region.id == id and region.region_count == @regions.size }
-  claim @index_nodes.size == Field.all.size
-  claim every at, node in @index_nodes { Int(node.index.field) == at }
+  claim @index_nodes.size == Field.all.size and @sweep_starts.size == Field.all.size
+  claim every at, node in @index_nodes {
+    Int(node.index.field) == at and node.region_count == @regions.size
+  }
 
   // No node holds a record or an entry that disagrees with the edit of its version.
   claim every region in @regions { @history.has_all(region.catalog) }
@@ -39,6 +45,15 @@ pub type Nodes {
     }
   }
 
+  // A sweep misses nothing that any region had when it was asked for, and that was every edit.
+  claim every start in @sweep_starts { start.regions.size == @regions.size and start.is_complete() }
+  claim every at, start in @sweep_starts {
+    every id, region in start.regions {
+      @regions[id].catalog.extends(region.catalog)
+        and @index_nodes[at].has_kept_up_with(id, region.catalog)
+    }
+  }
+
   // No step undoes another, and a message stays safe to deliver however long it takes.
   claim every method { @follows(old self) }
   claim every method {
@@ -46,6 +61,19 @@ pub type Nodes {
       if (old self).is_sound(message) { @is_sound(message) }
     }
   }
+
+spec fn Snapshot.is_complete(self) -> Bool {
+  every show: Text, version: Version {
+    if @history.get(show, version) is not none {
+      version.author < @regions.size and @regions[version.author].catalog.has_reached(show, version)
+    }
+  }
+}
+
+// The edits that had been saved when this index's latest sweep was asked for.
+pub spec fn Nodes.history_at_sweep(self, field: Field) -> History {
+  @sweep_starts[Int(field)].history
+}
 
 // Says whether these nodes could have come from earlier ones, having forgotten no version.
 pub spec fn Nodes.follows(self, earlier: Nodes) -> Bool {
@@ -66,6 +94,15 @@ pub spec fn Nodes.is_sound(self, message: Message) -> Bool {
   message.is_true_to(@history) and match message {
     :to_region(_, :stored(from, show, version)) =>
       from < @regions.size and @regions[from].catalog.has_reached(show, version)
+    :to_region(_, :scan(scan)) => scan.sweep <= @index_nodes[Int(scan.field)].sweeps_begun
+    :to_index(field, :batch(batch)) => {
+      latest = @index_nodes[Int(field)].sweeps_begun
+      batch.from < @regions.size
+        and batch.scan.sweep <= latest
+        and if batch.scan.sweep == latest {
+          batch.covers_its_part_of(@sweep_starts[Int(field)].regions[batch.from].catalog)
+        }
+    }
     else => true
   }
 }
@@ -79,10 +116,23 @@ pub spec fn Nodes.regions_have_winners(self) -> Bool {
   every region in @regions { @history.has_winners_in(region.catalog) }
 }
 
+// A sweep that has finished has repaired each show that was edited before it was asked for.
+pub proof fn Nodes.finished_sweep_missed_nothing(self, field: Field) {
+  require @index_nodes[Int(field)].is_idle()
+  claim every show: Text, version: Version {
+    if @history_at_sweep(field).get(show, version) is not none {
+      @index_nodes[Int(field)].index.has_swept(show, version)
+    }
+  }
+}
+
 pub fn Nodes.new(region_count: Size) -> Nodes {
+  regions = List.filled_by(region_count, id => Region(id, region_count))
+  spec start = Snapshot { history: History(), regions }
   Nodes {
-    regions: List.filled_by(region_count, id => Region(id, region_count)),
+    regions,
     index_nodes: Field.all.map(field => IndexNode(field, region_count)),
+    sweep_starts: proof_only([start, start]),
   }
 }
 
@@ -108,9 +158,17 @@ pub fn Nodes.look_up(edit self, id: RegionId, term: Term) -> Outbox {
 
 pub fn Nodes.begin_sweep(edit self, field: Field) -> Outbox {
   claim @may_post(result)
+  claim every each_field: Field {
+    identical(
+      @history_at_sweep(each_field),
+      if each_field == field { @history } else { (old self).history_at_sweep(each_field) },
+    )
+  }
 
   var out = Outbox {}
   @index_nodes[Int(field)].begin_sweep(edit out)
+  spec start = Snapshot { history: @history, regions: @regions }
+  @sweep_starts = proof_only(@sweep_starts.with_item_at(Int(field), start))
   out
 }
 

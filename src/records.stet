@@ -53,7 +53,9 @@ pub fn Catalog.has_reached(self, show: Str, version: Version) -> Bool {
 // reads a catalog by position while edits go on, so it counts on this.
 pub spec fn Catalog.extends(self, earlier: Catalog) -> Bool {
   @records.size >= earlier.records.size
-    and (every at in 0..earlier.records.size { @records.key_at(at) == earlier.records.key_at(at) })
+    and (every at, entry in earlier.records.entry_list() {
+      @records.entry_list()[at].key == entry.key
+    })
     and (every show, held in earlier.records { @has_reached(show, held.version) })
 }
 

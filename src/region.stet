@@ -35,11 +35,20 @@ pub spec fn Region.owes(self, peer: RegionId, show: Text) -> Bool {
   @unconfirmed.get(peer) is some(shows) and shows.has(show)
 }
 
-// Says whether this is a promise that the region can truly make.
-pub spec fn Region.can_promise(self, sent: Message) -> Bool {
-  sent is :to_region(_, :stored(from, show, version))
-    and from == @id
-    and @catalog.has_reached(show, version)
+// Says whether this is a promise that the region can truly make, in reply to a request.
+pub spec fn Region.can_promise(self, sent: Message, request: ToRegion) -> Bool {
+  match sent {
+    :to_region(_, :stored(from, show, version)) =>
+      from == @id and @catalog.has_reached(show, version)
+    :to_index(field, :batch(batch)) => request is :scan(scan)
+      and field == scan.field
+      and batch.scan == scan
+      and batch.from == @id
+      and every earlier: Catalog {
+        if @catalog.extends(earlier) { batch.covers_its_part_of(earlier) }
+      }
+    else => false
+  }
 }
 
 // Replaces a show's page, and returns the version of this edit.
@@ -97,7 +106,7 @@ pub fn Region.receive(edit self, message: ToRegion, edit out: Outbox) {
   }
 
   claim if (old out).has_no_promise() {
-    every sent in out.messages { not sent.is_promise() or @can_promise(sent) }
+    every sent in out.messages { not sent.is_promise() or @can_promise(sent, message) }
   }
 
   match message {

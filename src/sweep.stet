@@ -6,8 +6,8 @@ import ./records { Catalog, Field, RegionId }
 type Progress = reading(next: Size) | done
 
 pub type Sweep {
-  id: SweepId,
-  field: Field,
+  pub readonly id: SweepId,
+  pub readonly field: Field,
   progress: List<Progress>,  // For each region.
   pub readonly winners: Catalog = Catalog(),
 }
