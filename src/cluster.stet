@@ -2,10 +2,13 @@
 import ./answer { Term }
 import ./audit
 import ./events { Event }
+import ./index
 import ./messages { Message, NodeId, Outbox }
 import ./network { Blockage, Faults, Network }
 import ./nodes { Nodes }
-import ./records { Field, Page, RegionId }
+import ./records { Catalog, Field, Page, RegionId, Version }
+
+part rules
 
 // How many ticks pass before a node sends again what hasn't been answered.
 const retry_interval = 10
@@ -56,6 +59,18 @@ pub fn Cluster.run(edit self, command: Command) -> ignorable List<Happening> {
 
   // Once things have settled, every region has the winning record of every show.
   claim if command is :settle { @nodes.regions_have_winners() }
+  claim if command is :settle {
+    @down.is_empty() and every node in @nodes.index_nodes { node.is_idle() }
+  }
+
+  // A sweep has to find all the edits so far, and only a write adds to them.
+  claim if command is not :write(_) { identical(@nodes.history, old @nodes.history) }
+  claim every field: Field {
+    if (command is :sweep and not (old @down).has(:index(field)))
+        or (command is not :write(_) and (old @nodes).has_no_edit_since_sweep(field)) {
+      @nodes.has_no_edit_since_sweep(field)
+    }
+  }
 
   match command {
     :write(write) => @write(write)

@@ -2,6 +2,7 @@
 // returns what that node has to send and report.
 import ./answer { Term }
 import ./history { History }
+import ./index { Index }
 import ./index_node { IndexNode }
 import ./messages { Message, NodeId, Outbox }
 import ./records { Field, Page, Record, RegionId, Version }
@@ -74,6 +75,12 @@ spec fn Snapshot.is_complete(self) -> Bool {
 pub spec fn Nodes.history_at_sweep(self, field: Field) -> History {
   @sweep_starts[Int(field)].history
 }
+
+pub spec fn Nodes.has_no_edit_since_sweep(self, field: Field) -> Bool {
+  identical(@history_at_sweep(field), @history)
+}
+
+pub spec fn Nodes.index_of(self, field: Field) -> Index { @index_nodes[Int(field)].index }
 
 // Says whether these nodes could have come from earlier ones, having forgotten no version.
 pub spec fn Nodes.follows(self, earlier: Nodes) -> Bool {
