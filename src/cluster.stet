@@ -6,7 +6,7 @@ import ./index
 import ./messages { Message, NodeId, Outbox }
 import ./network { Blockage, Faults, Network }
 import ./nodes { Nodes }
-import ./records { Catalog, Field, Page, RegionId, Version }
+import ./records { Catalog, Field, Page, Record, RegionId, Version }
 
 part rules
 
@@ -61,6 +61,14 @@ pub fn Cluster.run(edit self, command: Command) -> ignorable List<Happening> {
   claim if command is :settle { @nodes.regions_have_winners() }
   claim if command is :settle {
     @down.is_empty() and every node in @nodes.index_nodes { node.is_idle() }
+  }
+
+  // A region that's up saves the edit as it was given, at a version that's new.
+  claim if command is :write(write) and not (old @down).has(:region(write.region)) {
+    @nodes.regions[write.region].catalog.get(write.show) is some(saved)
+      and identical(saved, Record { show: write.show, version: saved.version, page: write.page })
+      and (old @nodes).history.get(write.show, saved.version) is none
+      and identical(@nodes.history, (old @nodes).history.with_edit(saved))
   }
 
   // A sweep has to find all the edits so far, and only a write adds to them.

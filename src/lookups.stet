@@ -83,6 +83,14 @@ fn Region.doubtful(self, hits: Hits) -> List<Hit> {
 }
 
 fn Region.finish(edit self, id: LookupId, edit out: Outbox) {
+  // What it reports is the check of this lookup's own term and hits, against the region's records.
+  claim if (old @lookups).get(id) is some(lookup) and lookup.hits is some(hits) {
+    out.events.size == (old out).events.size + 1
+      and out.events.last() is some(:answered(region, found))
+      and region == @id
+      and identical(found, answer.check(lookup.term, hits.list, @catalog))
+  }
+
   claim if (old out).has_no_promise() { out.has_no_promise() }
   claim every history: History {
     if (old self).is_true_to(history, old out) { @is_true_to(history, out) }

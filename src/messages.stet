@@ -90,6 +90,28 @@ pub spec fn Outbox.is_true_to(self, history: History) -> Bool {
     and every event in @events { event.is_true_to(history) }
 }
 
+pub spec fn Outbox.has_update(
+  self,
+  field: Field,
+  value: Text,
+  show: Text,
+  version: Version,
+) -> Bool {
+  any message in @messages {
+    message is :to_index(recipient, :update(_, updates))
+      and recipient == field
+      and any update in updates {
+        update.value == value and update.show == show and update.entry.version == version
+      }
+  }
+}
+
+pub spec fn Outbox.keeps_updates_of(self, earlier: Outbox) -> Bool {
+  every field: Field, value: Text, show: Text, version: Version {
+    if earlier.has_update(field, value, show, version) { @has_update(field, value, show, version) }
+  }
+}
+
 pub spec fn Outbox.has_no_promise(self) -> Bool {
   every message in @messages { not message.is_promise() }
 }

@@ -62,6 +62,14 @@ pub fn Region.write(edit self, show: Str, take page: Page, edit out: Outbox) -> 
     }
   }
 
+  // Each index is told about every value that the page has now, or had before.
+  claim every field: Field, value: Text {
+    if Record { show, version: result, page: old page }.matches(field, value)
+        or ((old @catalog).get(show) is some(previous) and previous.matches(field, value)) {
+      out.has_update(field, value, show, result)
+    }
+  }
+
   // It owes this edit to each other region, along with all that it owed before.
   claim every peer in 0..@region_count { peer == @id or @owes(peer, show) }
   claim every peer: RegionId, other: Text {
@@ -71,19 +79,9 @@ pub fn Region.write(edit self, show: Str, take page: Page, edit out: Outbox) -> 
   claim if (old out).has_no_promise() { out.has_no_promise() }
 
   record = Record { show, version: @catalog.next_version(show, @id), page }
-  for field in Field.all {
-    var updates = record.values(field).map(value => Update.from_record(record, field, value))
-    if @catalog.get(show) is some(previous) { updates += cleanups(previous, record, field) }
-    send_updates(field, :new_edit, updates, edit out)
-  }
-
+  for field in Field.all { @tell_index(record, field, edit out) }
   @catalog.merge(record)
-  for peer in 0..@region_count {
-    if peer == @id { continue }
-    @unconfirmed.get_or_insert(peer, Set()).add(show)
-    out.to_region(peer, :replicate(@id, record))
-  }
-
+  @replicate(record, edit out)
   record.version
 }
 
@@ -161,6 +159,45 @@ pub fn Region.is_idle(self) -> Bool {
   not @has_lookups() and @unconfirmed.is_empty()
 }
 
+// Sends an index the updates for an edit that's about to replace the region's record.
+fn Region.tell_index(self, record: Record, field: Field, edit out: Outbox) {
+  claim every value: Text {
+    if record.matches(field, value)
+        or (@catalog.get(record.show) is some(previous) and previous.matches(field, value)) {
+      out.has_update(field, value, record.show, record.version)
+    }
+  }
+
+  claim out.keeps_updates_of(old out)
+  claim if (old out).has_no_promise() { out.has_no_promise() }
+  claim every history: History {
+    if (old out).is_true_to(history) and history.has(record) { out.is_true_to(history) }
+  }
+
+  var updates = record.values(field).map(value => Update.from_record(record, field, value))
+  if @catalog.get(record.show) is some(previous) { updates += cleanups(previous, record, field) }
+  send_updates(field, :new_edit, updates, edit out)
+}
+
+fn Region.replicate(edit self, record: Record, edit out: Outbox) {
+  claim every peer in 0..@region_count { peer == @id or @owes(peer, record.show) }
+  claim every peer: RegionId, show: Text {
+    if (old self).owes(peer, show) { @owes(peer, show) }
+  }
+
+  claim out.keeps_updates_of(old out)
+  claim if (old out).has_no_promise() { out.has_no_promise() }
+  claim every history: History {
+    if (old out).is_true_to(history) and history.has(record) { out.is_true_to(history) }
+  }
+
+  for peer in 0..@region_count {
+    if peer == @id { continue }
+    @unconfirmed.get_or_insert(peer, Set()).add(record.show)
+    out.to_region(peer, :replicate(@id, record))
+  }
+}
+
 fn Region.confirm(edit self, peer: RegionId, show: Str) {
   edit shows = @unconfirmed.get(peer) else return
   shows.swap_remove(show)
@@ -192,6 +229,19 @@ fn Region.read_batch(self, scan: Scan) -> Batch {
 // Keeps another region's record if it wins. Its author may never have seen the write that it beats,
 // so each region clears the entries of its own losing writes.
 fn Region.store(edit self, record: Record, edit out: Outbox) {
+  claim @catalog.has_reached(record.show, record.version)
+
+  // If its own write loses, each value that only the loser had gets a cleanup.
+  claim if (old @catalog).get(record.show) is some(loser)
+      and loser.version.author == @id
+      and loser.version < record.version {
+    every field: Field, value: Text {
+      if loser.matches(field, value) and not record.matches(field, value) {
+        out.has_update(field, value, record.show, record.version)
+      }
+    }
+  }
+
   claim if (old out).has_no_promise() { out.has_no_promise() }
   claim every history: History {
     if (old self).is_true_to(history, old out) and history.has(record) { @is_true_to(history, out) }
@@ -209,6 +259,12 @@ fn Region.store(edit self, record: Record, edit out: Outbox) {
 
 // The cleanups for the values that only the loser has. They carry the winner's version.
 fn cleanups(loser: Record, winner: Record, field: Field) -> List<Update> {
+  claim every value: Text {
+    if loser.matches(field, value) and not winner.matches(field, value) {
+      result.has(Update.from_record(winner, field, value))
+    }
+  }
+
   claim every history: History {
     if history.has(winner) {
       every update in result { update.is_true_to(history, field) }
