@@ -83,7 +83,7 @@ pub fn Cluster.run(edit self, command: Command) -> ignorable List<Happening> {
   match command {
     :write(write) => @write(write)
     :look_up(id, term) => @look_up(id, term)
-    :sweep => for field in Field.all { @begin_sweep(field) }
+    :sweep => @begin_sweeps()
     :crash(node) => @crash(node)
     :restart(node) => { @down.swap_remove(node) }
     :block(blockage, from, to) => {
@@ -112,6 +112,17 @@ fn Cluster.look_up(edit self, id: RegionId, term: Term) {
   if @refuses(:region(id)) { return }
   out = @nodes.look_up(id, term)
   @post(:region(id), out)
+}
+
+fn Cluster.begin_sweeps(edit self) {
+  claim identical(@nodes.history, old @nodes.history)
+  claim every field: Field {
+    if not (old @down).has(:index(field)) or (old @nodes).has_no_edit_since_sweep(field) {
+      @nodes.has_no_edit_since_sweep(field)
+    }
+  }
+
+  for field in Field.all { @begin_sweep(field) }
 }
 
 fn Cluster.begin_sweep(edit self, field: Field) {
