@@ -66,6 +66,19 @@ pub fn IndexNode.begin_sweep(edit self, edit out: Outbox) {
 }
 
 pub fn IndexNode.receive(edit self, message: ToIndex, edit out: Outbox) {
+  // No update is ignored unless it's late, and a query gets the index's hits.
+  claim if message is :update(_, updates) {
+    every update in updates {
+      @index.is_past(update.value, update.show, update.entry.version)
+    }
+  }
+
+  claim if message is :query(from, lookup, value) {
+    out.messages.last() is some(:to_region(recipient, :hits(id, hits)))
+      and (recipient, id) == (from, lookup)
+      and hits.list == @index.hits(value)
+  }
+
   claim if (old out).has_no_promise() {
     every sent in out.messages { not sent.is_promise() or @can_promise(sent) }
   }
