@@ -63,24 +63,53 @@ and `settle` take time, and a script that leaves work under way is followed by a
   tombstones.
 
 ## What's proved
-These hold for every input to one node's step.
-- A lookup returns a show only if the record that it checked has that performer or genre. The check
-  uses the records that it's given, accepts none that's older than the hit, and drops no hit whose
-  record is new enough and matches.
-- A cleanup never removes an entry whose version is as new or newer, and an addition never replaces
-  such a tombstone. An update that isn't late takes effect, and changes only its own entry.
-- A repair leaves exactly the entries of an index rebuilt from the records that it's given, if those
-  are at least as new as all that the index has heard of. Otherwise it leaves the newer entries
-  alone. It reports exactly the entries that came or went.
-- After a repair, an update is too late exactly if it was before, or is no newer than its show's
-  record.
-- Merging a record never takes a show back to an older version, and a sweep moves past a batch only
-  once it has that batch's records or newer ones.
+**Of the whole cluster,** for any commands, any number of regions, and whatever the network loses,
+repeats, delays or reorders. Start at src/rules.stet. The proofs compare the nodes with a history of
+all saved edits (src/history.stet), which the running program doesn't keep, and src/nodes.stet has
+what every step must preserve.
+- A region that's up saves an edit as it was given, and no two edits of a show share a version.
+- Every record, update and index entry agrees with the edit of its version, wherever it's held or
+  sent. The network never makes up or alters a message.
+- A lookup returns a show only if the record that it checked was really saved, and has that
+  performer or genre. It returns no show twice.
+- An entry only leaves an index if a newer edit of its show lacks that value. It only comes back by
+  an edit that has the value, and is newer than any that the index knew of for that entry.
+- When a `settle` ends, every region has the winning record of every show, and nothing else.
+- Once a sweep has finished, a show has exactly the entries of its winning record, unless that was
+  saved after the sweep was asked for. Late messages don't change that. So from any state, `settle`,
+  `sweep` and `settle` leave each index equal to a rebuilt one, whatever happens during the sweep
+  other than an edit.
+
+**Of one node's step,** for every input.
+- An edit makes an update for each value that the page has or had. A region whose own write loses
+  makes a cleanup for each value that only the loser had.
+- A lookup's answer accounts for each of its hits once. The hit is returned or called a stray by the
+  region's record, if that's at least as new, and is otherwise named as unchecked.
+- An update that isn't late takes effect, and changes only its own entry. A cleanup never removes an
+  entry that's as new or newer, and an addition never replaces such a tombstone. An index's node
+  reports a clearing exactly if a live entry went, and a late cleanup exactly if one outlasted it.
+- A repair leaves alone the entries that are newer than its records. It reports exactly the entries
+  that came or went, once each, with the version of the show's record. Afterward an update is too
+  late exactly if it was before, or is no newer than that record.
+- A catalog never moves a show or takes it back to an older version. A sweep skips no record, calls
+  no region done early, and holds only records that it was sent.
+
+## Where the proofs stop
+- **They don't say that anything finishes.** A cluster that never delivered a message would keep the
+  rules above. That a `settle` ends, a sweep finishes and a lookup gets its answer is only tested.
+- They cover steps that don't panic. Indexes into lists, counters that could overflow, and that a
+  region has each record that it's asked for are checked at run time.
+- They take the order of versions as given. That it's by edits and then by region is only tested.
+- A crash comes between two steps, or between saving an edit and sending it. There's no real disk,
+  so a step is never half saved.
 
 ## What's only tested
-That the nodes together keep the rules is tested, and not proved: that no two edits share a version,
-that regions send the right updates and come to agree, and that a finished sweep has read every
-winning record. src/workload.tests plays generated days of concurrent edits, crashes and network
-faults, and checks the nodes against a plain list of all edits as the ticks pass. The network, the
-reading of scripts and the printing are only tested too. Indexes into lists and counters that could
-overflow are checked at run time.
+- That a lookup uses the hits that were sent for it, fetches the doubtful ones, gives up when it
+  should and has its strays cleared.
+- That what a node reports reaches the transcript, and how it's worded.
+- The `check` command, the reading and making up of scripts, and that faults happen as asked.
+
+src/workload.tests plays generated days of concurrent edits, crashes and network faults, and checks
+the nodes against a plain list of all edits as the ticks pass. Its days go up to the worst that a
+script may ask for, which is 99% lost, 99% repeated and 1,000 ticks late. So do those of
+test/run.sh, which plays the built program. `generate` itself keeps to milder faults.
