@@ -62,3 +62,23 @@ test "a held link loses what there's no room for" {
   network.heal_all()
   expect network.numbers_within(1) == List.filled_by(100_000, number => number)
 }
+
+test "a cut loses what its link was holding, whether or not another link is healed" {
+  var network = Network(1)
+  network.block(sender, recipient, :held)
+  network.send_numbers(1)
+  network.block(sender, recipient, :cut)
+  if each(true, false) { network.heal(sender, :region(1)) }
+  network.heal(sender, recipient)
+  expect network.numbers_within(1).is_empty()
+}
+
+// A generated day with many regions does this. The test's time limit is part of the check.
+test "healing a link takes no time over what other links hold" {
+  var network = Network(1)
+  network.block(sender, recipient, :held)
+  network.send_numbers(100_000)
+  for _ in 0..100_000 { network.heal(sender, :region(1)) }
+  network.heal(sender, recipient)
+  expect network.numbers_within(1).size == 100_000
+}
