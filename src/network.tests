@@ -82,3 +82,66 @@ test "healing a link takes no time over what other links hold" {
   network.heal(sender, recipient)
   expect network.numbers_within(1).size == 100_000
 }
+
+type Corner = Size where it <= 2
+
+type Action =
+  | send(from: Corner, to: Corner)
+  | block(from: Corner, to: Corner, Blockage)
+  | heal(Corner, Corner)
+  | heal_all
+  | tick
+
+// What one direction of a link does without faults. It knows nothing of any other link.
+type PlainLink { blockage: Blockage? = none, moving: List<Int> = [], waiting: List<Int> = [] }
+
+// Returns what arrives.
+fn PlainLink.pass(edit self, take numbers: List<Int>) -> List<Int> {
+  if @blockage == :held { @waiting += numbers }
+  if @blockage is none { numbers } else { [] }
+}
+
+fn PlainLink.open(edit self) {
+  @blockage = none
+  @moving += replace(edit @waiting, [])
+}
+
+test "what a link delivers depends on that link alone" (actions: List<Action>) {
+  var network = Network(1), links = List.filled(9, PlainLink {})
+  for number, action in actions + [:heal_all, :tick] {
+    match action {
+      :send(from, to) => {
+        network.send(:region(from), :to_region(to, :hits(number, Hits([]))))
+        edit link = links[3 * from + to]
+        passed = link.pass([number])
+        link.moving += passed
+      }
+      :block(from, to, blockage) => {
+        network.block(:region(from), :region(to), blockage)
+        links[3 * from + to].blockage = blockage
+        if blockage == :cut { links[3 * from + to].waiting.clear() }
+      }
+      :heal(a, b) => {
+        network.heal(:region(a), :region(b))
+        links[3 * a + b].open()
+        links[3 * b + a].open()
+      }
+      :heal_all => {
+        network.heal_all()
+        for edit link in links { link.open() }
+      }
+      :tick => {
+        var arrived = List<Int>()
+        for edit link in links {
+          moving = replace(edit link.moving, [])
+          arrived += link.pass(moving)
+        }
+
+        expect network.numbers_within(1).sorted() == arrived.sorted()
+      }
+    }
+
+    expect network.is_quiet()
+      == links.all(link => link.moving.is_empty() and link.waiting.is_empty())
+  }
+}
