@@ -27,6 +27,8 @@
 - A node that's down refuses edits, lookups and sweeps, and loses the messages that reach it.
 - Sweeps run only when a script asks. A sweep waits for every region, however long that takes, and a
   new one replaces one that's under way.
+- A cut or a hold replaces the one before it on that link, and a cut loses what the link was holding.
+  A message that's already on its way is only affected if the link is still blocked when it arrives.
 - Held links keep up to 100,000 messages in all, and lose the rest.
 - An entry that's cleared by the edit that dropped it isn't printed as a repair.
 - A script is read in full before it's played, so one with a mistake prints only the mistake.

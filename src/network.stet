@@ -16,7 +16,13 @@ pub type Blockage = cut | held
 // does. It loses the rest.
 const max_held = 100_000
 
-// The number orders packets that are due at the same tick.
+// One direction between two nodes, as its sender and its recipient.
+type Link = (NodeId, NodeId)
+
+// Only a link that's held has anywhere to keep packets.
+type Blocked = cut | held(List<Packet>)
+
+// The number orders packets that are due at the same tick, by when they were sent.
 type Packet { due: Int, number: Int, from: NodeId, message: Message }
 
 fn is_earlier(a: Packet, b: Packet) -> Bool { (a.due, a.number) < (b.due, b.number) }
@@ -27,8 +33,8 @@ pub type Network {
   rng: random.Rng,
   packet_count: Int = 0,
   in_flight: Heap<Packet> = Heap(),
-  blocked: Map<(NodeId, NodeId), Blockage> = Map(),  // By sender and recipient.
-  held: List<Packet> = [],
+  blocked: Map<Link, Blocked> = Map(),
+  held_count: Int = 0,  // Of the packets in all held links.
 }
 
 pub fn Network.new(seed: Int) -> Network {
@@ -40,8 +46,10 @@ pub fn Network.new(seed: Int) -> Network {
 // Says whether the message is on its way, or waiting in a held link. Whatever else the network does
 // to messages, it never makes one up or alters one, and that's all that the nodes count on.
 pub spec fn Network.carries(self, message: Message) -> Bool {
-  (any packet in @in_flight.items() { identical(packet.message, message) })
-    or any packet in @held { identical(packet.message, message) }
+  (any packet in @in_flight.items() { identical(packet.message, message) }) or any link: Link {
+    @blocked.get(link) is some(:held(packets))
+      and any packet in packets { identical(packet.message, message) }
+  }
 }
 
 pub spec fn Network.carries_no_more_than(self, earlier: Network) -> Bool {
@@ -52,7 +60,7 @@ pub spec fn Network.carries_no_more_than(self, earlier: Network) -> Bool {
 
 pub fn Network.tick(edit self) { @now += 1 }
 
-pub fn Network.is_quiet(self) -> Bool { @in_flight.is_empty() and @held.is_empty() }
+pub fn Network.is_quiet(self) -> Bool { @in_flight.is_empty() and @held_count == 0 }
 
 pub fn Network.send(edit self, from: NodeId, take message: Message) {
   claim every carried: Message {
@@ -62,8 +70,10 @@ pub fn Network.send(edit self, from: NodeId, take message: Message) {
   }
 
   if @happens(@faults.loss) { return }
-  if @happens(@faults.repeats) { @launch(from, message) }
-  @launch(from, message)
+  @packet_count += 1
+  packet = Packet { due: @now, number: @packet_count, from, message }
+  if @happens(@faults.repeats) { @launch(packet) }
+  @launch(packet)
 }
 
 // Removes and returns the next message that has arrived by now.
@@ -81,51 +91,58 @@ pub fn Network.next_arrival(edit self) -> Message? {
 
 // Blocks one direction of a link, also for the messages that are already on their way.
 pub fn Network.block(edit self, from: NodeId, to: NodeId, blockage: Blockage) {
-  @blocked[(from, to)] = blockage
+  claim @carries_no_more_than(old self)
+
+  link = (from, to)
+  match blockage {
+    :held => if @blocked.get(link) is not some(:held(_)) { @blocked[link] = :held([]) }
+    :cut => if @blocked.put(link, :cut) is some(:held(lost)) { @held_count -= lost.size }
+  }
 }
 
 // Opens both directions of a link.
 pub fn Network.heal(edit self, a: NodeId, b: NodeId) {
   claim @carries_no_more_than(old self)
 
-  @blocked.swap_remove((a, b))
-  @blocked.swap_remove((b, a))
-  @release()
+  @open((a, b))
+  @open((b, a))
 }
 
 pub fn Network.heal_all(edit self) {
   claim @carries_no_more_than(old self)
 
-  @blocked.clear()
-  @release()
+  for link in @blocked.keys() { @open(link) }
 }
 
 fn Network.happens(edit self, chance: Percent) -> Bool { @rng.below(100) < chance }
 
-fn Network.launch(edit self, from: NodeId, take message: Message) {
+fn Network.launch(edit self, take packet: Packet) {
   claim every carried: Message {
     if @carries(carried) {
-      (old self).carries(carried) or identical(carried, old message)
+      (old self).carries(carried) or identical(carried, old packet.message)
     }
   }
 
-  @packet_count += 1
-  due = @now + 1 + @rng.below(@faults.max_delay)
-  if @pass_link(Packet { due, number: @packet_count, from, message }) is some(packet) {
-    @in_flight.push(packet, is_earlier)
-  }
+  packet.due = @now + 1 + @rng.below(@faults.max_delay)
+  if @pass_link(packet) is some(passed) { @in_flight.push(passed, is_earlier) }
 }
 
 // Returns the packet if its link is open.
 fn Network.pass_link(edit self, take packet: Packet) -> Packet? {
-  blockage = @blocked.get((packet.from, packet.message.recipient())) else return packet
-  if blockage == :held and @held.size < max_held { @held.push(packet) }
+  edit blocked = @blocked.get((packet.from, packet.message.recipient())) else return packet
+  if edit blocked is :held(packets) and @held_count < max_held {
+    packets.push(packet)
+    @held_count += 1
+  }
+
   none
 }
 
-// Sends the held packets afresh, so those whose links are still held come back.
-fn Network.release(edit self) {
+// Ends a link's blockage, and sends afresh whatever it held.
+fn Network.open(edit self, link: Link) {
   claim @carries_no_more_than(old self)
 
-  for packet in replace(edit @held, []) { @launch(packet.from, packet.message) }
+  some(:held(packets)) = @blocked.swap_remove(link) else return
+  @held_count -= packets.size
+  for packet in take packets { @launch(packet) }
 }

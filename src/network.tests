@@ -145,3 +145,15 @@ test "what a link delivers depends on that link alone" (actions: List<Action>) {
       == links.all(link => link.moving.is_empty() and link.waiting.is_empty())
   }
 }
+
+test "a cut or a heal makes room for as many as its link held" {
+  var network = Network(1)
+  network.block(sender, recipient, :held)
+  network.send_numbers(100_000)
+  if each(true, false) { network.block(sender, recipient, :cut) } else { network.heal_all() }
+  _ = network.numbers_within(1)
+  network.block(sender, recipient, :held)
+  network.send_numbers(100_001)
+  network.heal_all()
+  expect network.numbers_within(1).size == 100_000
+}
