@@ -74,3 +74,13 @@ test "it reads the file that's named" with scenarios {
       == CommandResult { exit_code: 2, stderr: "cast-indexes: \"x\": no such file or folder\n" }
   })
 }
+
+test "it refuses more shows or regions than it can number" with scenarios {
+  option = each("--shows", "--regions")
+  with_tool(() => {
+    expect run_command("generate {option} 100000000000000000") == CommandResult {
+      exit_code: 2,
+      stderr: "cast-indexes: {option} must be at least 1, and not too large (see --help)\n",
+    }
+  })
+}
