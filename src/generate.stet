@@ -1,4 +1,6 @@
 // Writes a made-up day as a script, which ends by mending everything, sweeping and checking.
+must only panic explicitly
+
 import ./cluster { Command, Write }
 import ./messages { NodeId }
 import ./records { RegionId }

@@ -1,4 +1,6 @@
 // Makes up a stormy day: edits, lookups and sweeps, among crashes and broken links.
+must only panic explicitly
+
 import random
 import ./answer { Term }
 import ./cluster { Command, Write }
