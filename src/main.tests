@@ -80,7 +80,7 @@ test "it refuses more shows or regions than it can number" with scenarios {
   with_tool(() => {
     expect run_command("generate {option} 100000000000000000") == CommandResult {
       exit_code: 2,
-      stderr: "cast-indexes: {option} must be at least 1, and not too large (see --help)\n",
+      stderr: "cast-indexes: {option}: must be at least 1, and not too large (see --help)\n",
     }
   })
 }

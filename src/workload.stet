@@ -6,9 +6,10 @@ import ./answer { Term }
 import ./cluster { Command, Write }
 import ./messages { NodeId }
 import ./network { Faults }
-import ./records { Field, Page }
+import ./records { Field, Page, RegionId }
 
-pub type Count = Int where 1 <= it
+// No node could keep more regions or shows than a list can hold.
+pub type Count = Int where 1 <= it <= Size.max_items(), "must be at least 1, and not too large"
 
 const titles: List<Text> = [
   "Harbor Lights", "Orbit Nine", "The Long Table", "Cold Case Bakery", "Night Ferry",
@@ -84,7 +85,7 @@ fn Workload.term(edit self) -> Term {
   Term { field, value: values[@rng.below(values.size)] }
 }
 
-fn Workload.region(edit self) -> Int { @rng.below(@region_count) }
+fn Workload.region(edit self) -> RegionId { @rng.below(@region_count) }
 
 fn Workload.node(edit self) -> NodeId {
   number = @rng.below(Field.all.size + @region_count)
