@@ -1,3 +1,4 @@
+import tasks
 import ./helpers { east, version, west }
 import ./index { Repair }
 
@@ -61,4 +62,23 @@ test "a sweep waits for a region that's down, and that region refuses commands" 
   expect cluster.play([:sweep, recast(east, "Ben"), :wait(500)]) == [:refused(:region(east))]
   cluster.play([:restart(:region(east)), :wait(20)])
   expect cluster.lists("Ada") and cluster.is_idle()
+}
+
+// A full batch of shows, each with this many performers.
+fn edits_with_casts_of(size: Size) -> List<Command> {
+  page = Page { performers: Set.of(List.filled_by(size, number => "Performer {number}")) }
+  List.filled_by(64, number => :write(Write { region: east, show: "Show {number}", page }))
+}
+
+// The test fails if playing the commands takes more memory than that.
+fn play_within_50_mb(commands: [Command]) {
+  _ = tasks.isolated(limits: tasks.Limits { memory: 50 << 20 }, () => {
+    var cluster = Cluster(2, 1)
+    cluster.play(commands)
+  })
+}
+
+test "a sweep that waits for a held link doesn't fill the memory" {
+  hold = Command.block(:held, :region(east), :index(:performer))
+  play_within_50_mb(edits_with_casts_of(30) + [:settle, hold, :sweep, :wait(20_000), :settle])
 }
