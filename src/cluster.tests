@@ -82,3 +82,10 @@ test "a sweep that waits for a held link doesn't fill the memory" {
   hold = Command.block(:held, :region(east), :index(:performer))
   play_within_50_mb(edits_with_casts_of(30) + [:settle, hold, :sweep, :wait(20_000), :settle])
 }
+
+test "retries don't cost a page's memory each, whichever link is held and however slow it is" {
+  ends: List<NodeId> = [:region(east), :region(west), :index(:performer)]
+  faults = Faults { repeats: 99, max_delay: each(1, 1000) }
+  storm: List<Command> = [:faults(faults), :block(:held, each(ends), each(ends))]
+  play_within_50_mb(storm + edits_with_casts_of(300) + [:sweep, :wait(2000), :settle])
+}
