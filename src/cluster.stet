@@ -16,7 +16,7 @@ const retry_interval = 10
 pub type Ticks = Int where 0 <= it <= 1_000_000
 
 // If `crashes`, the region saves the record and goes down before it sends anything.
-pub data Write { region: RegionId, show: Text, page: Page, crashes: Bool = false }
+pub data Write { region: RegionId, show: Text, page: Frozen<Page>, crashes: Bool = false }
 
 // Only `wait` and `settle` take time.
 pub type Command =

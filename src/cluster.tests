@@ -1,9 +1,9 @@
 import tasks
-import ./helpers { east, version, west }
+import ./helpers { cast, east, version, west }
 import ./index { Repair }
 
 fn recast(region: RegionId, name: Str, crashes: Bool = false) -> Command {
-  :write(Write { region, show: "Harbor", page: Page { performers: Set.of([copy name]) }, crashes })
+  :write(Write { region, show: "Harbor", page: cast([copy name]), crashes })
 }
 
 fn Cluster.play(edit self, commands: [Command]) -> ignorable List<Event> {
@@ -66,7 +66,7 @@ test "a sweep waits for a region that's down, and that region refuses commands" 
 
 // A full batch of shows, each with this many performers.
 fn edits_with_casts_of(size: Size) -> List<Command> {
-  page = Page { performers: Set.of(List.filled_by(size, number => "Performer {number}")) }
+  page = cast(List.filled_by(size, number => "Performer {number}"))
   List.filled_by(64, number => :write(Write { region: east, show: "Show {number}", page }))
 }
 

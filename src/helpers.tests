@@ -6,9 +6,14 @@ pub const west = 1
 
 pub fn version(edits: Int, author: RegionId = east) -> Version { Version { edits, author } }
 
+// A page with these performers and no genres.
+pub fn cast(take names: List<Text>) -> Frozen<Page> {
+  Frozen.of(Page { performers: Set.of(names) })
+}
+
 // A record of the show "Harbor", with a cast and no genres.
-pub fn harbor(version: Version, take cast: List<Text>) -> Record {
-  Record { show: "Harbor", version, page: Page { performers: Set.of(cast) } }
+pub fn harbor(version: Version, take names: List<Text>) -> Record {
+  Record { show: "Harbor", version, page: cast(names) }
 }
 
 pub fn catalog_of(records: [Record]) -> Catalog {

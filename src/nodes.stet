@@ -143,7 +143,7 @@ pub fn Nodes.new(region_count: Size) -> Nodes {
   }
 }
 
-pub fn Nodes.write(edit self, id: RegionId, show: Str, page: Page) -> (Version, Outbox) {
+pub fn Nodes.write(edit self, id: RegionId, show: Str, page: Frozen<Page>) -> (Version, Outbox) {
   // No two edits of a show share a version.
   claim (old @history).get(show, result.0) is none
   claim identical(@history, (old @history).with_edit(Record { show, version: result.0, page }))

@@ -18,7 +18,8 @@ pub table Field | index_name: Str {
 // A deleted show has an empty page, which stays so that it can win over older edits.
 pub data Page { performers: Set<Text> = Set(), genres: Set<Text> = Set() }
 
-pub data Record { show: Text, version: Version, page: Page }
+// Copies of a record share its page, since every retry puts another copy on the network.
+pub data Record { show: Text, version: Version, page: Frozen<Page> }
 
 pub fn Record.values(self, field: Field) -> read Set<Text> {
   match field {

@@ -52,7 +52,12 @@ pub spec fn Region.can_promise(self, sent: Message, request: ToRegion) -> Bool {
 }
 
 // Replaces a show's page, and returns the version of this edit.
-pub fn Region.write(edit self, show: Str, take page: Page, edit out: Outbox) -> ignorable Version {
+pub fn Region.write(
+  edit self,
+  show: Str,
+  take page: Frozen<Page>,
+  edit out: Outbox,
+) -> ignorable Version {
   claim result.author == @id and not (old @catalog).has_reached(show, result)
   claim identical(@catalog.get(show), some(Record { show, version: result, page: old page }))
   claim every history: History {

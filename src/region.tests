@@ -1,7 +1,5 @@
-import ./helpers { east, harbor, version, west }
+import ./helpers { cast, east, harbor, version, west }
 import ./messages { Message }
-
-fn cast(take names: List<Text>) -> Page { Page { performers: Set.of(names) } }
 
 fn update(name: Str, version: Version, is_live: Bool) -> Update {
   Update.from_record(harbor(version, if is_live { [copy name] } else { [] }), :performer, name)
@@ -118,7 +116,7 @@ test "hits from before a crash don't answer a later lookup" {
 test "a scan gets every record once, in batches" {
   count = each(0, 1, 64, 65, 130)
   var region = east_after([]), lost = Outbox {}, shows = List<Text>()
-  for number in 0..count { region.write("{number}", Page {}, edit lost) }
+  for number in 0..count { region.write("{number}", cast([]), edit lost) }
   loop {
     scan = Scan { field: :genre, sweep: 1, start: shows.size }
     [:to_index(:genre, :batch(batch))] = region.reply(:scan(scan)) else panic("no batch")
@@ -132,7 +130,7 @@ test "a scan gets every record once, in batches" {
 
 test "an edit between two batches moves no show past the scan" {
   var region = east_after([]), lost = Outbox {}
-  for number in 0..66 { region.write("{number}", Page {}, edit lost) }
+  for number in 0..66 { region.write("{number}", cast([]), edit lost) }
   first = region.read_batch(Scan { field: :genre, sweep: 1, start: 0 })
   for show in ["0", "65", "new"] { region.write(show, cast(["Ada"]), edit lost) }
   second = region.read_batch(Scan { field: :genre, sweep: 1, start: first.records.size })

@@ -90,7 +90,7 @@ fn parse_write(line: Str, regions: Set<Text>) -> Write {
 
   show = unicode.trim(parts[0])
   if show.is_empty() { fail usage(line) }
-  Write { region: parse_region(region, regions), show, page }
+  Write { region: parse_region(region, regions), show, page: Frozen.of(page) }
 }
 
 fn parse_names(list: Str) -> Set<Text> {

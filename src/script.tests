@@ -1,3 +1,5 @@
+import ./helpers { cast }
+
 fn command_of(line: Str) -> Command { parse("regions east west\n{line}").steps[0].command }
 
 fn error_in(text: Str) -> Text {
@@ -6,11 +8,11 @@ fn error_in(text: Str) -> Text {
 }
 
 test "an edit's names are trimmed, and may repeat or be left out" {
-  page = Page { performers: Set.of(["Ada Voss", "Zoë"]) }
+  page = cast(["Ada Voss", "Zoë"])
   expect command_of(" edit\twest  Harbor Lights| Ada Voss ,Zoë, Ada Voss |")
     == :write(Write { region: 1, show: "Harbor Lights", page })
   expect command_of("crashing delete east Love, Again")
-    == :write(Write { region: 0, show: "Love, Again", page: Page {}, crashes: true })
+    == :write(Write { region: 0, show: "Love, Again", page: cast([]), crashes: true })
 }
 
 test command_of {

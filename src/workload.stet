@@ -61,7 +61,7 @@ fn Workload.write(edit self) -> Write {
     Page { performers: @some_of(performers), genres: @some_of(genres) }
   }
 
-  Write { region: @region(), show, page, crashes: @rng.chance(0.08) }
+  Write { region: @region(), show, page: Frozen.of(page), crashes: @rng.chance(0.08) }
 }
 
 // The titles start again with a number after them, as sequels do.
