@@ -28,6 +28,7 @@ fn Region.receive_hits(edit self, id: LookupId, hits: Hits, edit out: Outbox) {
 }
 
 fn Region.receive_fetched(edit self, id: LookupId, records: [Record], edit out: Outbox) {
+  claim @has_cleaned_up(old self, records, out)
   claim if (old out).has_no_promise() { out.has_no_promise() }
   claim every history: History {
     if (old self).is_true_to(history, old out) and every record in records { history.has(record) } {
@@ -35,7 +36,12 @@ fn Region.receive_fetched(edit self, id: LookupId, records: [Record], edit out: 
     }
   }
 
-  for record in records { @store(record, edit out) }
+  for record in records {
+    invariant @has_cleaned_up(old self, records, out)
+
+    @store(record, edit out)
+  }
+
   if @lookups.get(id)?.hits is some(hits) and @doubtful(hits).is_empty() { @finish(id, edit out) }
 }
 
@@ -91,6 +97,7 @@ fn Region.finish(edit self, id: LookupId, edit out: Outbox) {
       and identical(found, answer.check(lookup.term, hits.list, @catalog))
   }
 
+  claim out.keeps_updates_of(old out)
   claim if (old out).has_no_promise() { out.has_no_promise() }
   claim every history: History {
     if (old self).is_true_to(history, old out) { @is_true_to(history, out) }

@@ -51,6 +51,28 @@ pub spec fn Region.can_promise(self, sent: Message, request: ToRegion) -> Bool {
   }
 }
 
+// Says whether each write of the region's own that has gone since `before` lost to one of the
+// records that arrived, and has a cleanup for each value that the winner lacks.
+spec fn Region.has_cleaned_up(self, before: Region, arrived: [Record], out: Outbox) -> Bool {
+  every show: Text {
+    if before.catalog.get(show) is some(loser)
+        and loser.version.author == @id
+        and not identical(@catalog.get(show), some(loser)) {
+      any winner in arrived {
+        winner.show == show and winner.version > loser.version and has_cleanups(out, loser, winner)
+      }
+    }
+  }
+}
+
+spec fn has_cleanups(out: Outbox, loser: Record, winner: Record) -> Bool {
+  every field: Field, value: Text {
+    if loser.matches(field, value) and not winner.matches(field, value) {
+      out.has_update(field, value, winner.show, winner.version)
+    }
+  }
+}
+
 // Replaces a show's page, and returns the version of this edit.
 pub fn Region.write(
   edit self,
@@ -95,6 +117,13 @@ pub fn Region.receive(edit self, message: ToRegion, edit out: Outbox) {
     if (old self).is_true_to(history, old out) and message.is_true_to(history) {
       @is_true_to(history, out)
     }
+  }
+
+  // However a record arrives, a write of the region's own that it beats gets its cleanups.
+  claim match message {
+    :replicate(_, record) => @has_cleaned_up(old self, [record], out)
+    :fetched(_, records) => @has_cleaned_up(old self, records, out)
+    else => identical(@catalog, old @catalog)
   }
 
   // It only stops sending a record once the peer has confirmed that version or a newer one.
@@ -240,13 +269,10 @@ fn Region.store(edit self, record: Record, edit out: Outbox) {
   claim if (old @catalog).get(record.show) is some(loser)
       and loser.version.author == @id
       and loser.version < record.version {
-    every field: Field, value: Text {
-      if loser.matches(field, value) and not record.matches(field, value) {
-        out.has_update(field, value, record.show, record.version)
-      }
-    }
+    has_cleanups(out, loser, record)
   }
 
+  claim out.keeps_updates_of(old out)
   claim if (old out).has_no_promise() { out.has_no_promise() }
   claim every history: History {
     if (old self).is_true_to(history, old out) and history.has(record) { @is_true_to(history, out) }

@@ -87,6 +87,14 @@ test "a hit that's newer than the record is checked against its author's, and an
   expect out.events is [:answered(_, found)] and found.shows == [newer]
 }
 
+test "a region clears its own losing write when a lookup fetches the winner" {
+  var region = east_after([["Ben"]])
+  winner = harbor(version(1, west), ["Ada"])
+  _ = region.look_up_ada(winner.version)
+  expect region.reply(:fetched(1, [winner]))
+    == [:to_index(:performer, :update(:lost_write, [update("Ben", winner.version, false)]))]
+}
+
 test "a hit whose author can't be reached is neither returned nor cleared" {
   var region = east_after([["Ben"]])
   var out = region.look_up_ada(version(2, west))
