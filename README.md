@@ -27,7 +27,8 @@ show's second edit, made in east.
     17   performers: sweep finished, and repaired 0 stray and 1 missing
     17     missing Cy Marlow / Orbit Nine, since 2@east won
 
-It exits with 1 for a mistake in the script, and with 2 for a wrong option or an unreadable file.
+It exits with 1 for a mistake in the script, with 2 for a wrong option or an unreadable file, and
+with 3 if its output couldn't all be written.
 
 ## Scripts
 A node is a region, `performers` or `genres`. A line that begins with `#` is a comment. Only `wait`
@@ -86,9 +87,9 @@ what every step must preserve.
 - A lookup's answer accounts for each of its hits once. The hit is returned or called a stray by the
   region's record, if that's at least as new, and is otherwise named as unchecked.
 - An update that isn't late takes effect, and changes only its own entry. A cleanup never removes an
-  entry that's as new or newer, and an addition never replaces such a tombstone. An index's node
-  reports a clearing exactly if a live entry went, and a late cleanup exactly if one outlasted it.
-- A repair leaves alone the entries that are newer than its records. It reports exactly the entries
+  entry that's as new or newer, and an addition never replaces such a tombstone. It counts as a
+  clearing exactly if a live entry went, and as a late cleanup exactly if one outlasted it.
+- A repair leaves alone the entries that are newer than its records. It lists exactly the entries
   that came or went, once each, with the version of the show's record. Afterward an update is too
   late exactly if it was before, or is no newer than that record.
 - A catalog never moves a show or takes it back to an older version. A sweep skips no record, calls
@@ -104,10 +105,12 @@ what every step must preserve.
   so a step is never half saved.
 
 ## What's only tested
-- That a lookup uses the hits that were sent for it, fetches the doubtful ones, gives up when it
-  should and has its strays cleared.
-- That what a node reports reaches the transcript, and how it's worded.
-- The `check` command, the reading and making up of scripts, and that faults happen as asked.
+- That a lookup asks the right index for the name that it was given, uses the hits that were sent
+  for it, fetches the doubtful ones, gives up when it should and has its strays cleared.
+- That the updates and cleanups that a region makes are put on the network.
+- That each answer, clearing and repair is reported and reaches the transcript, and how it's worded.
+- The `check` command, the reading and making up of scripts, and that faults happen as asked, each
+  on its own link.
 
 src/workload.tests plays generated days of concurrent edits, crashes and network faults, and checks
 the nodes against a plain list of all edits as the ticks pass. Its days go up to the worst that a
