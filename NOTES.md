@@ -6,7 +6,19 @@
   that's listed later. So the winner isn't always the edit that was made last by the clock.
 - **Which record does a lookup check?** Here it's the asking region's, which is first brought up to
   the version that the index names. A region that hasn't heard of an edit can still return a show
-  that the edit has changed, if the index hasn't heard of it either.
+  that the edit has changed, until the index has cleared that entry. That's so even if the index has
+  the edit under another name: when two regions that are cut apart recast one show, the loser goes
+  on returning it for the old performer. The alternative is to ask other regions on every lookup.
+- **Must the changes arrive before the sweep is asked for, or only before it finishes?** Here a
+  sweep only vouches for edits saved before it was asked for. If one is saved during a sweep and its
+  update is lost, that sweep can finish with nothing repaired, and the entry is missing until the
+  next one. The alternative is for regions to send updates until the index confirms them.
+- **Should a lookup wait longer on a slow network?** It gives up after about 200 ticks, whatever the
+  delay. With nothing lost, half of all lookups fail at `delay 500`, and 85% at `delay 1000`. The
+  alternative is a limit that the script sets.
+- **Should each held link have its own room?** They share it, and retries count. So one that's held
+  for 16,000 ticks with 64 edits waiting fills it, and then every other held link loses messages
+  without a word. The alternative is to keep one copy of each message, with no limit.
 
 ## Rules that must always hold
 1. A lookup returns a show only if the record that it checked really matches.
@@ -27,8 +39,11 @@
 - A node that's down refuses edits, lookups and sweeps, and loses the messages that reach it.
 - Sweeps run only when a script asks. A sweep waits for every region, however long that takes, and a
   new one replaces one that's under way.
-- A cut or a hold replaces the one before it on that link, and a cut loses what the link was holding.
-  A message that's already on its way is only affected if the link is still blocked when it arrives.
+- A cut or a hold replaces the one before it on that link, and a cut loses what the link was
+  holding. A message that's already on its way is only affected if the link is still blocked when it
+  arrives.
 - Held links keep up to 100,000 messages in all, and lose the rest.
-- An entry that's cleared by the edit that dropped it isn't printed as a repair.
+- An entry that's cleared by the edit that dropped it isn't printed as a repair. But any write that
+  another region's edit replaces has lost, even if that edit was made knowing of it. So if the first
+  region's cleanup gets there first, the entry is printed as "left by a write that lost".
 - A script is read in full before it's played, so one with a mistake prints only the mistake.
