@@ -76,6 +76,13 @@ pub spec fn ToIndex.is_true_to(self, history: History, field: Field) -> Bool {
   }
 }
 
+// Says whether the two are the same message, given that both come from edits that were saved.
+pub spec fn Message.is_copy_of(self, other: Message) -> Bool {
+  every history: History {
+    if @is_true_to(history) and other.is_true_to(history) { identical(self, other) }
+  }
+}
+
 // Says whether the message tells how far its sender has got, which its recipient then relies on.
 pub spec fn Message.is_promise(self) -> Bool {
   self is :to_region(_, :stored(_, _, _) | :scan(_)) | :to_index(_, :batch(_))

@@ -36,6 +36,11 @@ pub type Network {
   blocked: Map<Link, Blocked> = Map(),
   held_count: Int = 0,  // Of the packets in all held links.
 }
+  claim every link: Link {
+    if @blocked.get(link) is some(:held(packets)) {
+      every packet in packets { (packet.from, packet.message.recipient()) == link }
+    }
+  }
 
 pub fn Network.new(seed: Int) -> Network {
   claim every message: Message { not result.carries(message) }
@@ -58,6 +63,45 @@ pub spec fn Network.carries_no_more_than(self, earlier: Network) -> Bool {
   }
 }
 
+pub spec fn Network.is_held(self, from: NodeId, to: NodeId) -> Bool {
+  @blocked.get((from, to)) is some(:held(_))
+}
+
+// Says whether the message is waiting for its link to be healed.
+pub spec fn Network.holds(self, from: NodeId, message: Message) -> Bool {
+  @blocked.get((from, message.recipient())) is some(:held(packets))
+    and any packet in packets { identical(packet.message, message) }
+}
+
+pub spec fn Network.holds_copy_of(self, from: NodeId, message: Message) -> Bool {
+  any held: Message { @holds(from, held) and held.is_copy_of(message) }
+}
+
+pub spec fn Network.is_moving(self, from: NodeId, message: Message) -> Bool {
+  any packet in @in_flight.items() { packet.from == from and identical(packet.message, message) }
+}
+
+pub spec fn Network.holds_all_of(self, earlier: Network) -> Bool {
+  every from: NodeId, message: Message {
+    if earlier.holds(from, message) { @holds(from, message) }
+  }
+}
+
+// Says whether all that was on its way still is, and each held message is still there or has gone
+// on because its link is open.
+spec fn Network.has_only_released(self, earlier: Network) -> Bool {
+  every from: NodeId, message: Message {
+    (if earlier.is_moving(from, message) { @is_moving(from, message) })
+      and if earlier.holds(from, message) {
+        if @blocked.has((from, message.recipient())) {
+          @holds(from, message)
+        } else {
+          @is_moving(from, message)
+        }
+      }
+  }
+}
+
 pub fn Network.tick(edit self) { @now += 1 }
 
 pub fn Network.is_quiet(self) -> Bool { @in_flight.is_empty() and @held_count == 0 }
@@ -68,6 +112,13 @@ pub fn Network.send(edit self, from: NodeId, take message: Message) {
       (old self).carries(carried) or identical(carried, old message)
     }
   }
+
+  // A held link takes in all that `loss` spares, whatever any link is holding already.
+  claim if @faults.loss == 0 and (old self).is_held(from, (old message).recipient()) {
+    @holds_copy_of(from, old message)
+  }
+
+  claim @holds_all_of(old self)
 
   if @happens(@faults.loss) { return }
   @packet_count += 1
@@ -81,7 +132,23 @@ pub fn Network.next_arrival(edit self) -> Message? {
   claim if result is some(message) { (old self).carries(message) }
   claim @carries_no_more_than(old self)
 
+  // It also takes in what was on its way when the hold began.
+  claim every from: NodeId, message: Message {
+    if (old self).is_moving(from, message) and (old self).is_held(from, message.recipient()) {
+      @is_moving(from, message) or @holds_copy_of(from, message)
+    }
+  }
+
+  claim @holds_all_of(old self)
+
   while @in_flight.peek() is some(first) and first.due <= @now {
+    invariant every from: NodeId, message: Message {
+      if (old self).is_moving(from, message) and (old self).is_held(from, message.recipient()) {
+        @is_held(from, message.recipient())
+          and (@is_moving(from, message) or @holds_copy_of(from, message))
+      }
+    }
+
     arrived = try @in_flight.pop(is_earlier)
     if @pass_link(arrived) is some(packet) { return packet.message }
   }
@@ -92,6 +159,15 @@ pub fn Network.next_arrival(edit self) -> Message? {
 // Blocks one direction of a link, also for the messages that are already on their way.
 pub fn Network.block(edit self, from: NodeId, to: NodeId, blockage: Blockage) {
   claim @carries_no_more_than(old self)
+  claim @is_held(from, to) == (blockage == :held)
+
+  // Only a cut loses a held message, and only on its own link.
+  claim every sender: NodeId, message: Message {
+    if (old self).holds(sender, message) {
+      @holds(sender, message)
+        == not (blockage == :cut and (sender, message.recipient()) == (from, to))
+    }
+  }
 
   link = (from, to)
   match blockage {
@@ -104,14 +180,37 @@ pub fn Network.block(edit self, from: NodeId, to: NodeId, blockage: Blockage) {
 pub fn Network.heal(edit self, a: NodeId, b: NodeId) {
   claim @carries_no_more_than(old self)
 
+  // All that the link held goes on, and the other links keep theirs.
+  claim every from: NodeId, message: Message {
+    if (old self).holds(from, message) {
+      link = (from, message.recipient())
+      if link == (a, b) or link == (b, a) {
+        @is_moving(from, message)
+      } else {
+        @holds(from, message)
+      }
+    }
+  }
+
   @open((a, b))
   @open((b, a))
 }
 
 pub fn Network.heal_all(edit self) {
   claim @carries_no_more_than(old self)
+  claim every from: NodeId, message: Message {
+    if (old self).holds(from, message) { @is_moving(from, message) }
+  }
 
-  for link in @blocked.keys() { @open(link) }
+  links = @blocked.keys()
+  for at, link in links {
+    invariant @has_only_released(old self)
+    invariant every other: Link {
+      if @blocked.has(other) { links[at..].has(other) }
+    }
+
+    @open(link)
+  }
 }
 
 fn Network.happens(edit self, chance: Percent) -> Bool { @rng.below(100) < chance }
@@ -123,12 +222,30 @@ fn Network.launch(edit self, take packet: Packet) {
     }
   }
 
+  claim every from: NodeId, message: Message {
+    if (old self).is_moving(from, message) { @is_moving(from, message) }
+  }
+
+  claim @holds_all_of(old self)
+  claim every from: NodeId, to: NodeId { @is_held(from, to) == (old self).is_held(from, to) }
+  claim match (old @blocked).get((old packet.from, (old packet.message).recipient())) {
+    none => @is_moving(old packet.from, old packet.message) and identical(@blocked, old @blocked)
+    some(:held(_)) => @holds_copy_of(old packet.from, old packet.message)
+    some(:cut) => true
+  }
+
   packet.due = @now + 1 + @rng.below(@faults.max_delay)
   if @pass_link(packet) is some(passed) { @in_flight.push(passed, is_earlier) }
 }
 
 // Returns the packet if its link is open.
 fn Network.pass_link(edit self, take packet: Packet) -> Packet? {
+  claim if (old self).is_held(old packet.from, (old packet.message).recipient()) {
+    @holds_copy_of(old packet.from, old packet.message)
+  }
+
+  claim @holds_all_of(old self)
+
   edit blocked = @blocked.get((packet.from, packet.message.recipient())) else return packet
   if edit blocked is :held(packets) and @held_count < max_held {
     packets.push(packet)
@@ -141,8 +258,23 @@ fn Network.pass_link(edit self, take packet: Packet) -> Packet? {
 // Ends a link's blockage, and sends afresh whatever it held.
 fn Network.open(edit self, link: Link) {
   claim @carries_no_more_than(old self)
+  claim @has_only_released(old self)
+  claim every other: Link {
+    @blocked.has(other) == (other != link and (old @blocked).has(other))
+  }
 
   some(:held(packets)) = @blocked.swap_remove(link) else return
   @held_count -= packets.size
-  for packet in take packets { @launch(packet) }
+  spec before = self
+  spec held = packets
+  for at, packet in take packets {
+    invariant identical(@blocked, before.blocked)
+    invariant every from: NodeId, message: Message {
+      if before.is_moving(from, message) { @is_moving(from, message) }
+    }
+
+    invariant every sent in held[..at] { @is_moving(sent.from, sent.message) }
+
+    @launch(packet)
+  }
 }
