@@ -16,9 +16,6 @@
 - **Should a lookup wait longer on a slow network?** It gives up after about 200 ticks, whatever the
   delay. With nothing lost, half of all lookups fail at `delay 500`, and 85% at `delay 1000`. The
   alternative is a limit that the script sets.
-- **Should each held link have its own room?** They share it, and retries count. So one that's held
-  for 16,000 ticks with 64 edits waiting fills it, and then every other held link loses messages
-  without a word. The alternative is to keep one copy of each message, with no limit.
 
 ## Rules that must always hold
 1. A lookup returns a show only if the record that it checked really matches.
@@ -28,6 +25,8 @@
 4. An update that's late or repeated never brings back an entry that a newer edit has cleared.
 5. Every region ends up with the same winning records, whatever was lost, repeated or reordered on
    the way, and whoever crashed.
+6. A hold never loses a message: at least one copy goes on when the link is healed, unless it was
+   cut first.
 
 ## Other rules
 - Names are compared exactly, after trimming, so `Drama` isn't `drama`. In an edit, a title can't
@@ -42,7 +41,9 @@
 - A cut or a hold replaces the one before it on that link, and a cut loses what the link was
   holding. A message that's already on its way is only affected if the link is still blocked when it
   arrives.
-- Held links keep up to 100,000 messages in all, and lose the rest.
+- A held link has no limit. It keeps just the first copy of a message that's repeated or sent again
+  unchanged, so waiting longer behind it takes no more memory. `loss` applies when a message is
+  sent, and not again when the link is healed.
 - An entry that's cleared by the edit that dropped it isn't printed as a repair. But any write that
   another region's edit replaces has lost, even if that edit was made knowing of it. So if the first
   region's cleanup gets there first, the entry is printed as "left by a write that lost".

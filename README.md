@@ -44,7 +44,7 @@ and `settle` take time, and a script that leaves work under way is followed by a
 | `sweep` | Begins a repair sweep on both index nodes. |
 | `crash NODE`, `restart NODE` | Takes a node down, and brings it back with what it had saved. |
 | `cut NODE NODE` | Loses the messages between two nodes. |
-| `hold FROM TO` | Keeps the messages in one direction waiting. |
+| `hold FROM TO` | Keeps the messages in one direction waiting, one copy of each, for however long. |
 | `heal NODE NODE` | Ends a cut or a hold. |
 | `network loss 20 repeats 10 delay 5` | Sets the percentages of messages lost and repeated (0 to 99), and the longest delay (1 to 1000 ticks). They start as 0, 0 and 1. |
 | `wait TICKS` | Lets up to 1000000 ticks pass. |

@@ -71,8 +71,8 @@ fn edits_with_casts_of(size: Size) -> List<Command> {
 }
 
 // The test fails if playing the commands takes more memory than that.
-fn play_within_50_mb(commands: [Command]) {
-  _ = tasks.isolated(limits: tasks.Limits { memory: 50 << 20 }, () => {
+fn play_within(megabytes: Int, commands: [Command]) {
+  _ = tasks.isolated(limits: tasks.Limits { memory: megabytes << 20 }, () => {
     var cluster = Cluster(2, 1)
     cluster.play(commands)
   })
@@ -80,12 +80,19 @@ fn play_within_50_mb(commands: [Command]) {
 
 test "a sweep that waits for a held link doesn't fill the memory" {
   hold = Command.block(:held, :region(east), :index(:performer))
-  play_within_50_mb(edits_with_casts_of(30) + [:settle, hold, :sweep, :wait(20_000), :settle])
+  play_within(50, edits_with_casts_of(30) + [:settle, hold, :sweep, :wait(20_000), :settle])
 }
 
 test "retries don't cost a page's memory each, whichever link is held and however slow it is" {
   ends: List<NodeId> = [:region(east), :region(west), :index(:performer)]
   faults = Faults { repeats: 99, max_delay: each(1, 1000) }
   storm: List<Command> = [:faults(faults), :block(:held, each(ends), each(ends))]
-  play_within_50_mb(storm + edits_with_casts_of(300) + [:sweep, :wait(2000), :settle])
+  play_within(50, storm + edits_with_casts_of(300) + [:sweep, :wait(2000), :settle])
+}
+
+test "the longest wait behind a held link takes next to no memory, whichever link it is" {
+  ends: List<NodeId> = [:region(east), :region(west), :index(:performer)]
+  hold = Command.block(:held, each(ends), each(ends))
+  work: List<Command> = [recast(east, "Ada"), :wait(1), look_up(west, "Ada"), :sweep]
+  play_within(1, [hold] + work + [:wait(1_000_000), :settle])
 }

@@ -1,7 +1,7 @@
 // What nodes send each other. Any message may be lost, repeated, delayed or overtaken.
 import ./events { Cause, Event }
 import ./history { History }
-import ./index { Hits, Update }
+import ./index { Hit, Hits, Update }
 import ./records { Catalog, Field, Record, RegionId, Version }
 
 // The most records that a node sends to another in one go.
@@ -50,6 +50,44 @@ pub fn Message.recipient(self) -> NodeId {
     :to_region(id, _) => :region(id)
     :to_index(field, _) => :index(field)
   }
+}
+
+// Tells a message from the others to the same node. It names each record by its show and version,
+// which only one edit has, so comparing two takes no longer for a larger page.
+pub type MessageKey =
+  | replicate(RegionId, Text, Version)
+  | stored(RegionId, Text, Version)
+  | hits(LookupId, List<Hit>)
+  | fetch(RegionId, LookupId, List<Text>)
+  | fetched(LookupId, List<(Text, Version)>)
+  | scan(Scan)
+  | update(Cause, List<Update>)
+  | query(RegionId, LookupId, Text)
+  | batch(RegionId, Scan, List<(Text, Version)>, is_last: Bool)
+
+pub fn Message.key(self) -> MessageKey {
+  match self {
+    :to_region(_, :replicate(from, record)) => :replicate(from, record.show, record.version)
+    :to_region(_, :stored(from, show, version)) => :stored(from, show, version)
+    :to_region(_, :hits(id, hits)) => :hits(id, hits.list)
+    :to_region(_, :fetch(from, id, shows)) => :fetch(from, id, shows)
+    :to_region(_, :fetched(id, records)) => :fetched(id, versions_of(records))
+    :to_region(_, :scan(scan)) => :scan(scan)
+    :to_index(_, :update(cause, updates)) => :update(cause, updates)
+    :to_index(_, :query(from, id, value)) => :query(from, id, value)
+    :to_index(_, :batch(batch)) =>
+      :batch(batch.from, batch.scan, versions_of(batch.records), batch.is_last)
+  }
+}
+
+fn versions_of(records: [Record]) -> List<(Text, Version)> {
+  records.map(record => (copy record.show, record.version))
+}
+
+// A key leaves out nothing that could make two messages differ.
+pub proof fn same_key_is_copy(one: Message, other: Message) {
+  require one.recipient() == other.recipient(), one.key() == other.key()
+  claim one.is_copy_of(other)
 }
 
 // Says whether each record in the message was really saved, and each update agrees with one.

@@ -1,6 +1,6 @@
 // A simulated network that loses, repeats, delays and reorders messages. A seed repeats a run.
 import random
-import ./messages { Message, NodeId }
+import ./messages { Message, MessageKey, NodeId }
 
 // This stops short of 100, so that a message that's sent often enough gets through.
 pub type Percent = Int where 0 <= it <= 99
@@ -12,15 +12,12 @@ pub data Faults { loss: Percent = 0, repeats: Percent = 0, max_delay: Delay = 1 
 // A link that's cut loses its messages, and one that's held keeps them until it's healed.
 pub type Blockage = cut | held
 
-// Nodes keep retrying into a held link, so the network only has room for so many, as a real one
-// does. It loses the rest.
-const max_held = 100_000
-
 // One direction between two nodes, as its sender and its recipient.
 type Link = (NodeId, NodeId)
 
-// Only a link that's held has anywhere to keep packets.
-type Blocked = cut | held(List<Packet>)
+// Only a link that's held has anywhere to keep packets. Nodes keep retrying into it, so it keeps
+// just the first copy of each message.
+type Blocked = cut | held(Map<MessageKey, Packet>)
 
 // The number orders packets that are due at the same tick, by when they were sent.
 type Packet { due: Int, number: Int, from: NodeId, message: Message }
@@ -34,11 +31,12 @@ pub type Network {
   packet_count: Int = 0,
   in_flight: Heap<Packet> = Heap(),
   blocked: Map<Link, Blocked> = Map(),
-  held_count: Int = 0,  // Of the packets in all held links.
 }
   claim every link: Link {
     if @blocked.get(link) is some(:held(packets)) {
-      every packet in packets { (packet.from, packet.message.recipient()) == link }
+      every key, packet in packets {
+        (packet.from, packet.message.recipient()) == link and key == packet.message.key()
+      }
     }
   }
 
@@ -53,7 +51,7 @@ pub fn Network.new(seed: Int) -> Network {
 pub spec fn Network.carries(self, message: Message) -> Bool {
   (any packet in @in_flight.items() { identical(packet.message, message) }) or any link: Link {
     @blocked.get(link) is some(:held(packets))
-      and any packet in packets { identical(packet.message, message) }
+      and any _, packet in packets { identical(packet.message, message) }
   }
 }
 
@@ -70,7 +68,7 @@ pub spec fn Network.is_held(self, from: NodeId, to: NodeId) -> Bool {
 // Says whether the message is waiting for its link to be healed.
 pub spec fn Network.holds(self, from: NodeId, message: Message) -> Bool {
   @blocked.get((from, message.recipient())) is some(:held(packets))
-    and any packet in packets { identical(packet.message, message) }
+    and any _, packet in packets { identical(packet.message, message) }
 }
 
 pub spec fn Network.holds_copy_of(self, from: NodeId, message: Message) -> Bool {
@@ -104,7 +102,10 @@ spec fn Network.has_only_released(self, earlier: Network) -> Bool {
 
 pub fn Network.tick(edit self) { @now += 1 }
 
-pub fn Network.is_quiet(self) -> Bool { @in_flight.is_empty() and @held_count == 0 }
+pub fn Network.is_quiet(self) -> Bool {
+  @in_flight.is_empty()
+    and not @blocked.any((_, blocked) => blocked is :held(packets) and not packets.is_empty())
+}
 
 pub fn Network.send(edit self, from: NodeId, take message: Message) {
   claim every carried: Message {
@@ -171,8 +172,8 @@ pub fn Network.block(edit self, from: NodeId, to: NodeId, blockage: Blockage) {
 
   link = (from, to)
   match blockage {
-    :held => if @blocked.get(link) is not some(:held(_)) { @blocked[link] = :held([]) }
-    :cut => if @blocked.put(link, :cut) is some(:held(lost)) { @held_count -= lost.size }
+    :held => if @blocked.get(link) is not some(:held(_)) { @blocked[link] = :held(Map()) }
+    :cut => @blocked[link] = :cut
   }
 }
 
@@ -247,9 +248,9 @@ fn Network.pass_link(edit self, take packet: Packet) -> Packet? {
   claim @holds_all_of(old self)
 
   edit blocked = @blocked.get((packet.from, packet.message.recipient())) else return packet
-  if edit blocked is :held(packets) and @held_count < max_held {
-    packets.push(packet)
-    @held_count += 1
+  if edit blocked is :held(packets) {
+    key = packet.message.key()
+    if not packets.has(key) { packets.put(key, packet) }
   }
 
   none
@@ -264,10 +265,9 @@ fn Network.open(edit self, link: Link) {
   }
 
   some(:held(packets)) = @blocked.swap_remove(link) else return
-  @held_count -= packets.size
   spec before = self
-  spec held = packets
-  for at, packet in take packets {
+  spec held = packets.values()
+  for at, (_, packet) in packets.into_list() {
     invariant identical(@blocked, before.blocked)
     invariant every from: NodeId, message: Message {
       if before.is_moving(from, message) { @is_moving(from, message) }

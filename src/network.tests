@@ -3,8 +3,8 @@ import ./index { Hits }
 const sender = NodeId.index(:genre)
 const recipient = NodeId.region(0)
 
-fn Network.send_numbers(edit self, count: Int) {
-  for number in 0..count { @send(sender, :to_region(0, :hits(number, Hits([])))) }
+fn Network.send_numbers(edit self, count: Int, first: Int = 0) {
+  for number in first..first + count { @send(sender, :to_region(0, :hits(number, Hits([])))) }
 }
 
 fn Network.numbers_within(edit self, ticks: Int) -> List<Int> {
@@ -48,19 +48,29 @@ test "a cut loses messages and a hold keeps them, whether they were sent before 
   var network = Network(1)
   network.send_numbers(1)
   network.block(sender, recipient, blockage)
-  network.send_numbers(2)
+  network.send_numbers(2, first: 1)
   network.heal(sender, :region(1))
   expect network.numbers_within(5).is_empty()
   network.heal(recipient, sender)
   expect network.numbers_within(1).size == if blockage == :held { 3 } else { 0 }
 }
 
-test "a held link loses what there's no room for" {
+test "a held link keeps the first copy of each message, however many there are" {
   var network = Network(1)
   network.block(sender, recipient, :held)
   network.send_numbers(100_001)
+  network.send_numbers(10)
   network.heal_all()
-  expect network.numbers_within(1) == List.filled_by(100_000, number => number)
+  expect network.numbers_within(1) == List.filled_by(100_001, number => number)
+}
+
+test "a held link doesn't spare a message from loss" {
+  var network = Network(1)
+  network.faults = Faults { loss: 30 }
+  network.block(sender, recipient, :held)
+  network.send_numbers(1000)
+  network.heal_all()
+  expect 650 < network.numbers_within(1).size < 750
 }
 
 test "a cut loses what its link was holding, whether or not another link is healed" {
@@ -87,6 +97,7 @@ type Corner = Size where it <= 2
 
 type Action =
   | send(from: Corner, to: Corner)
+  | send_usual(from: Corner, to: Corner)  // The same message each time, as a retry is.
   | block(from: Corner, to: Corner, Blockage)
   | heal(Corner, Corner)
   | heal_all
@@ -97,7 +108,10 @@ type PlainLink { blockage: Blockage? = none, moving: List<Int> = [], waiting: Li
 
 // Returns what arrives.
 fn PlainLink.pass(edit self, take numbers: List<Int>) -> List<Int> {
-  if @blockage == :held { @waiting += numbers }
+  if @blockage == :held {
+    for number in numbers { @waiting.push_unique(number) }
+  }
+
   if @blockage is none { numbers } else { [] }
 }
 
@@ -108,9 +122,10 @@ fn PlainLink.open(edit self) {
 
 test "what a link delivers depends on that link alone" (actions: List<Action>) {
   var network = Network(1), links = List.filled(9, PlainLink {})
-  for number, action in actions + [:heal_all, :tick] {
+  for at, action in actions + [:heal_all, :tick] {
     match action {
-      :send(from, to) => {
+      :send(from, to) | :send_usual(from, to) => {
+        number = if action is :send(_, _) { at } else { -1 - to }
         network.send(:region(from), :to_region(to, :hits(number, Hits([]))))
         edit link = links[3 * from + to]
         passed = link.pass([number])
@@ -144,16 +159,4 @@ test "what a link delivers depends on that link alone" (actions: List<Action>) {
     expect network.is_quiet()
       == links.all(link => link.moving.is_empty() and link.waiting.is_empty())
   }
-}
-
-test "a cut or a heal makes room for as many as its link held" {
-  var network = Network(1)
-  network.block(sender, recipient, :held)
-  network.send_numbers(100_000)
-  if each(true, false) { network.block(sender, recipient, :cut) } else { network.heal_all() }
-  _ = network.numbers_within(1)
-  network.block(sender, recipient, :held)
-  network.send_numbers(100_001)
-  network.heal_all()
-  expect network.numbers_within(1).size == 100_000
 }
