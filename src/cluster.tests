@@ -96,3 +96,10 @@ test "the longest wait behind a held link takes next to no memory, whichever lin
   work: List<Command> = [recast(east, "Ada"), :wait(1), look_up(west, "Ada"), :sweep]
   play_within(1, [hold] + work + [:wait(1_000_000), :settle])
 }
+
+test "a slow network that loses nothing answers every lookup" {
+  var cluster = Cluster(2, 1)
+  cluster.play([:faults(Faults { max_delay: each(500, 1000) })])
+  events = cluster.play(List.filled(1000, look_up(west, "Ada")) + [:settle])
+  expect events.count(event => event is :answered(_, _)) == 1000
+}

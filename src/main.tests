@@ -181,3 +181,91 @@ test "a hold after a cut keeps only what came after the cut" with scenarios {
     "    7   east: performer Ada Voss -> Orbit Nine (1@east)",
   ])
 }
+
+test "a lookup keeps its allowance when the network speeds up" with scenarios {
+  input = lines([
+    "regions east west",
+    "edit east Orbit Nine | Ada Voss | comedy",
+    "settle",
+    "hold west performers",
+    "network loss 0 repeats 0 delay 500",
+    "lookup west performer Ada Voss",
+    "network loss 0 repeats 0 delay 1",
+    "wait 1000",
+    "heal west performers",
+    "wait 5",
+  ])
+  expect_transcript(input, [
+    "    0 > edit east Orbit Nine | Ada Voss | comedy",
+    "    0   east: saved Orbit Nine (1@east)",
+    "    0 > settle",
+    "    2 > hold west performers",
+    "    2 > network loss 0 repeats 0 delay 500",
+    "    2 > lookup west performer Ada Voss",
+    "    2 > network loss 0 repeats 0 delay 1",
+    "    2 > wait 1000",
+    " 1002 > heal west performers",
+    " 1002 > wait 5",
+    " 1004   west: performer Ada Voss -> Orbit Nine (1@east)",
+  ])
+}
+
+test "each lookup gives up by the delay that it began with" with scenarios {
+  input = lines([
+    "regions east",
+    "cut east performers",
+    "network loss 0 repeats 0 delay 52",
+    "lookup east performer Ada Voss",
+    "wait 2",
+    "lookup east performer Ben Okoro",
+    "network loss 0 repeats 0 delay 500",
+    "lookup east performer Cy Marlow",
+    "network loss 0 repeats 0 delay 1",
+    "wait 18",
+    "lookup east performer Dina Reyes",
+    "network loss 0 repeats 0 delay 1000",
+    "wait 2100",
+  ])
+  expect_transcript(input, [
+    "    0 > cut east performers",
+    "    0 > network loss 0 repeats 0 delay 52",
+    "    0 > lookup east performer Ada Voss",
+    "    0 > wait 2",
+    "    2 > lookup east performer Ben Okoro",
+    "    2 > network loss 0 repeats 0 delay 500",
+    "    2 > lookup east performer Cy Marlow",
+    "    2 > network loss 0 repeats 0 delay 1",
+    "    2 > wait 18",
+    "   20 > lookup east performer Dina Reyes",
+    "   20 > network loss 0 repeats 0 delay 1000",
+    "   20 > wait 2100",
+    "  210   east: performer Ada Voss failed, as the index didn't answer",
+    "  220   east: performer Ben Okoro failed, as the index didn't answer",
+    "  230   east: performer Dina Reyes failed, as the index didn't answer",
+    " 2010   east: performer Cy Marlow failed, as the index didn't answer",
+  ])
+}
+
+test "a hit is left unchecked only once the lookup's allowance is over" with scenarios {
+  input = lines([
+    "regions east west",
+    "cut east west",
+    "edit east The Long Table | Dina Reyes | drama",
+    "wait 5",
+    "network loss 0 repeats 0 delay 100",
+    "lookup west genre drama",
+    "wait 500",
+  ])
+  expect_transcript(input, [
+    "    0 > cut east west",
+    "    0 > edit east The Long Table | Dina Reyes | drama",
+    "    0   east: saved The Long Table (1@east)",
+    "    0 > wait 5",
+    "    5 > network loss 0 repeats 0 delay 100",
+    "    5 > lookup west genre drama",
+    "    5 > wait 500",
+    "  410   west: genre drama -> no shows",
+    "  410     left out The Long Table (1@east), which couldn't be checked",
+    "  505 > settle",
+  ])
+}
