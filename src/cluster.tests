@@ -1,6 +1,7 @@
 import tasks
 import ./helpers { cast, east, version, west }
 import ./index { Repair }
+import ./network { Delay }
 
 fn recast(region: RegionId, name: Str, crashes: Bool = false) -> Command {
   :write(Write { region, show: "Harbor", page: cast([copy name]), crashes })
@@ -102,4 +103,30 @@ test "a slow network that loses nothing answers every lookup" {
   cluster.play([:faults(Faults { max_delay: each(500, 1000) })])
   events = cluster.play(List.filled(1000, look_up(west, "Ada")) + [:settle])
   expect events.count(event => event is :answered(_, _)) == 1000
+}
+
+test "a lookup gives up at the first tenth tick after its allowance, and no sooner" (
+  start: u8,
+  delay: Delay,
+  later_delay: Delay,
+  has_hit: Bool,
+) {
+  // It waits either for the index, or for the author of a hit that has already come.
+  silent = if has_hit { NodeId.region(east) } else { :index(:performer) }
+  var cluster = Cluster(2, 1)
+  cluster.play([:block(:cut, :region(west), silent), recast(east, "Ada"), :wait(1 + Int(start))])
+  cluster.play([:faults(Faults { max_delay: delay }), look_up(west, "Ada")])
+  cluster.play([
+    :faults(Faults { max_delay: if has_hit { min(delay, later_delay) } else { later_delay } }),
+  ])
+
+  var expected = 0
+  while expected <= cluster.now() + max(200, 4 * delay) { expected += 10 }
+  [Happening { tick, event }] = cluster.run(:wait(5000)) else panic("it ends just once")
+  expect tick == expected
+  expect if has_hit {
+    event is :answered(_, found) and found.unchecked.size == 1
+  } else {
+    event is :lookup_failed(_, _, :no_answer)
+  }
 }

@@ -2,6 +2,7 @@
 // of all the edits that were ever saved. That model calls none of the nodes' code.
 import ./cluster { Cluster, Happening }
 import ./events { Event }
+import ./network { Delay, Percent }
 
 // A version, as (edits, author).
 type Stamp = (Int, Int)
@@ -248,4 +249,40 @@ test "the rules hold when sweeps and retries take several batches" {
 
   expect watcher.winners().size > 128
   watcher.check_end()
+}
+
+// A day's edits, lookups and sweeps, with nothing lost or broken, and a delay that only falls.
+test "if the network is only slow, every lookup is answered and checks all its hits" (
+  seed: Int,
+  region_count: Few,
+  show_count: Few,
+  repeats: Percent,
+  first_delay: Delay,
+) {
+  set_time_limit(120s)
+  var workload = Workload(seed, region_count, show_count), delay = first_delay
+  var commands: List<Command> = [:faults(Faults { repeats, max_delay: delay })]
+  for _ in 0..200 {
+    match workload.next() {
+      :crash(_) | :block(_, _, _) => {}
+      :write(write) => commands.push(:write(Write { ..write, crashes: false }))
+      :faults(_) => {
+        delay -= delay / 3
+        commands.push(:faults(Faults { repeats, max_delay: delay }))
+      }
+      command => commands.push(command)
+    }
+  }
+
+  var cluster = Cluster(region_count, seed), answered = 0
+  for command in commands + [:settle] {
+    for happening in cluster.run(command) {
+      if happening.event is :answered(_, found) {
+        expect found.unchecked.is_empty()
+        answered += 1
+      }
+    }
+  }
+
+  expect answered == commands.count(command => command is :look_up(_, _))
 }
