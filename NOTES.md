@@ -13,9 +13,6 @@
   sweep only vouches for edits saved before it was asked for. If one is saved during a sweep and its
   update is lost, that sweep can finish with nothing repaired, and the entry is missing until the
   next one. The alternative is for regions to send updates until the index confirms them.
-- **Should a lookup wait longer on a slow network?** It gives up after about 200 ticks, whatever the
-  delay. With nothing lost, half of all lookups fail at `delay 500`, and 85% at `delay 1000`. The
-  alternative is a limit that the script sets.
 
 ## Rules that must always hold
 1. A lookup returns a show only if the record that it checked really matches.
@@ -27,13 +24,18 @@
    the way, and whoever crashed.
 6. A hold never loses a message: at least one copy goes on when the link is healed, unless it was
    cut first.
+7. With no loss, no blocked link, no node down and no rise in the delay, every lookup is answered,
+   and none of its hits goes unchecked.
 
 ## Other rules
 - Names are compared exactly, after trimming, so `Drama` isn't `drama`. In an edit, a title can't
   hold `|`, and a performer or a genre can't hold `|` or `,`.
-- Nodes send unanswered requests again every 10 ticks. A lookup gives up after 20 retries. If the
-  index never answered, it fails. Otherwise it returns what it could check, and names the hits that
-  it couldn't, even those whose older record matches.
+- Nodes send unanswered requests again every 10 ticks.
+- A lookup's allowance is 200 ticks, or four times the `delay` that's in force when it begins,
+  whichever is more. A later `network` line doesn't change it. The lookup gives up at the first tick
+  that's a multiple of 10 and is later than its beginning plus its allowance. If the index never
+  answered, it fails. Otherwise it returns what it could check, and names the hits that it couldn't,
+  even those whose older record matches.
 - A crash ends a region's lookups, and makes an index node's sweep start over.
 - A node that's down refuses edits, lookups and sweeps, and loses the messages that reach it.
 - Sweeps run only when a script asks. A sweep waits for every region, however long that takes, and a

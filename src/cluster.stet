@@ -110,7 +110,7 @@ fn Cluster.write(edit self, write: Write) {
 
 fn Cluster.look_up(edit self, id: RegionId, term: Term) {
   if @refuses(:region(id)) { return }
-  out = @nodes.look_up(id, term)
+  out = @nodes.look_up(id, term, @network.now, @network.faults.max_delay)
   @post(:region(id), out)
 }
 
@@ -178,7 +178,7 @@ fn Cluster.deliver(edit self, message: Message) {
 
 fn Cluster.retry(edit self, node: NodeId) {
   if @down.has(node) { return }
-  out = @nodes.retry(node)
+  out = @nodes.retry(node, @network.now)
   @post(node, out)
 }
 

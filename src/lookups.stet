@@ -2,19 +2,25 @@
 // doubtful ones, and then answers and has the index clear any strays.
 part of region
 
-// How many times a lookup asks again before it gives up on those who haven't answered.
-const max_retries = 20
+// The fewest ticks that a lookup is allowed, which leaves time to ask again for what was lost.
+const min_allowance = 200
 
-type Lookup { term: Term, hits: Hits? = none, retries: Int = 0 }
+// A lookup waits for up to four messages in turn: its query, the hits, a fetch and the records.
+const max_trips = 4
 
-pub fn Region.look_up(edit self, term: Term, edit out: Outbox) {
+// At its first retry after the deadline, it gives up on those who haven't answered.
+type Lookup { term: Term, deadline: Int, hits: Hits? = none }
+
+// `max_delay` is the longest that a message takes as things are now.
+pub fn Region.look_up(edit self, term: Term, now: Int, max_delay: Int, edit out: Outbox) {
   claim if (old out).has_no_promise() { out.has_no_promise() }
   claim every history: History {
     if (old self).is_true_to(history, old out) { @is_true_to(history, out) }
   }
 
   @lookups_begun += 1
-  @lookups[@lookups_begun] = Lookup { term }
+  allowance = max(min_allowance, max_trips * max_delay)
+  @lookups[@lookups_begun] = Lookup { term, deadline: now + allowance }
   @advance(@lookups_begun, edit out)
 }
 
@@ -45,19 +51,14 @@ fn Region.receive_fetched(edit self, id: LookupId, records: [Record], edit out: 
   if @lookups.get(id)?.hits is some(hits) and @doubtful(hits).is_empty() { @finish(id, edit out) }
 }
 
-fn Region.retry_lookups(edit self, edit out: Outbox) {
+fn Region.retry_lookups(edit self, now: Int, edit out: Outbox) {
   claim if (old out).has_no_promise() { out.has_no_promise() }
   claim every history: History {
     if (old self).is_true_to(history, old out) { @is_true_to(history, out) }
   }
 
   for id in @lookups.keys() {
-    if @lookups[id].retries == max_retries {
-      @finish(id, edit out)
-    } else {
-      @lookups[id].retries += 1
-      @advance(id, edit out)
-    }
+    if now > @lookups[id].deadline { @finish(id, edit out) } else { @advance(id, edit out) }
   }
 }
 

@@ -155,11 +155,11 @@ pub fn Nodes.write(edit self, id: RegionId, show: Str, page: Frozen<Page>) -> (V
   (version, out)
 }
 
-pub fn Nodes.look_up(edit self, id: RegionId, term: Term) -> Outbox {
+pub fn Nodes.look_up(edit self, id: RegionId, term: Term, now: Int, max_delay: Int) -> Outbox {
   claim @may_post(result)
 
   var out = Outbox {}
-  @regions[id].look_up(term, edit out)
+  @regions[id].look_up(term, now, max_delay, edit out)
   out
 }
 
@@ -192,12 +192,12 @@ pub fn Nodes.receive(edit self, message: Message) -> Outbox {
   out
 }
 
-pub fn Nodes.retry(edit self, node: NodeId) -> Outbox {
+pub fn Nodes.retry(edit self, node: NodeId, now: Int) -> Outbox {
   claim @may_post(result)
 
   var out = Outbox {}
   match node {
-    :region(id) => @regions[id].retry(edit out)
+    :region(id) => @regions[id].retry(now, edit out)
     :index(field) => @index_nodes[Int(field)].retry(edit out)
   }
 

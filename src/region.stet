@@ -159,7 +159,7 @@ pub fn Region.receive(edit self, message: ToRegion, edit out: Outbox) {
 }
 
 // Sends again whatever hasn't been answered.
-pub fn Region.retry(edit self, edit out: Outbox) {
+pub fn Region.retry(edit self, now: Int, edit out: Outbox) {
   claim if (old out).has_no_promise() { out.has_no_promise() }
   claim every history: History {
     if (old self).is_true_to(history, old out) { @is_true_to(history, out) }
@@ -171,7 +171,7 @@ pub fn Region.retry(edit self, edit out: Outbox) {
     }
   }
 
-  @retry_lookups(edit out)
+  @retry_lookups(now, edit out)
 }
 
 // Forgets what isn't on disk.

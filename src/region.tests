@@ -11,9 +11,9 @@ fn Region.reply(edit self, message: ToRegion) -> ignorable List<Message> {
   out.messages
 }
 
-fn Region.retried(edit self) -> List<Message> {
+fn Region.retried(edit self, now: Int = 10) -> List<Message> {
   var out = Outbox {}
-  @retry(edit out)
+  @retry(now, edit out)
   out.messages
 }
 
@@ -64,7 +64,7 @@ fn ada() -> Term { Term { field: :performer, value: "Ada" } }
 // Begins lookup 1, and gives it one hit.
 fn Region.look_up_ada(edit self, hit_version: Version) -> Outbox {
   var asked = Outbox {}, out = Outbox {}
-  @look_up(ada(), edit asked)
+  @look_up(ada(), now: 0, max_delay: 1, edit asked)
   expect asked.messages == [:to_index(:performer, :query(east, 1, "Ada"))]
   @receive(:hits(1, Hits([Hit { show: "Harbor", version: hit_version }])), edit out)
   out
@@ -98,7 +98,7 @@ test "a region clears its own losing write when a lookup fetches the winner" {
 test "a hit whose author can't be reached is neither returned nor cleared" {
   var region = east_after([["Ben"]])
   var out = region.look_up_ada(version(2, west))
-  for _ in 0..=max_retries { region.retry(edit out) }
+  for now in 10..=210 by 10 { region.retry(now, edit out) }
   expect out.events is [:answered(_, found)]
     and found.shows.is_empty()
     and found.unchecked.size == 1
@@ -107,16 +107,23 @@ test "a hit whose author can't be reached is neither returned nor cleared" {
 
 test "a lookup fails if the index never answers" {
   var region = east_after([]), out = Outbox {}
-  region.look_up(ada(), edit out)
-  for _ in 0..=max_retries { region.retry(edit out) }
+  region.look_up(ada(), now: 0, max_delay: 1, edit out)
+  for now in 10..=210 by 10 { region.retry(now, edit out) }
   expect out.events == [:lookup_failed(east, ada(), :no_answer)] and region.is_idle()
+}
+
+test "a lookup on a slow network asks again at every retry until it gives up" {
+  var region = east_after([]), out = Outbox {}
+  region.look_up(ada(), now: 2, max_delay: 500, edit out)
+  for now in 10..=2000 by 10 { expect region.retried(now) == out.messages }
+  expect region.retried(2010).is_empty() and region.is_idle()
 }
 
 test "hits from before a crash don't answer a later lookup" {
   var region = east_after([]), out = Outbox {}
-  region.look_up(ada(), edit out)
+  region.look_up(ada(), now: 0, max_delay: 1, edit out)
   region.crash(edit out)
-  region.look_up(Term { field: :genre, value: "drama" }, edit out)
+  region.look_up(Term { field: :genre, value: "drama" }, now: 0, max_delay: 1, edit out)
   region.receive(:hits(1, Hits([])), edit out)
   expect out.events == [:lookup_failed(east, ada(), :crashed)] and region.has_lookups()
 }
