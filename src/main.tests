@@ -269,3 +269,47 @@ test "a hit is left unchecked only once the lookup's allowance is over" with sce
     "  505 > settle",
   ])
 }
+
+test "a later edit from another region isn't called a conflict" with scenarios {
+  input = lines([
+    "regions east west",
+    "edit east Night Ferry | Ada Voss | mystery",
+    "settle",
+    "cut west performers",
+    "edit west Night Ferry | Ben Okoro | mystery",
+    "wait 5",
+  ])
+  expect_transcript(input, [
+    "    0 > edit east Night Ferry | Ada Voss | mystery",
+    "    0   east: saved Night Ferry (1@east)",
+    "    0 > settle",
+    "    2 > cut west performers",
+    "    2 > edit west Night Ferry | Ben Okoro | mystery",
+    "    2   west: saved Night Ferry (2@west)",
+    "    2 > wait 5",
+    "    4   performers: cleared stray Ada Voss / Night Ferry, left by a write that 2@west replaced",
+  ])
+}
+
+test "a concurrent edit is reported in the same words as a later one" with scenarios {
+  input = lines([
+    "regions east west",
+    "edit east Harbor Lights | Ada Voss | drama",
+    "edit west Harbor Lights | Ben Okoro | drama",
+    "wait 5",
+    "lookup east performer Ben Okoro",
+    "wait 5",
+  ])
+  expect_transcript(input, [
+    "    0 > edit east Harbor Lights | Ada Voss | drama",
+    "    0   east: saved Harbor Lights (1@east)",
+    "    0 > edit west Harbor Lights | Ben Okoro | drama",
+    "    0   west: saved Harbor Lights (1@west)",
+    "    0 > wait 5",
+    "    2   performers: cleared stray Ada Voss / Harbor Lights, left by a write that 1@west replaced",
+    "    5 > lookup east performer Ben Okoro",
+    "    5 > wait 5",
+    "    7   east: performer Ben Okoro -> Harbor Lights (1@west)",
+    "   10 > settle",
+  ])
+}

@@ -5,7 +5,7 @@
     2 > edit west Night Ferry | Ben Okoro | mystery
     2   west: saved Night Ferry (2@west)
     2 > wait 5
-    4   performers: cleared stray Ada Voss / Night Ferry, left by a write that lost
+    4   performers: cleared stray Ada Voss / Night Ferry, left by a write that 2@west replaced
     7 > edit east Night Ferry | Ada Voss | mystery
     7   east: saved Night Ferry (3@east)
     7 > wait 5

@@ -10,7 +10,7 @@
     5     stray Ada Voss / Harbor Lights, since 1@west won
     5   genres: equals a rebuilt index
     5 > settle
-   12   performers: cleared stray Ada Voss / Harbor Lights, left by a write that lost
+   12   performers: cleared stray Ada Voss / Harbor Lights, left by a write that 1@west replaced
    22 > lookup east performer Ada Voss
    22 > lookup east performer Ben Okoro
    22 > settle
