@@ -46,7 +46,7 @@
 - A held link has no limit. It keeps just the first copy of a message that's repeated or sent again
   unchanged, so waiting longer behind it takes no more memory. `loss` applies when a message is
   sent, and not again when the link is healed.
-- An entry that's cleared by the edit that dropped it isn't printed as a repair. But any write that
-  another region's edit replaces has lost, even if that edit was made knowing of it. So if the first
-  region's cleanup gets there first, the entry is printed as "left by a write that lost".
+- An entry that's cleared by the edit that dropped it isn't printed as a repair. But a region also
+  sends cleanups for any write of its own that another region's edit replaces. If one of those gets
+  there first, the entry is printed, with the version that replaced the write.
 - A script is read in full before it's played, so one with a mistake prints only the mistake.

@@ -27,7 +27,8 @@ pub spec fn Event.is_true_to(self, history: History) -> Bool {
   }
 }
 
-// Why a region sent an update.
+// Why a region sent an update. Its write is lost once another region's replaces it, and it can't
+// always tell whether that was a concurrent edit or a later one.
 pub type Cause = new_edit | lost_write | lookup
 
 pub table LookupFailure | message: Str {

@@ -41,7 +41,7 @@ fn Narrator.describe(self, event: Event) -> List<Text> {
       ["{@regions[id]}: {term(answer.term)} -> {@shows(answer)}"] + @left_out(answer)
     :lookup_failed(id, asked, why) => ["{@regions[id]}: {term(asked)} failed, as {why.message}"]
     :cleared(field, update, cause) => {
-      reason = why_stray(cause) else return []
+      reason = @why_stray(cause, update.entry.version) else return []
       ["{field.index_name}: cleared stray {update.value} / {update.show}, {reason}"]
     }
     :cleanup_ignored(field, update, kept) => {
@@ -55,10 +55,12 @@ fn Narrator.describe(self, event: Event) -> List<Text> {
 }
 
 // An edit clears its old entries as a matter of course, so those aren't reported.
-table why_stray(cause: Cause) -> Str? {
-  :new_edit   => none
-  :lost_write => "left by a write that lost"
-  :lookup     => "found by a lookup"
+fn Narrator.why_stray(self, cause: Cause, winner: Version) -> Text? {
+  match cause {
+    :new_edit => none
+    :lost_write => "left by a write that {@version(winner)} replaced"
+    :lookup => "found by a lookup"
+  }
 }
 
 fn Narrator.shows(self, answer: Answer) -> Text {
