@@ -1,18 +1,7 @@
 # Notes
 
 ## Open questions
-- **Which of two concurrent edits wins?** The spec doesn't say. Here a whole record wins or loses,
-  and fields aren't merged. The record with more edits behind it wins, and a tie goes to the region
-  that's listed later. So the winner isn't always the edit that was made last by the clock.
-- **Which record does a lookup check?** Here it's the asking region's, which is first brought up to
-  the version that the index names. A region that hasn't heard of an edit can still return a show
-  that the edit has changed, until the index has cleared that entry. That's so even if the index has
-  the edit under another name: when two regions that are cut apart recast one show, the loser goes
-  on returning it for the old performer. The alternative is to ask other regions on every lookup.
-- **Must the changes arrive before the sweep is asked for, or only before it finishes?** Here a
-  sweep only vouches for edits saved before it was asked for. If one is saved during a sweep and its
-  update is lost, that sweep can finish with nothing repaired, and the entry is missing until the
-  next one. The alternative is for regions to send updates until the index confirms them.
+None.
 
 ## Rules that must always hold
 1. A lookup returns a show only if the record that it checked really matches.
@@ -28,6 +17,12 @@
    and none of its hits goes unchecked.
 
 ## Other rules
+- A whole record wins, by its count of edits and then by the later-listed region. Fields aren't
+  merged, and the winner isn't always the edit that was made last by the clock.
+- A lookup checks the asking region's record, brought up to the hit's version. So a region that's
+  cut off may return its own losing write.
+- "After changes arrive" means that a sweep vouches for the edits saved before it was asked for. If
+  one is saved during a sweep and its update is lost, its entries may be wrong until the next sweep.
 - Names are compared exactly, after trimming, so `Drama` isn't `drama`. In an edit, a title can't
   hold `|`, and a performer or a genre can't hold `|` or `,`.
 - Nodes send unanswered requests again every 10 ticks.
