@@ -77,6 +77,8 @@ what every step must preserve.
 - A region that's up saves an edit as it was given, and no two edits of a show share a version.
 - Every record, update and index entry agrees with the edit of its version, wherever it's held or
   sent. The network never makes up or alters a message.
+- A held message waits until its own link is cut or healed, or until a `settle`, whatever else
+  happens. A `heal` puts it on its way again.
 - A lookup returns a show only if the record that it checked was really saved, and has that
   performer or genre. It returns no show twice.
 - An entry only leaves an index if a newer edit of its show lacks that value. It only comes back by
@@ -101,6 +103,11 @@ what every step must preserve.
 - A catalog never moves a show or takes it back to an older version. A sweep skips no record, calls
   no region done early, and holds only records that it was sent.
 
+**Of the network's step,** whatever its links are holding already.
+- A held link takes in each message that's sent into it at `loss 0`, and each that was on its way
+  and reaches it. It only keeps one for two if they're the same.
+- Healing every link puts all that was held on its way again.
+
 ## Where the proofs stop
 - **They don't say that anything finishes.** A cluster that never delivered a message would keep the
   rules above. That a `settle` ends, a sweep finishes and a lookup gets its answer is only tested.
@@ -113,6 +120,9 @@ what every step must preserve.
 ## What's only tested
 - That a lookup asks the right index for the name that it was given, uses the hits that were sent
   for it, fetches the doubtful ones, gives up when it should and has its strays cleared.
+- That on a network that's only slow, every lookup is answered and checks all its hits.
+- That a `hold` blocks its link, that a `settle` heals it, that what goes on then arrives, and that
+  a longer wait behind it takes no more memory.
 - That the updates and cleanups that a region makes are put on the network.
 - That each answer, clearing and repair is reported and reaches the transcript, and how it's worded.
 - The `check` command, the reading and making up of scripts, and that faults happen as asked, each

@@ -80,6 +80,20 @@ pub fn Cluster.run(edit self, command: Command) -> ignorable List<Happening> {
     }
   }
 
+  // A held message stays until its own link is cut or healed, and a heal sends it on.
+  claim every from: NodeId, message: Message {
+    if (old @network).holds(from, message) {
+      to = message.recipient()
+      match command {
+        :block(:cut, a, b) if (a, b) == (from, to) or (b, a) == (from, to) => true
+        :heal(a, b) if (a, b) == (from, to) or (b, a) == (from, to) =>
+          @network.is_moving(from, message)
+        :settle => true  // This calls `heal_all`, and then waits for all that's moving.
+        else => @network.holds(from, message)
+      }
+    }
+  }
+
   match command {
     :write(write) => @write(write)
     :look_up(id, term) => @look_up(id, term)
@@ -115,6 +129,7 @@ fn Cluster.look_up(edit self, id: RegionId, term: Term) {
 }
 
 fn Cluster.begin_sweeps(edit self) {
+  claim @network.holds_all_of(old @network)
   claim identical(@nodes.history, old @nodes.history)
   claim every field: Field {
     if not (old @down).has(:index(field)) or (old @nodes).has_no_edit_since_sweep(field) {
@@ -160,6 +175,8 @@ fn Cluster.check(edit self) {
 pub fn Cluster.is_idle(self) -> Bool { @network.is_quiet() and @nodes.is_idle() }
 
 fn Cluster.tick(edit self) {
+  claim @network.holds_all_of(old @network)
+
   @network.tick()
   while @network.next_arrival() is some(message) { @deliver(message) }
   if @network.now % retry_interval == 0 {
@@ -184,6 +201,7 @@ fn Cluster.retry(edit self, node: NodeId) {
 
 fn Cluster.post(edit self, from: NodeId, take out: Outbox) {
   proved require @nodes.may_post(out)
+  claim @network.holds_all_of(old @network)
 
   for message in take out.messages { @network.send(from, message) }
   for event in take out.events { @report(event) }
