@@ -36,3 +36,10 @@ for loss in 0 99; do
     grep -q "> $faults" transcript
   done
 done
+
+# Held links keep every update through the longest wait, while a full batch of edits is retried.
+{
+  printf 'regions east west\nhold east west\nhold east performers\n'
+  seq 1 110000 | sed 's/.*/edit east Show & | Performer & |/'
+  printf 'wait 1000000\nsettle\ncheck\n'
+} | "$PROGRAM" run | tail -n 2 | grep -q 'performers: equals a rebuilt index'
