@@ -27,9 +27,9 @@ show's second edit, made in east.
     17   performers: sweep finished, and repaired 0 stray and 1 missing
     17     missing Cy Marlow / Orbit Nine, since 2@east won
 
-When another region's edit replaces a region's own write, that region has the write's entries
-cleared. The line names the version that replaced it, and doesn't tell whether the two edits were
-concurrent, since a region can't always tell a conflict from a later edit.
+When an edit from elsewhere replaces a region's own write, that region clears the entries that only
+its write had. The line names the version that replaced it, and doesn't tell whether the two edits
+were concurrent, since a region can't always tell a conflict from a later edit.
 
      4   performers: cleared stray Ada Voss / Night Ferry, left by a write that 2@west replaced
 
