@@ -15,6 +15,12 @@ None.
    cut first.
 7. With no loss, no blocked link, no node down and no rise in the delay, every lookup is answered,
    and none of its hits goes unchecked.
+8. After a `settle`, with no sweep, a show whose winning edit was saved with catch-up on has exactly
+   that record's entries in both indexes, whatever was lost and whoever crashed.
+9. If a region gave a show a performer or a genre with catch-up on, its later lookups of that name,
+   when answered, return the show or name it as unchecked, unless a newer edit has dropped the name.
+10. Catching up never removes a newer valid entry, and never brings back one that a newer edit
+    cleared.
 
 ## Other rules
 - A whole record wins, by its count of edits and then by the later-listed region. Fields aren't
@@ -44,4 +50,15 @@ None.
 - An entry that's cleared by the edit that dropped it isn't printed as a repair. But a region also
   sends cleanups for any write of its own that another region's edit replaces. If one of those gets
   there first, the entry is printed, with the version that replaced the write.
+- A debt is for a show, and not for one edit. Whatever record replaces the region's is owed in its
+  place, whoever wrote it and whether or not catch-up is still on. The debt ends only when that
+  index confirms the version that the region then has.
+- At each retry, a region sends an index up to 64 of the shows that it owes there, each in a message
+  of its own. If it owes more, they take turns, so shows that stay unconfirmed hold up no others.
+- An index confirms every record that it's sent to catch up with, even one that changes nothing or
+  is older than what it has. As with a sweep, "since 2@east won" names the record that the repair
+  was made from, which a newer edit may have beaten elsewhere.
+- A lookup notes its region's matching debts once, when it begins. It may add one of those shows
+  after the debt has ended, and it doesn't add a show that only came to match later. A noted show
+  that isn't a hit and no longer matches gets no line.
 - A script is read in full before it's played, so one with a mistake prints only the mistake.
