@@ -1,5 +1,6 @@
 // An index from one field's values to shows. Each entry has the version of the record that it came
 // from, so that updates can arrive late, twice or in any order.
+import ./groups { Groups }
 import ./history { History }
 import ./records { Catalog, Field, Record, Version }
 
@@ -52,9 +53,15 @@ pub type Outcome =
 pub type Index {
   pub readonly field: Field,
   entries: Map<Text, Map<Text, Entry>> = Map(),  // By value, and then by show.
-  // The version at which a sweep last repaired each show. It stands in for that show's tombstones.
+  // Finds one show's entries. It's only kept from the first catch-up on, as it slows sweeps down.
+  values_by_show: Groups? = none,
+  // The version at which a sweep or a catch-up last repaired each show. It stands in for that
+  // show's tombstones.
   swept: Map<Text, Version> = Map(),
 }
+  claim if @values_by_show is some(values) {
+    every value: Text, show: Text { values.has(show, value) == (@entry(value, show) is not none) }
+  }
 
 pub fn Index.new(field: Field) -> Index { Index { field } }
 
@@ -73,7 +80,7 @@ pub fn Index.is_past(self, value: Str, show: Str, version: Version) -> Bool {
     or (@swept.get(show) is some(swept) and swept >= version)
 }
 
-// Says whether a sweep has repaired the show from this version or a newer one.
+// Says whether the show has been repaired from this version or a newer one.
 pub spec fn Index.has_swept(self, show: Text, version: Version) -> Bool {
   @swept.get(show) is some(swept) and swept >= version
 }
@@ -188,10 +195,12 @@ pub fn Index.apply(edit self, update: Update) -> ignorable Outcome {
 fn Index.put(edit self, value: Str, show: Str, entry: Entry) {
   edit shows = @entries.get_or_insert(value, Map())
   shows[show] = entry
+  if edit @values_by_show is some(values) { values.add(show, value) }
 }
 
 fn Index.drop(edit self, value: Str, show: Str) {
   edit shows = @entries.get(value) else return
   shows.swap_remove(show)
   if shows.is_empty() { @entries.swap_remove(value) }
+  if edit @values_by_show is some(values) { values.remove(show, value) }
 }

@@ -72,3 +72,59 @@ test "a sweep that read an older record leaves a newer entry, and a newer tombst
   expect index.repair(catalog_of([older])).is_empty()
   expect index.entry("Ada", "Harbor") == Entry { version: version(3), is_live }
 }
+
+test "catching up repairs one show, and leaves the others" {
+  var index = Index(:performer)
+  first = harbor(version(1), ["Ada", "Ben"])
+  for name in ["Ada", "Ben", "Di"] { index.apply(Update.from_record(first, :performer, name)) }
+  index.apply(Update.from_record(Record { ..first, show: "Orbit" }, :performer, "Ada"))
+  expect index.catch_up(harbor(version(2), ["Ben", "Cy"])) == [
+    Repair { fault: :stray, value: "Ada", show: "Harbor", version: version(2) },
+    Repair { fault: :missing, value: "Cy", show: "Harbor", version: version(2) },
+  ]
+  expect index.entry("Di", "Harbor") is none
+  expect index.hits("Ada") == [Hit { show: "Orbit", version: version(1) }]
+  expect index.hits("Ben") == [Hit { show: "Harbor", version: version(2) }]
+}
+
+test "catching up with an older record doesn't undo a newer edit, however that arrived" {
+  is_live = each(true, false)
+  newer = harbor(version(3), if is_live { ["Ada"] } else { [] })
+  var index = Index(:performer)
+  if each(true, false) {
+    index.apply(Update.from_record(newer, :performer, "Ada"))
+  } else {
+    _ = index.catch_up(newer)
+  }
+
+  expect index.catch_up(harbor(version(2), if is_live { [] } else { ["Ada"] })).is_empty()
+  expect index.lists("Ada", "Harbor") == is_live
+}
+
+type Digit = Int where 0 <= it <= 7
+type Arrival = update(Digit) | sweep | catch_up
+
+// The bits of a record's count of edits say who is in its cast.
+test "catching up does just what a sweep of that record would" (
+  arrivals: List<(Bool, Digit, Arrival)>,
+) {
+  var index = Index(:performer)
+  for (is_harbor, edits, arrival) in arrivals {
+    names = [0, 1, 2].filter(bit => (edits >> bit) % 2 == 1).map(bit => "{bit}")
+    show = if is_harbor { "Harbor" } else { "Orbit" }
+    record = Record { ..harbor(version(edits), names), show }
+    match arrival {
+      :update(name) => {
+        index.apply(Update.from_record(record, :performer, "{name % 3}"))
+      }
+      :sweep => { _ = index.repair(catalog_of([record])) }
+      :catch_up => {
+        var swept = copy index
+        expected = swept.repair(catalog_of([record]))
+        expect index.catch_up(record).sorted_by(repair => repair.value[..])
+          == expected.sorted_by(repair => repair.value[..])
+        expect index.entries == swept.entries and index.swept == swept.swept
+      }
+    }
+  }
+}

@@ -1,5 +1,6 @@
-// Repairs an index from the winning records that a sweep has gathered. Edits go on during a sweep,
-// so the index may know of newer versions than those, and what it has from them is left alone.
+// Repairs an index from the winning records that a sweep has gathered, or from one that a region
+// has sent. Edits go on meanwhile, so the index may know of newer versions than those, and what it
+// has from them is left alone.
 part of index
 
 pub type Fault = stray | missing
@@ -63,6 +64,15 @@ pub fn Index.repair(edit self, winners: Catalog) -> List<Repair> {
   }
 
   repairs = @repair_slots(@slots_in_use() + slots_wanted(winners, @field), winners)
+  @mark_swept(winners)
+  repairs
+}
+
+// Repairs one show, as a sweep that found just this record would.
+pub fn Index.catch_up(edit self, record: Record) -> List<Repair> {
+  var winners = Catalog()
+  winners.merge(record)
+  repairs = @repair_slots(@slots_of(record.show) + slots_wanted(winners, @field), winners)
   @mark_swept(winners)
   repairs
 }
@@ -194,6 +204,18 @@ fn Index.slots_in_use(self) -> List<Slot> {
   }
 
   slots
+}
+
+fn Index.slots_of(edit self, show: Str) -> List<Slot> {
+  if @values_by_show is none { @values_by_show = group_by_show(@slots_in_use()) }
+  values = @values_by_show else panic("they were just grouped")
+  values.get(show).map(value => Slot { value, show })
+}
+
+fn group_by_show(slots: [Slot]) -> Groups {
+  var values = Groups()
+  for slot in slots { values.add(slot.show, slot.value) }
+  values
 }
 
 fn slots_wanted(winners: Catalog, field: Field) -> List<Slot> {
