@@ -1,0 +1,64 @@
+import ./helpers { harbor, version, west }
+
+fn numbered(number: Int) -> Record { Record { ..harbor(version(1), []), show: "{number}" } }
+
+fn debts_of(count: Int) -> Debts {
+  var debts = Debts(:performer)
+  for number in 0..count { debts.owe(numbered(number)) }
+  debts
+}
+
+test "a debt only ends when its present version is confirmed" {
+  var debts = Debts(:performer)
+  debts.owe(harbor(version(1), ["Ada"]))
+  debts.owe(harbor(version(1, west), ["Ben"]))
+  debts.confirm("Harbor", version(1))
+  debts.confirm("Orbit", version(1, west))
+  expect debts.take_turn() == [harbor(version(1, west), ["Ben"])]
+  for _ in 0..2 { debts.confirm("Harbor", version(1, west)) }
+  expect debts.take_turn().is_empty()
+}
+
+test "up to 64 shows are all sent at every turn" {
+  count = each(1, 63, 64)
+  var debts = debts_of(count)
+  for _ in 0..3 {
+    expect debts.take_turn() == List.filled_by(count, number => numbered(number))
+  }
+}
+
+test "above 64 shows, each is sent once in as few turns as will hold them" {
+  count = each(65, 128, 129, 1000)
+  var debts = debts_of(count)
+  for _ in 0..3 {
+    var sent = Set<Text>()
+    for _ in 0..count.ceil_div(64) {
+      turn = Set.of(debts.take_turn().map(record => copy record.show))
+      expect turn.size == 64
+      sent.add_all(turn)
+    }
+
+    expect sent.size == count
+  }
+}
+
+// Between two turns, some debts are added and any that's picked is confirmed.
+test "no show misses its turn, however debts come and go" (
+  first_count: u8,
+  changes: List<(u8, List<u16>)>,
+) {
+  var debts = debts_of(first_count), count = Int(first_count), most = Int(first_count)
+  var waited = Map<Text, Int>()
+  for (added, confirmed) in changes + List.filled(8, (0, [])) {
+    for record in debts.take_turn() { waited[record.show] = 0 }
+    for show, _ in debts.records {
+      expect waited.get_or_insert(show, 0) <= most.ceil_div(64)
+      waited.increment(show)
+    }
+
+    for number in count..count + added / 2 { debts.owe(numbered(number)) }
+    count += added / 2
+    most = max(most, debts.records.size)
+    for pick in confirmed { debts.confirm("{pick % (count + 1)}", version(1)) }
+  }
+}
