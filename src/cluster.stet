@@ -28,6 +28,7 @@ pub type Command =
   | block(Blockage, NodeId, NodeId)
   | heal(NodeId, NodeId)
   | faults(Faults)
+  | catchup(is_on: Bool)
   | wait(Ticks)
   | settle
   | check
@@ -38,6 +39,7 @@ pub type Cluster {
   pub readonly nodes: Nodes,
   network: Network,
   down: Set<NodeId> = Set(),
+  is_catchup_on: Bool = false,
   log: List<Happening> = [],
 }
   claim every message: Message {
@@ -106,6 +108,7 @@ pub fn Cluster.run(edit self, command: Command) -> ignorable List<Happening> {
     }
     :heal(a, b) => @network.heal(a, b)
     :faults(faults) => @network.faults = faults
+    :catchup(is_on) => @is_catchup_on = is_on
     :wait(ticks) => for _ in 0..ticks { @tick() }
     :settle => @settle()
     :check => @check()
@@ -117,7 +120,7 @@ pub fn Cluster.run(edit self, command: Command) -> ignorable List<Happening> {
 fn Cluster.write(edit self, write: Write) {
   node = NodeId.region(write.region)
   if @refuses(node) { return }
-  (version, out) = @nodes.write(write.region, write.show, write.page)
+  (version, out) = @nodes.write(write.region, write.show, write.page, @is_catchup_on)
   @report(:saved(write.show, version))
   if write.crashes { @crash(node) } else { @post(node, out) }
 }

@@ -130,3 +130,34 @@ test "a lookup gives up at the first tenth tick after its allowance, and no soon
     event is :lookup_failed(_, _, :no_answer)
   }
 }
+
+test "after a crash in an edit with catch-up on, a settle mends the index" {
+  var cluster = Cluster(2, 1)
+  cluster.play([recast(east, "Ada"), :settle, :catchup(true), recast(east, "Ben", crashes: true)])
+  cluster.play([:catchup(each(true, false)), :faults(Faults { loss: each(0, 90) })])
+  expect cluster.play([:wait(100)]).is_empty()
+  expect cluster.play([:settle]) is [:caught_up(:performer, "Harbor", _, [_, _])]
+  expect cluster.lists("Ben") and not cluster.lists("Ada")
+}
+
+test "catch-up applies to a region that was down, and not to the edits before it" {
+  var cluster = Cluster(1, 1)
+  cluster.play([recast(east, "Ada", crashes: true), :catchup(true), :restart(:region(east))])
+  expect cluster.is_idle()
+  cluster.play([recast(east, "Ben", crashes: true), :settle])
+  expect cluster.lists("Ben")
+}
+
+test "debts that take turns behind a held link don't fill the memory" {
+  hold = each(
+    Command.block(:held, :region(east), :index(:performer)),
+    :block(:held, :index(:performer), :region(east)),
+  )
+  edits = List.filled_by(201, number => Command.write(Write {
+    region: east,
+    show: "Show {number}",
+    page: cast(["Ada"]),
+  }))
+
+  play_within(5, [hold, :catchup(true)] + edits + [:wait(20_000), :settle])
+}

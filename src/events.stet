@@ -15,6 +15,7 @@ pub type Event =
   | cleared(Field, Update, Cause)
   | cleanup_ignored(Field, Update, kept: Version)
   | swept(Field, List<Repair>)
+  | caught_up(Field, show: Text, Version, List<Repair>)
   | audited(Audit)
 
 // Says whether each record that a lookup judged a hit by was really saved.

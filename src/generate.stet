@@ -30,6 +30,7 @@ fn line_of(command: Command) -> Text {
     :heal(a, b) => "heal {node_name(a)} {node_name(b)}"
     :faults(faults) =>
       "network loss {faults.loss} repeats {faults.repeats} delay {faults.max_delay}"
+    :catchup(is_on) => if is_on { "catchup on" } else { "catchup off" }
     :wait(ticks) => "wait {ticks}"
     :settle => "settle"
     :check => "check"

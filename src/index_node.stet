@@ -1,9 +1,10 @@
-// The rules that an index's node follows. It applies updates, answers queries and runs sweeps.
+// The rules that an index's node follows. It applies updates, answers queries, runs sweeps and
+// catches up with the records that regions owe it.
 import ./history { History }
 import ./index { Hits, Index, Update }
 import ./messages { Message, Outbox, ToIndex }
 import ./events { Cause, Event }
-import ./records { Catalog, Field, RegionId }
+import ./records { Catalog, Field, Record, RegionId }
 import ./sweep { Sweep }
 
 // What a sweep has gathered is only in memory. The rest is on disk, and survives a crash.
@@ -115,6 +116,7 @@ pub fn IndexNode.receive(edit self, message: ToIndex, edit out: Outbox) {
         @sweep = none
       }
     }
+    :catch_up(from, record) => @catch_up(from, record, edit out)
   }
 }
 
@@ -146,6 +148,16 @@ pub fn IndexNode.is_idle(self) -> Bool { @sweep is none }
 fn IndexNode.reset_sweep(edit self) {
   @sweeps_begun += 1
   @sweep = Sweep(@sweeps_begun, @index.field, @region_count)
+}
+
+// It confirms even a record that changes nothing, since an earlier confirmation may have been lost.
+fn IndexNode.catch_up(edit self, from: RegionId, record: Record, edit out: Outbox) {
+  repairs = @index.catch_up(record)
+  if not repairs.is_empty() {
+    out.events.push(:caught_up(@index.field, record.show, record.version, repairs))
+  }
+
+  out.to_region(from, :caught_up(@index.field, record.show, record.version))
 }
 
 spec fn events_for(update: Update, cause: Cause, before: Index, after: Index) -> [Event] {

@@ -60,3 +60,28 @@ test "it reports a cleanup that comes too late, and still has the entry to give"
   hits = Hits([Hit { show: "Harbor", version: version(3) }])
   expect out.messages == [:to_region(west, :hits(7, hits))]
 }
+
+test "it catches up without waiting for a sweep, confirms each time and reports once" {
+  var node = sweeping_node(), out = Outbox {}
+  for _ in 0..2 {
+    node.receive(:catch_up(west, harbor(version(2), ["Ada"])), edit out)
+  }
+
+  node.receive(:catch_up(east, harbor(version(1), ["Ben"])), edit out)
+  added = Repair { fault: :missing, value: "Ada", show: "Harbor", version: version(2) }
+  expect out.events == [:caught_up(:performer, "Harbor", version(2), [added])]
+  expect out.messages == [
+    :to_region(west, :caught_up(:performer, "Harbor", version(2))),
+    :to_region(west, :caught_up(:performer, "Harbor", version(2))),
+    :to_region(east, :caught_up(:performer, "Harbor", version(1))),
+  ]
+}
+
+test "a sweep that read an older record doesn't undo a catch-up" {
+  var node = sweeping_node(), out = Outbox {}
+  node.receive(batch(east, 1, [harbor(version(1), ["Ada"])]), edit out)
+  node.receive(:catch_up(east, harbor(version(2), ["Ben"])), edit out)
+  node.receive(batch(west, 1, []), edit out)
+  expect out.events.last() == :swept(:performer, [])
+  expect node.index.lists("Ben", "Harbor") and not node.index.lists("Ada", "Harbor")
+}

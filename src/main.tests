@@ -313,3 +313,12 @@ test "a concurrent edit is reported in the same words as a later one" with scena
     "   10 > settle",
   ])
 }
+
+test "catch-up is either on or off" with scenarios {
+  with_tool(() => {
+    expect run_command("run", input: "regions east\ncatchup sometimes\n") == CommandResult {
+      exit_code: 1,
+      stderr: "cast-indexes: line 2: expected: catchup on, or catchup off\n",
+    }
+  })
+}

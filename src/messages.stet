@@ -23,11 +23,13 @@ pub type ToRegion =
   | fetch(from: RegionId, LookupId, shows: List<Text>)
   | fetched(LookupId, List<Record>)
   | scan(Scan)
+  | caught_up(Field, show: Text, Version)  // The index has repaired the show from this version.
 
 pub type ToIndex =
   | update(Cause, List<Update>)
   | query(from: RegionId, LookupId, value: Text)
   | batch(Batch)
+  | catch_up(from: RegionId, Record)
 
 // Asks a region for its records from a position on.
 pub data Scan { field: Field, sweep: SweepId, start: Size }
@@ -61,9 +63,11 @@ pub type MessageKey =
   | fetch(RegionId, LookupId, List<Text>)
   | fetched(LookupId, List<(Text, Version)>)
   | scan(Scan)
+  | caught_up(Field, Text, Version)
   | update(Cause, List<Update>)
   | query(RegionId, LookupId, Text)
   | batch(RegionId, Scan, List<(Text, Version)>, is_last: Bool)
+  | catch_up(RegionId, Text, Version)
 
 pub fn Message.key(self) -> MessageKey {
   match self {
@@ -73,10 +77,12 @@ pub fn Message.key(self) -> MessageKey {
     :to_region(_, :fetch(from, id, shows)) => :fetch(from, id, shows)
     :to_region(_, :fetched(id, records)) => :fetched(id, versions_of(records))
     :to_region(_, :scan(scan)) => :scan(scan)
+    :to_region(_, :caught_up(field, show, version)) => :caught_up(field, show, version)
     :to_index(_, :update(cause, updates)) => :update(cause, updates)
     :to_index(_, :query(from, id, value)) => :query(from, id, value)
     :to_index(_, :batch(batch)) =>
       :batch(batch.from, batch.scan, versions_of(batch.records), batch.is_last)
+    :to_index(_, :catch_up(from, record)) => :catch_up(from, record.show, record.version)
   }
 }
 
@@ -102,7 +108,7 @@ pub spec fn ToRegion.is_true_to(self, history: History) -> Bool {
   match self {
     :replicate(_, record) => history.has(record)
     :fetched(_, records) => every record in records { history.has(record) }
-    :stored(_, _, _) | :hits(_, _) | :fetch(_, _, _) | :scan(_) => true
+    :stored(_, _, _) | :hits(_, _) | :fetch(_, _, _) | :scan(_) | :caught_up(_, _, _) => true
   }
 }
 
@@ -110,6 +116,7 @@ pub spec fn ToIndex.is_true_to(self, history: History, field: Field) -> Bool {
   match self {
     :update(_, updates) => every update in updates { update.is_true_to(history, field) }
     :batch(batch) => every record in batch.records { history.has(record) }
+    :catch_up(_, record) => history.has(record)
     :query(_, _, _) => true
   }
 }
@@ -123,7 +130,7 @@ pub spec fn Message.is_copy_of(self, other: Message) -> Bool {
 
 // Says whether the message tells how far its sender has got, which its recipient then relies on.
 pub spec fn Message.is_promise(self) -> Bool {
-  self is :to_region(_, :stored(_, _, _) | :scan(_)) | :to_index(_, :batch(_))
+  self is :to_region(_, :stored(_, _, _) | :scan(_) | :caught_up(_, _, _)) | :to_index(_, :batch(_))
 }
 
 // What a node has to send and report after one step. It saves its data first, so a crash can lose

@@ -143,14 +143,20 @@ pub fn Nodes.new(region_count: Size) -> Nodes {
   }
 }
 
-pub fn Nodes.write(edit self, id: RegionId, show: Str, page: Frozen<Page>) -> (Version, Outbox) {
+pub fn Nodes.write(
+  edit self,
+  id: RegionId,
+  show: Str,
+  page: Frozen<Page>,
+  is_catchup_on: Bool,
+) -> (Version, Outbox) {
   // No two edits of a show share a version.
   claim (old @history).get(show, result.0) is none
   claim identical(@history, (old @history).with_edit(Record { show, version: result.0, page }))
   claim @may_post(result.1)
 
   var out = Outbox {}
-  version = @regions[id].write(show, page, edit out)
+  version = @regions[id].write(show, page, edit out, is_catchup_on)
   @history = proof_only(@history.with_edit(Record { show, version, page }))
   (version, out)
 }

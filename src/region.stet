@@ -1,6 +1,8 @@
 // The rules that a region follows. It takes edits, copies them to the other regions, and tells the
-// indexes. Records are sent until they arrive, but an index update is sent only once.
+// indexes. Records are sent until they arrive, but an index update is sent only once. With
+// catch-up on, it also owes the show to each index, and sends its record until that's confirmed.
 import ./answer { Term }
+import ./debts { Debts }
 import ./events { Cause }
 import ./history { History }
 import ./index { Hit, Hits, Update }
@@ -16,6 +18,7 @@ pub type Region {
   pub readonly catalog: Catalog = Catalog(),
   // The shows edited here that another region hasn't confirmed, for each region that has any.
   unconfirmed: Map<RegionId, Set<Text>> = Map(),
+  pub readonly debts: [Debts; 2] = [Debts(:performer), Debts(:genre)],  // In the order of Field.
   lookups_begun: Int = 0,
   lookups: Map<LookupId, Lookup> = Map(),
 }
@@ -79,6 +82,7 @@ pub fn Region.write(
   show: Str,
   take page: Frozen<Page>,
   edit out: Outbox,
+  is_catchup_on: Bool = false,
 ) -> ignorable Version {
   claim result.author == @id and not (old @catalog).has_reached(show, result)
   claim identical(@catalog.get(show), some(Record { show, version: result, page: old page }))
@@ -107,7 +111,7 @@ pub fn Region.write(
 
   record = Record { show, version: @catalog.next_version(show, @id), page }
   for field in Field.all { @tell_index(record, field, edit out) }
-  @catalog.merge(record)
+  @save(record, adds_debts: is_catchup_on)
   @replicate(record, edit out)
   record.version
 }
@@ -155,6 +159,7 @@ pub fn Region.receive(edit self, message: ToRegion, edit out: Outbox) {
       out.to_region(from, :fetched(id, shows.map(show => copy @saved(show))))
     :fetched(id, records) => @receive_fetched(id, records, edit out)
     :scan(scan) => out.to_index(scan.field, :batch(@read_batch(scan)))
+    :caught_up(field, show, version) => @debts[Int(field)].confirm(show, version)
   }
 }
 
@@ -169,6 +174,10 @@ pub fn Region.retry(edit self, now: Int, edit out: Outbox) {
     for at in 0..min(shows.size, batch_size) {
       out.to_region(peer, :replicate(@id, @saved(shows.key_at(at))))
     }
+  }
+
+  for edit debts in @debts {
+    for record in debts.take_turn() { out.to_index(debts.field, :catch_up(@id, record)) }
   }
 
   @retry_lookups(now, edit out)
@@ -190,7 +199,7 @@ pub fn Region.is_idle(self) -> Bool {
     every peer: RegionId, show: Text { not @owes(peer, show) }
   }
 
-  not @has_lookups() and @unconfirmed.is_empty()
+  not @has_lookups() and @unconfirmed.is_empty() and @debts.all(debts => debts.records.is_empty())
 }
 
 // Sends an index the updates for an edit that's about to replace the region's record.
@@ -285,7 +294,16 @@ fn Region.store(edit self, record: Record, edit out: Outbox) {
     }
   }
 
+  @save(record, adds_debts: false)
+}
+
+// Saves a record that wins. If its show is owed already, this is the record that's owed from now
+// on.
+fn Region.save(edit self, record: Record, adds_debts: Bool) {
   @catalog.merge(record)
+  for edit debts in @debts {
+    if adds_debts or debts.records.has(record.show) { debts.owe(record) }
+  }
 }
 
 // The cleanups for the values that only the loser has. They carry the winner's version.

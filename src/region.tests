@@ -1,5 +1,5 @@
 import ./helpers { cast, east, harbor, version, west }
-import ./messages { Message }
+import ./messages { Message, ToIndex }
 
 fn update(name: Str, version: Version, is_live: Bool) -> Update {
   Update.from_record(harbor(version, if is_live { [copy name] } else { [] }), :performer, name)
@@ -151,4 +151,43 @@ test "an edit between two batches moves no show past the scan" {
   second = region.read_batch(Scan { field: :genre, sweep: 1, start: first.records.size })
   expect not first.is_last and second.is_last
   expect second.records.map(record => copy record.show) == ["64", "65", "new"]
+}
+
+// The only region, after an edit with catch-up on whose messages were all lost.
+fn in_debt(take names: List<Text>) -> Region {
+  var region = Region(east, 1), lost = Outbox {}
+  region.write("Harbor", cast(names), edit lost, is_catchup_on: true)
+  region
+}
+
+test "an edit with catch-up on sends no more at first than one without" {
+  var region = east_after([["Ada"]]), with_debts = copy region, out = Outbox {}, same = Outbox {}
+  region.write("Harbor", cast(["Ben"]), edit out)
+  with_debts.write("Harbor", cast(["Ben"]), edit same, is_catchup_on: true)
+  expect same == out
+}
+
+test "a debt survives a crash, and each index is sent the record until it confirms it" {
+  var region = in_debt(["Ada"]), lost = Outbox {}
+  region.crash(edit lost)
+  request = ToIndex.catch_up(east, harbor(version(1), ["Ada"]))
+  expect region.retried() == [:to_index(:performer, request), :to_index(:genre, request)]
+  region.reply(:caught_up(:performer, "Harbor", version(1)))
+  expect region.retried() == [:to_index(:genre, request)] and not region.is_idle()
+  region.reply(:caught_up(:genre, "Harbor", version(1)))
+  expect region.retried().is_empty() and region.is_idle()
+}
+
+test "a region owes its present record, however that came, unless the debt had ended" {
+  var region = in_debt(["Ada"]), lost = Outbox {}
+  region.reply(:caught_up(:genre, "Harbor", version(1)))
+  newer = harbor(version(2, each(east, west)), ["Ben"])
+  if newer.version.author == east {
+    region.write("Harbor", newer.page, edit lost)
+  } else {
+    region.reply(each(ToRegion.replicate(west, newer), :fetched(1, [newer])))
+  }
+
+  region.reply(:caught_up(:performer, "Harbor", version(1)))
+  expect region.retried() == [:to_index(:performer, :catch_up(east, newer))]
 }

@@ -69,6 +69,8 @@ fn parse_command(line: Str, regions: Set<Text>) -> Command {
       repeats: parse_percent(repeats),
       max_delay: parse_delay(delay),
     })
+    ["catchup", "on"] => :catchup(true)
+    ["catchup", "off"] => :catchup(false)
     ["wait", ticks] => :wait(parse_ticks(ticks))
     ["settle"] => :settle
     ["check"] => :check
@@ -151,6 +153,7 @@ const forms: List<Text> = [
   "hold FROM TO",
   "heal NODE NODE",
   "network loss PERCENT repeats PERCENT delay TICKS",
+  "catchup on, or catchup off",
   "wait TICKS",
   "settle",
   "check",

@@ -50,6 +50,10 @@ fn Narrator.describe(self, event: Event) -> List<Text> {
     }
     :swept(field, repairs) =>
       ["{field.index_name}: sweep finished, and repaired {tally(repairs)}"] + @entries(repairs)
+    :caught_up(field, show, version, repairs) => {
+      summary = "caught up with {@show(show, version)}, and repaired {tally(repairs)}"
+      ["{field.index_name}: {summary}"] + @entries(repairs)
+    }
     :audited(audit) => @audit(audit)
   }
 }
