@@ -1,7 +1,7 @@
 // Runs the regions and the index nodes on the simulated network, and carries out commands on them.
 import ./answer { Term }
 import ./audit
-import ./events { Event }
+import ./events { Event, Owed }
 import ./index
 import ./messages { Message, NodeId, Outbox }
 import ./network { Blockage, Faults, Network }
@@ -32,6 +32,7 @@ pub type Command =
   | wait(Ticks)
   | settle
   | check
+  | backlog
 
 pub data Happening { tick: Int, event: Event }
 
@@ -112,6 +113,7 @@ pub fn Cluster.run(edit self, command: Command) -> ignorable List<Happening> {
     :wait(ticks) => for _ in 0..ticks { @tick() }
     :settle => @settle()
     :check => @check()
+    :backlog => @report(:backlog(@backlog()))
   }
 
   replace(edit @log, [])
@@ -173,6 +175,19 @@ fn Cluster.check(edit self) {
   catalogs = @nodes.regions.map(region => copy region.catalog)
   indexes = @nodes.index_nodes.map(node => copy node.index)
   @report(:audited(audit.compare(catalogs, indexes)))
+}
+
+// Like `check`, this reads every region's disk, even if the region is down.
+fn Cluster.backlog(self) -> List<Owed> {
+  var backlog = List<Owed>()
+  for region in @nodes.regions {
+    for debts in region.debts {
+      if debts.records.is_empty() { continue }
+      backlog.push(Owed { region: region.id, field: debts.field, records: debts.records.values() })
+    }
+  }
+
+  backlog
 }
 
 pub fn Cluster.is_idle(self) -> Bool { @network.is_quiet() and @nodes.is_idle() }

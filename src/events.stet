@@ -4,7 +4,7 @@ import ./audit { Audit }
 import ./history { History }
 import ./index { Repair, Update }
 import ./messages { NodeId }
-import ./records { Field, RegionId, Version }
+import ./records { Field, Record, RegionId, Version }
 
 pub type Event =
   | saved(show: Text, Version)
@@ -17,6 +17,10 @@ pub type Event =
   | swept(Field, List<Repair>)
   | caught_up(Field, show: Text, Version, List<Repair>)
   | audited(Audit)
+  | backlog(List<Owed>)
+
+// The records that one region owes one index.
+pub data Owed { region: RegionId, field: Field, records: List<Record> }
 
 // Says whether each record that a lookup judged a hit by was really saved.
 pub spec fn Event.is_true_to(self, history: History) -> Bool {

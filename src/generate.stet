@@ -34,6 +34,7 @@ fn line_of(command: Command) -> Text {
     :wait(ticks) => "wait {ticks}"
     :settle => "settle"
     :check => "check"
+    :backlog => "backlog"
   }
 }
 

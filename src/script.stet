@@ -74,6 +74,7 @@ fn parse_command(line: Str, regions: Set<Text>) -> Command {
     ["wait", ticks] => :wait(parse_ticks(ticks))
     ["settle"] => :settle
     ["check"] => :check
+    ["backlog"] => :backlog
     else => fail usage(line)
   }
 }
@@ -157,6 +158,7 @@ const forms: List<Text> = [
   "wait TICKS",
   "settle",
   "check",
+  "backlog",
 ]
 
 // Says how the line's command is written.

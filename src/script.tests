@@ -45,6 +45,7 @@ test error_in {
   "regions a\nedit a X | Ada,, Ben |" => "2: a list has an empty name in it"
   "regions a\ncrashing sweep"         => "2: expected: crashing edit ..., or crashing delete ..."
   "regions a\ncatchup"                => "2: expected: catchup on, or catchup off"
+  "regions a\nbacklog a"              => "2: expected: backlog"
   "regions a\nwait -1"                => "2: expected 0 to 1000000 ticks, not -1"
   "regions a\nnetwork loss 100 repeats 0 delay 1" => "2: expected a percentage from 0 to 99, not 100"
   "regions a\nnetwork loss 0 repeats 0 delay 0" => "2: expected a delay from 1 to 1000 ticks, not 0"

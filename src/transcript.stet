@@ -3,10 +3,10 @@ import printf
 import ./answer { Answer, Term }
 import ./audit { Audit }
 import ./cluster { Cluster }
-import ./events { Cause, Event }
+import ./events { Cause, Event, Owed }
 import ./index { Repair }
 import ./messages { NodeId }
-import ./records { Version }
+import ./records { Record, Version }
 import ./script { Script, Step }
 
 // Passes each line to `print`. If the script leaves work under way, it's followed by a `settle`.
@@ -38,7 +38,7 @@ fn Narrator.describe(self, event: Event) -> List<Text> {
     :crashed(node) => ["{@node(node)}: crashed"]
     :refused(node) => ["{@node(node)}: is down, so it didn't take the command"]
     :answered(id, answer) =>
-      ["{@regions[id]}: {term(answer.term)} -> {@shows(answer)}"] + @left_out(answer)
+      ["{@regions[id]}: {term(answer.term)} -> {@shows(answer.shows)}"] + @left_out(answer)
     :lookup_failed(id, asked, why) => ["{@regions[id]}: {term(asked)} failed, as {why.message}"]
     :cleared(field, update, cause) => {
       reason = @why_stray(cause, update.entry.version) else return []
@@ -55,6 +55,7 @@ fn Narrator.describe(self, event: Event) -> List<Text> {
       ["{field.index_name}: {summary}"] + @entries(repairs)
     }
     :audited(audit) => @audit(audit)
+    :backlog(backlog) => @backlog(backlog)
   }
 }
 
@@ -67,9 +68,9 @@ fn Narrator.why_stray(self, cause: Cause, winner: Version) -> Text? {
   }
 }
 
-fn Narrator.shows(self, answer: Answer) -> Text {
-  if answer.shows.is_empty() { return "no shows" }
-  sorted = answer.shows.sorted_by(record => record.show[..])
+fn Narrator.shows(self, records: [Record]) -> Text {
+  if records.is_empty() { return "no shows" }
+  sorted = records.sorted_by(record => record.show[..])
   sorted.map(record => @show(record.show, record.version)).join(", ")
 }
 
@@ -96,6 +97,13 @@ fn Narrator.audit(self, audit: Audit) -> List<Text> {
   }
 
   lines
+}
+
+fn Narrator.backlog(self, backlog: [Owed]) -> List<Text> {
+  if backlog.is_empty() { return ["nothing is owed"] }
+  backlog.map(
+    owed => "{@regions[owed.region]}: owes {owed.field.index_name} -> {@shows(owed.records)}"
+  )
 }
 
 fn Narrator.entries(self, repairs: [Repair]) -> List<Text> {
