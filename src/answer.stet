@@ -8,6 +8,7 @@ pub data Term { field: Field, value: Text }
 pub type Answer {
   pub readonly term: Term,
   pub readonly shows: List<Record> = [],   // What the lookup returns.
+  pub readonly added: List<Record> = [],   // Those of `shows` that the index didn't list.
   pub readonly strays: List<Record> = [],  // Shows that the index listed, but that don't match.
   pub readonly unchecked: List<Hit> = [],  // Hits from edits that the region couldn't get.
 }
@@ -22,14 +23,32 @@ pub type Answer {
 // A record that's older than a hit can neither confirm that hit nor refute it.
 pub fn can_check(catalog: Catalog, hit: Hit) -> Bool { catalog.has_reached(hit.show, hit.version) }
 
-pub fn check(term: Term, hits: [Hit], catalog: Catalog) -> Answer {
+// `noted` has the shows that the index may not have heard of yet.
+pub fn check(term: Term, hits: [Hit], noted: Set<Text>, catalog: Catalog) -> Answer {
   proved require index.names_each_show_once(hits)
   claim result.term == term
 
-  // Each show that's returned was a hit, and its record is the region's own, at least as new.
+  // Each show that's returned has the region's own record. Unless it's said to be added, it was a
+  // hit, and the record is at least as new.
   claim every record in result.shows {
     identical(catalog.get(record.show), some(record))
-      and any hit in hits { hit.show == record.show and record.version >= hit.version }
+      and ((any added in result.added { added.show == record.show })
+        or any hit in hits { hit.show == record.show and record.version >= hit.version })
+  }
+
+  // It adds exactly the noted shows that weren't hits and that match, and it returns them too.
+  claim every record in result.added {
+    noted.has(record.show)
+      and (every hit in hits { hit.show != record.show })
+      and any returned in result.shows { identical(returned, record) }
+  }
+
+  claim every show in noted {
+    if (every hit in hits { hit.show != show })
+        and catalog.get(show) is some(held)
+        and held.matches(term.field, term.value) {
+      any record in result.added { record.show == show }
+    }
   }
 
   // No hit is left out if its record is new enough and matches.
@@ -60,7 +79,8 @@ pub fn check(term: Term, hits: [Hit], catalog: Catalog) -> Answer {
     == hits.filter(hit => not (catalog.get(hit.show) is some(held) and held.version >= hit.version))
 
   // So each hit is accounted for once.
-  claim result.shows.size + result.strays.size + result.unchecked.size == hits.size
+  claim result.shows.size + result.strays.size + result.unchecked.size
+    == hits.size + result.added.size
 
   var answer = Answer { term }
   for hit in hits {
@@ -75,5 +95,17 @@ pub fn check(term: Term, hits: [Hit], catalog: Catalog) -> Answer {
     }
   }
 
+  for show in unlisted(noted, hits) {
+    if catalog.get(show) is some(record) and record.matches(term.field, term.value) {
+      answer.shows.push(record)
+      answer.added.push(record)
+    }
+  }
+
   answer
+}
+
+fn unlisted(take shows: Set<Text>, hits: [Hit]) -> Set<Text> {
+  for hit in hits { shows.swap_remove(hit.show) }
+  shows
 }

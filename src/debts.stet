@@ -20,6 +20,11 @@ pub fn Debts.confirm(edit self, show: Str, version: Version) {
   if @records.get(show)?.version == version { @records.swap_remove(show) }
 }
 
+// The shows whose records have this performer or genre.
+pub fn Debts.matching(self, value: Str) -> Set<Text> {
+  Set.of(@records.filter((_, record) => record.matches(@field, value)).keys())
+}
+
 // Returns the next batch to send, which is all the records if they fit. Turns go from the last
 // position toward the first. A new debt comes at the end, and a removal only moves the last one, so
 // neither can make a show miss its turn.

@@ -9,7 +9,12 @@ const min_allowance = 200
 const max_trips = 4
 
 // At its first retry after the deadline, it gives up on those who haven't answered.
-type Lookup { term: Term, deadline: Int, hits: Hits? = none }
+type Lookup {
+  term: Term,
+  deadline: Int,
+  noted: Set<Text>,  // The matching shows that the region owed the index when the lookup began.
+  hits: Hits? = none,
+}
 
 // `max_delay` is the longest that a message takes as things are now.
 pub fn Region.look_up(edit self, term: Term, now: Int, max_delay: Int, edit out: Outbox) {
@@ -20,7 +25,8 @@ pub fn Region.look_up(edit self, term: Term, now: Int, max_delay: Int, edit out:
 
   @lookups_begun += 1
   allowance = max(min_allowance, max_trips * max_delay)
-  @lookups[@lookups_begun] = Lookup { term, deadline: now + allowance }
+  noted = @debts[Int(term.field)].matching(term.value)
+  @lookups[@lookups_begun] = Lookup { term, deadline: now + allowance, noted }
   @advance(@lookups_begun, edit out)
 }
 
@@ -95,7 +101,7 @@ fn Region.finish(edit self, id: LookupId, edit out: Outbox) {
     out.events.size == (old out).events.size + 1
       and out.events.last() is some(:answered(region, found))
       and region == @id
-      and identical(found, answer.check(lookup.term, hits.list, @catalog))
+      and identical(found, answer.check(lookup.term, hits.list, lookup.noted, @catalog))
   }
 
   claim out.keeps_updates_of(old out)
@@ -104,13 +110,14 @@ fn Region.finish(edit self, id: LookupId, edit out: Outbox) {
     if (old self).is_true_to(history, old out) { @is_true_to(history, out) }
   }
 
-  Lookup { term, hits, .. } = @lookups.swap_remove(id) else panic("a lookup only finishes once")
+  Lookup { term, noted, hits, .. } =
+    @lookups.swap_remove(id) else panic("a lookup only finishes once")
   some(received) = hits else {
     out.events.push(:lookup_failed(@id, term, :no_answer))
     return
   }
 
-  checked = answer.check(term, received.list, @catalog)
+  checked = answer.check(term, received.list, noted, @catalog)
   updates = checked.strays.map(record => Update.from_record(record, term.field, term.value))
   send_updates(term.field, :lookup, updates, edit out)
   out.events.push(:answered(@id, checked))

@@ -552,3 +552,137 @@ test "a held record brings back nothing that a newer edit cleared" with scenario
     "   29 > settle",
   ])
 }
+
+test "a region finds its own edit before the index has it" with scenarios {
+  input = lines([
+    "regions east west",
+    "edit east Harbor Lights | Ada Voss | drama",
+    "catchup on",
+    "edit east Orbit Nine | Ada Voss | comedy",
+    "wait 1",
+    "catchup off",
+    "cut east performers",
+    "edit east Harbor Lights | | drama",
+    "catchup on",
+    "edit east Night Ferry | Ada Voss | mystery",
+    "heal east performers",
+    "lookup east performer Ada Voss",
+    "wait 2",
+    "lookup west performer Ada Voss",
+    "wait 2",
+  ])
+  expect_transcript(input, [
+    "    0 > edit east Harbor Lights | Ada Voss | drama",
+    "    0   east: saved Harbor Lights (1@east)",
+    "    0 > catchup on",
+    "    0 > edit east Orbit Nine | Ada Voss | comedy",
+    "    0   east: saved Orbit Nine (1@east)",
+    "    0 > wait 1",
+    "    1 > catchup off",
+    "    1 > cut east performers",
+    "    1 > edit east Harbor Lights | | drama",
+    "    1   east: saved Harbor Lights (2@east)",
+    "    1 > catchup on",
+    "    1 > edit east Night Ferry | Ada Voss | mystery",
+    "    1   east: saved Night Ferry (1@east)",
+    "    1 > heal east performers",
+    "    1 > lookup east performer Ada Voss",
+    "    1 > wait 2",
+    "    3   east: performer Ada Voss -> Night Ferry (1@east), Orbit Nine (1@east)",
+    "    3     added Night Ferry (1@east), which the index didn't list",
+    "    3     left out Harbor Lights (2@east), which doesn't match",
+    "    3 > lookup west performer Ada Voss",
+    "    3 > wait 2",
+    "    4   performers: cleared stray Ada Voss / Harbor Lights, found by a lookup",
+    "    5   west: performer Ada Voss -> Orbit Nine (1@east)",
+    "    5 > settle",
+    "   11   performers: caught up with Night Ferry (1@east), and repaired 0 stray and 1 missing",
+    "   11     missing Ada Voss / Night Ferry, since 1@east won",
+  ])
+}
+
+test "a late confirmation ends no debt, and a lookup doesn't add a show that's been deleted"
+    with scenarios {
+  input = lines([
+    "regions east",
+    "catchup on",
+    "edit east Night Ferry | Ada Voss | mystery",
+    "wait 11",
+    "cut east performers",
+    "edit east Night Ferry | Ben Okoro | mystery",
+    "heal east performers",
+    "wait 1",
+    "backlog",
+    "lookup east performer Ben Okoro",
+    "cut east performers",
+    "delete east Night Ferry",
+    "heal east performers",
+    "settle",
+    "check",
+  ])
+  expect_transcript(input, [
+    "    0 > catchup on",
+    "    0 > edit east Night Ferry | Ada Voss | mystery",
+    "    0   east: saved Night Ferry (1@east)",
+    "    0 > wait 11",
+    "   11 > cut east performers",
+    "   11 > edit east Night Ferry | Ben Okoro | mystery",
+    "   11   east: saved Night Ferry (2@east)",
+    "   11 > heal east performers",
+    "   11 > wait 1",
+    "   12 > backlog",
+    "   12   east: owes performers -> Night Ferry (2@east)",
+    "   12   east: owes genres -> Night Ferry (2@east)",
+    "   12 > lookup east performer Ben Okoro",
+    "   12 > cut east performers",
+    "   12 > delete east Night Ferry",
+    "   12   east: saved Night Ferry (3@east)",
+    "   12 > heal east performers",
+    "   12 > settle",
+    "   14   east: performer Ben Okoro -> no shows",
+    "   21   performers: caught up with Night Ferry (3@east), and repaired 1 stray and 0 missing",
+    "   21     stray Ada Voss / Night Ferry, since 3@east won",
+    "   22 > check",
+    "   22   every region has the winning records",
+    "   22   performers: equals a rebuilt index",
+    "   22   genres: equals a rebuilt index",
+  ])
+}
+
+test "added shows are sorted by title, even when the lookup gives up on a hit" with scenarios {
+  input = lines([
+    "regions east west",
+    "cut east west",
+    "edit west Harbor Lights | | drama",
+    "catchup on",
+    "cut east genres",
+    "edit east Orbit ! | | drama",
+    "edit east Orbit | | drama",
+    "heal east genres",
+    "lookup east genre drama",
+    "wait 210",
+  ])
+  expect_transcript(input, [
+    "    0 > cut east west",
+    "    0 > edit west Harbor Lights | | drama",
+    "    0   west: saved Harbor Lights (1@west)",
+    "    0 > catchup on",
+    "    0 > cut east genres",
+    "    0 > edit east Orbit ! | | drama",
+    "    0   east: saved Orbit ! (1@east)",
+    "    0 > edit east Orbit | | drama",
+    "    0   east: saved Orbit (1@east)",
+    "    0 > heal east genres",
+    "    0 > lookup east genre drama",
+    "    0 > wait 210",
+    "   11   genres: caught up with Orbit ! (1@east), and repaired 0 stray and 1 missing",
+    "   11     missing drama / Orbit !, since 1@east won",
+    "   11   genres: caught up with Orbit (1@east), and repaired 0 stray and 1 missing",
+    "   11     missing drama / Orbit, since 1@east won",
+    "  210   east: genre drama -> Orbit (1@east), Orbit ! (1@east)",
+    "  210     added Orbit (1@east), which the index didn't list",
+    "  210     added Orbit ! (1@east), which the index didn't list",
+    "  210     left out Harbor Lights (1@west), which couldn't be checked",
+    "  210 > settle",
+  ])
+}

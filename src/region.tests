@@ -191,3 +191,42 @@ test "a region owes its present record, however that came, unless the debt had e
   region.reply(:caught_up(:performer, "Harbor", version(1)))
   expect region.retried() == [:to_index(:performer, :catch_up(east, newer))]
 }
+
+// Begins lookup 1, and returns what's reported when the index has no hits for it.
+fn Region.look_up_unlisted(edit self, meanwhile: [ToRegion]) -> List<events.Event> {
+  var out = Outbox {}
+  @look_up(ada(), now: 0, max_delay: 1, edit out)
+  for message in meanwhile { @receive(message, edit out) }
+  @receive(:hits(1, Hits([])), edit out)
+  out.events
+}
+
+test "a lookup adds a noted show even if its debt ends before the hits arrive" {
+  var region = in_debt(["Ada"])
+  expect region.look_up_unlisted([:caught_up(:performer, "Harbor", version(1))])
+      is [:answered(_, found)]
+    and found.added == [harbor(version(1), ["Ada"])]
+}
+
+test "a lookup adds a show only if it matched both at the beginning and at the end" {
+  (first, last) = (each("Ada", "Ben"), each("Ada", "Ben"))
+  var region = in_debt([first])
+  newer = harbor(version(2, west), [last])
+  expect region.look_up_unlisted([:replicate(west, newer)]) is [:answered(_, found)]
+    and found.shows == if first == "Ada" and last == "Ada" { [newer] } else { [] }
+}
+
+test "a lookup notes only what's owed to its own index" {
+  var region = in_debt(["Ada"])
+  paid = each(Field.all)
+  region.reply(:caught_up(paid, "Harbor", version(1)))
+  expect region.look_up_unlisted([]) is [:answered(_, found)]
+    and found.shows.is_empty() == (paid == :performer)
+}
+
+test "a lookup that has noted a show still fails if the index never answers" {
+  var region = in_debt(["Ada"]), out = Outbox {}
+  region.look_up(ada(), now: 0, max_delay: 1, edit out)
+  region.retry(210, edit out)
+  expect out.events == [:lookup_failed(east, ada(), :no_answer)]
+}

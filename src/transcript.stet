@@ -37,8 +37,10 @@ fn Narrator.describe(self, event: Event) -> List<Text> {
     :saved(show, version) => ["{@regions[version.author]}: saved {@show(show, version)}"]
     :crashed(node) => ["{@node(node)}: crashed"]
     :refused(node) => ["{@node(node)}: is down, so it didn't take the command"]
-    :answered(id, answer) =>
-      ["{@regions[id]}: {term(answer.term)} -> {@shows(answer.shows)}"] + @left_out(answer)
+    :answered(id, answer) => {
+      found = "{@regions[id]}: {term(answer.term)} -> {@shows(answer.shows)}"
+      [found] + @added(answer) + @left_out(answer)
+    }
     :lookup_failed(id, asked, why) => ["{@regions[id]}: {term(asked)} failed, as {why.message}"]
     :cleared(field, update, cause) => {
       reason = @why_stray(cause, update.entry.version) else return []
@@ -72,6 +74,11 @@ fn Narrator.shows(self, records: [Record]) -> Text {
   if records.is_empty() { return "no shows" }
   sorted = records.sorted_by(record => record.show[..])
   sorted.map(record => @show(record.show, record.version)).join(", ")
+}
+
+fn Narrator.added(self, answer: Answer) -> List<Text> {
+  sorted = answer.added.sorted_by(record => record.show[..])
+  sorted.map(record => "  added {@show(record.show, record.version)}, which the index didn't list")
 }
 
 fn Narrator.left_out(self, answer: Answer) -> List<Text> {
