@@ -62,3 +62,24 @@ test "no show misses its turn, however debts come and go" (
     for pick in confirmed { debts.confirm("{pick % (count + 1)}", version(1)) }
   }
 }
+
+type Few = Int where 0 <= it <= 2
+
+// A step either owes a record with this cast, or confirms that version of the show.
+test "the shows that match are those that a look at every debt would find" (
+  steps: List<(Few, Few, List<Few>?)>,
+) {
+  var debts = Debts(:performer)
+  for (number, edits, names) in steps {
+    if names is some(cast) {
+      debts.owe(Record { ..harbor(version(edits), cast.map(name => "{name}")), show: "{number}" })
+    } else {
+      debts.confirm("{number}", version(edits))
+    }
+
+    for name in ["0", "1", "2"] {
+      expected = debts.records.filter((_, record) => record.page.performers.has(name)).keys()
+      expect debts.matching(name) == Set.of(expected)
+    }
+  }
+}
