@@ -6,13 +6,14 @@ import ./messages { NodeId }
 import ./records { RegionId }
 import ./workload { Count, Workload }
 
-pub data Day { seed: Int, regions: Count, shows: Count, steps: Size }
+pub data Day { seed: Int, regions: Count, shows: Count, steps: Size, catchup: Bool = false }
 
 // Passes the script to `print`, a piece at a time.
 pub fn write_script<E>(day: Day, print: fn(Str) fails E) fails E {
   var workload = Workload(day.seed, day.regions, day.shows)
   print("regions")
   for id in 0..day.regions { print(" {region_name(id)}") }
+  if day.catchup { print("\n{line_of(:catchup(true))}") }
   print("\n{line_of(:faults(workload.faults()))}\n")
   for _ in 0..day.steps { print("{line_of(workload.next())}\n") }
   for command in [Command.settle, :check, :sweep, :settle, :check] { print("{line_of(command)}\n") }

@@ -24,6 +24,7 @@ data Generate {
   regions: Count = 3,  // how many regions there are
   shows: Count = 5,    // how many shows they edit
   steps: Size = 100,   // how many commands to make up
+  catchup: Bool,       // begin with `catchup on`
 }
 
 Options is cli.Cli { command as "COMMAND" }
@@ -46,8 +47,8 @@ fn run(options: Run) -> u8 {
 }
 
 fn print_day(options: Generate) -> u8 {
-  Generate { seed, regions, shows, steps } = options
-  day = Day { seed, regions, shows, steps }
+  Generate { seed, regions, shows, steps, catchup } = options
+  day = Day { seed, regions, shows, steps, catchup }
   io.with_stdout(add => generate.write_script(day, piece => add(piece))) catch e {
     return report(3, "the output is incomplete: {e}")
   }

@@ -686,3 +686,12 @@ test "added shows are sorted by title, even when the lookup gives up on a hit" w
     "  210 > settle",
   ])
 }
+
+test "generate --catchup adds a second line, and changes no other" with scenarios {
+  options = each("", " --seed 7 --regions 1", " --steps 0")
+  with_tool(() => {
+    (first, some(rest)) = run_command("generate{options}").stdout.cut('\n') else panic("no lines")
+    expect run_command("generate --catchup{options}")
+      == CommandResult { stdout: "{first}\ncatchup on\n{rest}" }
+  })
+}
