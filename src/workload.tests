@@ -1,5 +1,6 @@
 // Runs stormy days on the whole cluster, and checks the rules after every tick against a plain list
 // of all the edits that were ever saved. That model calls none of the nodes' code.
+import ./answer { Answer }
 import ./cluster { Cluster, Happening }
 import ./events { Event }
 import ./network { Delay, Percent }
@@ -9,6 +10,12 @@ type Stamp = (Int, Int)
 
 data Edit { show: Text, stamp: Stamp, pairs: Set<(Field, Text)> }
 
+// A lookup, as (region, field, value).
+type Asked = (Int, Field, Text)
+
+// Lookups of one name from one region, and how many edits had been saved when the first began.
+data Waiting { count: Int, edits_before: Int }
+
 // An index's entry, as (field, value, show).
 type Place = (Field, Text, Text)
 
@@ -17,6 +24,9 @@ type Watcher {
   edits: List<Edit> = [],
   // For each index, how many edits had been saved when its latest sweep was asked for.
   edits_before_sweep: [Int; 2] = [0, 0],
+  is_catchup_on: Bool = false,
+  with_catchup: Set<(Text, Stamp)> = Set(),  // The edits that were saved while it was on.
+  waiting: Map<Asked, Waiting> = Map(),
   listed: Map<Place, Stamp> = Map(),
   removed: Map<Place, Stamp> = Map(),  // The last stamp of each entry that has gone.
   seen: Set<Text> = Set(),             // The kinds of thing that have happened.
@@ -54,8 +64,16 @@ fn Watcher.run(edit self, command: Command) {
     }
   }
 
+  if command is :catchup(is_on) { @is_catchup_on = is_on }
+  if command is :look_up(id, term)
+      and not happenings.any(happening => happening.event is :refused(_)) {
+    first = Waiting { count: 0, edits_before: @edits.size }
+    @waiting.get_or_insert((id, term.field, term.value), first).count += 1
+  }
+
   for happening in happenings { @check_event(command, happening.event) }
   @check_entries()
+  if command is :settle { @check_caught_up() }
 }
 
 fn Watcher.check_event(edit self, command: Command, event: Event) {
@@ -65,8 +83,11 @@ fn Watcher.check_event(edit self, command: Command, event: Event) {
       stamp = (version.edits, Int(version.author))
       expect not @edits.any(saved => saved.show == show and saved.stamp == stamp)
       @edits.push(Edit { show, stamp, pairs: pairs_of(write.page) })
+      if @is_catchup_on { @with_catchup.add((show, stamp)) }
     }
-    :answered(_, found) => {
+    :answered(id, found) => {
+      @check_own_edits(id, found)
+      @end_lookup(id, found.term)
       for record in found.shows {
         stamp = (record.version.edits, Int(record.version.author))
         expect @edits.any(
@@ -77,6 +98,7 @@ fn Watcher.check_event(edit self, command: Command, event: Event) {
       }
 
       if not found.shows.is_empty() { @seen.add("show returned") }
+      if not found.added.is_empty() { @seen.add("show added") }
       if not found.unchecked.is_empty() { @seen.add("hit unchecked") }
     }
     :swept(field, repairs) => {
@@ -84,9 +106,33 @@ fn Watcher.check_event(edit self, command: Command, event: Event) {
       for repair in repairs { @seen.add("{repair.fault} repaired") }
     }
     :cleared(_, _, cause) => { @seen.add("cleared by {cause}") }
-    :lookup_failed(_, _, why) => { @seen.add("lookup failed: {why}") }
+    :caught_up(_, _, _, repairs) => for repair in repairs { @seen.add("{repair.fault} caught up") }
+    :lookup_failed(id, term, why) => {
+      @end_lookup(id, term)
+      @seen.add("lookup failed: {why}")
+    }
     :cleanup_ignored(_, _, _) => { @seen.add("late cleanup") }
     else => {}
+  }
+}
+
+fn Watcher.end_lookup(edit self, id: RegionId, term: Term) {
+  asked: Asked = (id, term.field, term.value)
+  @waiting[asked].count -= 1
+  if @waiting[asked].count == 0 { @waiting.swap_remove(asked) }
+}
+
+// A region finds each show that it gave the name with catch-up on, unless a newer edit dropped it.
+fn Watcher.check_own_edits(self, id: RegionId, found: Answer) {
+  pair = (found.term.field, copy found.term.value)
+  for own in @edits[..@waiting[(id, pair.0, pair.1)].edits_before] {
+    if own.stamp.1 == id and own.pairs.has(pair) and @with_catchup.has((own.show, own.stamp)) {
+      expect found.shows.any(record => record.show == own.show)
+        or found.unchecked.any(hit => hit.show == own.show)
+        or @edits.any(
+          saved => saved.show == own.show and saved.stamp > own.stamp and not saved.pairs.has(pair)
+        )
+    }
   }
 }
 
@@ -120,15 +166,28 @@ fn Watcher.check_entries(edit self) {
 
 // Each show that hasn't been edited since the sweep was asked for has just its winner's entries.
 fn Watcher.check_swept(self, field: Field) {
-  index = @cluster.nodes.index_nodes[Int(field)].index
   later = @edits[@edits_before_sweep[Int(field)]..]
   for show, winner in @winners() {
-    if later.any(saved => saved.show == show) { continue }
-    for term in terms().filter(term => term.0 == field) {
-      found = index.entry(term.1, show)
-        .map(entry => (entry.is_live, (entry.version.edits, Int(entry.version.author))))
-      expect found == if winner.pairs.has(term) { some((true, winner.stamp)) } else { none }
-    }
+    if not later.any(saved => saved.show == show) { @check_exact(field, winner) }
+  }
+}
+
+// After a settle nothing is owed, and each winner that was saved with catch-up on is in the
+// indexes.
+fn Watcher.check_caught_up(edit self) {
+  expect @cluster.run(:backlog) is [Happening { event: :backlog([]), .. }]
+  for show, winner in @winners() {
+    if not @with_catchup.has((show, winner.stamp)) { continue }
+    for field in Field.all { @check_exact(field, winner) }
+  }
+}
+
+fn Watcher.check_exact(self, field: Field, winner: Edit) {
+  index = @cluster.nodes.index_nodes[Int(field)].index
+  for term in terms().filter(term => term.0 == field) {
+    found = index.entry(term.1, winner.show)
+      .map(entry => (entry.is_live, (entry.version.edits, Int(entry.version.author))))
+    expect found == if winner.pairs.has(term) { some((true, winner.stamp)) } else { none }
   }
 }
 
@@ -161,6 +220,9 @@ fn Watcher.check_end(edit self) {
   }
 }
 
+// What a day does with catch-up. `switched` turns it on and off, and settles now and then.
+type Catchup = off | on | on_without_sweeps | switched | switched_without_sweeps
+
 // Returns the kinds of thing that happened. A workload's own faults are mild, so if `weather` has
 // any, the network takes those in turn instead, each time that it changes.
 fn watch_day(
@@ -169,16 +231,25 @@ fn watch_day(
   show_count: Count,
   steps: Int,
   weather: [Faults] = [],
+  catchup: Catchup = :off,
 ) -> ignorable Set<Text> {
   var workload = Workload(seed, region_count, show_count), changes = 0
   var watcher = Watcher { cluster: Cluster(region_count, seed) }
+  var rng = random.new(seed)
+  if catchup != :off { watcher.run(:catchup(true)) }
   for step in 0..=steps {
+    if catchup is :switched | :switched_without_sweeps {
+      if rng.chance(0.1) { watcher.run(:catchup(rng.chance(0.5))) }
+      if rng.chance(0.01) { watcher.run(:settle) }
+    }
+
     var command = if step == 0 { Command.faults(workload.faults()) } else { workload.next() }
     if command is :faults(_) and not weather.is_empty() {
       command = :faults(weather[changes % weather.size])
       changes += 1
     }
 
+    if command is :sweep and catchup is :on_without_sweeps | :switched_without_sweeps { continue }
     watcher.run(command)
   }
 
@@ -285,4 +356,50 @@ test "if the network is only slow, every lookup is answered and checks all its h
   }
 
   expect answered == commands.count(command => command is :look_up(_, _))
+}
+
+test "the rules hold on any day with catch-up" (
+  seed: Int,
+  region_count: Few,
+  show_count: Few,
+  steps: u8,
+  catchup: Catchup,
+) {
+  set_time_limit(120s)
+  watch_day(seed, region_count, show_count, steps, catchup: catchup)
+}
+
+test "the rules hold with catch-up under the worst faults" {
+  set_time_limit(120s)
+  faults = Faults { loss: each(0, 99), repeats: each(0, 99), max_delay: each(1, 1000) }
+  watch_day(1, 3, 2, 300, [faults, Faults {}], each(:on_without_sweeps, :switched))
+}
+
+test "the rules hold on long days with catch-up, which reach each kind of its repairs" {
+  set_time_limit(120s)
+  catchup = each(Catchup.on, :on_without_sweeps, :switched, :switched_without_sweeps)
+  var seen = Set<Text>()
+  for seed in 0..10 { seen.add_all(watch_day(seed, 3, 4, 1000, catchup: catchup)) }
+  expect seen.has_all(Set.of(["missing caught up", "stray caught up", "show added"]))
+}
+
+test "the rules hold when debts take turns" {
+  set_time_limit(120s)
+  var workload = Workload(1, 3, 400), watcher = Watcher { cluster: Cluster(3, 1) }
+  watcher.run(:faults(Faults { loss: 50, repeats: 20, max_delay: 15 }))
+  watcher.run(:catchup(true))
+  for number in 0..600 {
+    watcher.run(:write(Write { ..workload.write(), crashes: false }))
+    if number == 500 {
+      expect watcher.cluster.run(:backlog) is [Happening { event: :backlog(backlog), .. }]
+        and backlog.count(owed => owed.records.size > 64) == 6
+    }
+
+    if number > 500 {
+      watcher.run(:look_up(workload.region(), workload.term()))
+      watcher.run(:wait(3))
+    }
+  }
+
+  watcher.check_end()
 }
