@@ -2,6 +2,15 @@
 # Plays generated days through the built program, $PROGRAM, including a large one.
 set -eu
 
+expect_all_right() {
+  tail -n 3 transcript | sed 's/^ *[0-9]* *//' > ending
+  diff - ending <<END
+every region has the winning records
+performers: equals a rebuilt index
+genres: equals a rebuilt index
+END
+}
+
 # Takes a seed and then options for `generate`. The day has to end with every node right.
 # If $faults is set, it replaces the day's own, which are mild.
 faults=
@@ -10,12 +19,7 @@ play_day() {
   shift
   "$PROGRAM" generate --seed "$seed" "$@" | sed "s/^network .*/${faults:-&}/" > day
   "$PROGRAM" run day --seed "$seed" > transcript
-  tail -n 3 transcript | sed 's/^ *[0-9]* *//' > ending
-  diff - ending <<END
-every region has the winning records
-performers: equals a rebuilt index
-genres: equals a rebuilt index
-END
+  expect_all_right
 }
 
 for seed in $(seq 1 30); do play_day "$seed" --steps 2000; done
@@ -43,3 +47,37 @@ done
   seq 1 110000 | sed 's/.*/edit east Show & | Performer & |/'
   printf 'wait 1000000\nsettle\ncheck\n'
 } | "$PROGRAM" run | tail -n 2 | grep -q 'performers: equals a rebuilt index'
+
+# With catch-up on and every sweep taken out, a day still ends with every node right.
+catch_up_day() {
+  seed=$1
+  shift
+  "$PROGRAM" generate --catchup --seed "$seed" "$@" |
+    sed -e '/^sweep$/d' -e "s/^network .*/${faults:-&}/" > day
+  "$PROGRAM" run day --seed "$seed" > transcript
+  expect_all_right
+}
+
+faults=
+for seed in $(seq 1 30); do catch_up_day "$seed" --steps 2000; done
+catch_up_day 1 --regions 5 --shows 2000 --steps 30000
+grep -q ': caught up with ' transcript
+grep -q "which the index didn't list$" transcript
+
+for loss in 0 99; do
+  faults="network loss $loss repeats 99 delay 1000"
+  catch_up_day 1 --shows 200 --steps 1000
+done
+
+# Neither catching up nor a lookup gets slower as the index and the backlog fill. Every update is
+# lost, and each editor then looks for their edit. This takes a few seconds.
+{
+  printf 'regions east west\ncatchup on\ncut east performers\n'
+  seq 1 100000 | sed 's/.*/edit east Show & | Performer & | drama/'
+  printf 'heal east performers\n'
+  seq 1 100000 | sed 's/.*/lookup east performer Performer &/'
+  printf 'settle\ncheck\n'
+} | timeout 60 "$PROGRAM" run > transcript
+expect_all_right
+test "$(grep -c '   added Show ' transcript)" = 100000
+test "$(grep -c 'performers: caught up with ' transcript)" = 100000
