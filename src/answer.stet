@@ -26,21 +26,17 @@ pub fn can_check(catalog: Catalog, hit: Hit) -> Bool { catalog.has_reached(hit.s
 // `noted` has the shows that the index may not have heard of yet.
 pub fn check(term: Term, hits: [Hit], noted: Set<Text>, catalog: Catalog) -> Answer {
   proved require index.names_each_show_once(hits)
-  claim result.term == term
 
-  // Each show that's returned has the region's own record. Unless it's said to be added, it was a
-  // hit, and the record is at least as new.
-  claim every record in result.shows {
-    identical(catalog.get(record.show), some(record))
-      and ((any added in result.added { added.show == record.show })
-        or any hit in hits { hit.show == record.show and record.version >= hit.version })
-  }
+  // A hit fares the same whether or not it was noted, and the added shows are returned too.
+  spec listed = check_hits(term, hits, catalog)
+  claim result.term == term and identical(result.shows, listed.shows + result.added)
+  claim identical(result.strays, listed.strays) and result.unchecked == listed.unchecked
 
-  // It adds exactly the noted shows that weren't hits and that match, and it returns them too.
+  // It adds exactly the noted shows that weren't hits and whose records match.
   claim every record in result.added {
-    noted.has(record.show)
-      and (every hit in hits { hit.show != record.show })
-      and any returned in result.shows { identical(returned, record) }
+    identical(catalog.get(record.show), some(record))
+      and noted.has(record.show)
+      and every hit in hits { hit.show != record.show }
   }
 
   claim every show in noted {
@@ -49,6 +45,21 @@ pub fn check(term: Term, hits: [Hit], noted: Set<Text>, catalog: Catalog) -> Ans
         and held.matches(term.field, term.value) {
       any record in result.added { record.show == show }
     }
+  }
+
+  var answer = check_hits(term, hits, catalog)
+  answer.add(unlisted(noted, hits), catalog)
+  answer
+}
+
+fn check_hits(term: Term, hits: [Hit], catalog: Catalog) -> Answer {
+  proved require index.names_each_show_once(hits)
+  claim result.term == term and result.added.is_empty()
+
+  // Each show that's returned was a hit, and its record is the region's own, at least as new.
+  claim every record in result.shows {
+    identical(catalog.get(record.show), some(record))
+      and any hit in hits { hit.show == record.show and record.version >= hit.version }
   }
 
   // No hit is left out if its record is new enough and matches.
@@ -79,8 +90,7 @@ pub fn check(term: Term, hits: [Hit], noted: Set<Text>, catalog: Catalog) -> Ans
     == hits.filter(hit => not (catalog.get(hit.show) is some(held) and held.version >= hit.version))
 
   // So each hit is accounted for once.
-  claim result.shows.size + result.strays.size + result.unchecked.size
-    == hits.size + result.added.size
+  claim result.shows.size + result.strays.size + result.unchecked.size == hits.size
 
   var answer = Answer { term }
   for hit in hits {
@@ -95,17 +105,39 @@ pub fn check(term: Term, hits: [Hit], noted: Set<Text>, catalog: Catalog) -> Ans
     }
   }
 
-  for show in unlisted(noted, hits) {
-    if catalog.get(show) is some(record) and record.matches(term.field, term.value) {
-      answer.shows.push(record)
-      answer.added.push(record)
-    }
-  }
-
   answer
 }
 
+// Adds those of the shows that match.
+fn Answer.add(edit self, shows: Set<Text>, catalog: Catalog) {
+  proved require @added.is_empty() and every record in @shows { not shows.has(record.show) }
+  claim identical(self, Answer { ..old self, shows: @shows, added: @added })
+  claim identical(@shows, old @shows + @added)
+  claim every record in @added {
+    shows.has(record.show) and identical(catalog.get(record.show), some(record))
+  }
+
+  claim every show in shows {
+    if catalog.get(show) is some(held) and held.matches(@term.field, @term.value) {
+      any record in @added { record.show == show }
+    }
+  }
+
+  for show in shows {
+    invariant every record in @shows { not _rest.has(record.show) }
+
+    if catalog.get(show) is some(record) and record.matches(@term.field, @term.value) {
+      @shows.push(record)
+      @added.push(record)
+    }
+  }
+}
+
 fn unlisted(take shows: Set<Text>, hits: [Hit]) -> Set<Text> {
+  claim every show: Text {
+    result.has(show) == ((old shows).has(show) and every hit in hits { hit.show != show })
+  }
+
   for hit in hits { shows.swap_remove(hit.show) }
   shows
 }

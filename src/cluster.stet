@@ -74,6 +74,18 @@ pub fn Cluster.run(edit self, command: Command) -> ignorable List<Happening> {
       and identical(@nodes.history, (old @nodes).history.with_edit(saved))
   }
 
+  // Catch-up is as it was last set, an edit that's saved while it's on is counted as such, and a
+  // settle waits until the indexes have caught up with all of those.
+  claim @is_catchup_on == if command is :catchup(is_on) { is_on } else { old @is_catchup_on }
+  claim if command is :write(write)
+      and not (old @down).has(:region(write.region))
+      and @is_catchup_on {
+    @nodes.regions[write.region].catalog.get(write.show) is some(saved)
+      and @nodes.with_catchup.has(saved)
+  }
+
+  claim if command is :settle { @nodes.has_caught_up() }
+
   // A sweep has to find all the edits so far, and only a write adds to them.
   claim if command is not :write(_) { identical(@nodes.history, old @nodes.history) }
   claim every field: Field {

@@ -20,33 +20,92 @@ pub fn Debts.new(field: Field) -> Debts { Debts { field } }
 
 // Owes the record, in place of any other of its show.
 pub fn Debts.owe(edit self, record: Record) {
+  claim every show: Text {
+    identical(
+      @records.get(show),
+      if show == record.show { some(record) } else { (old @records).get(show) },
+    )
+  }
+
   if @records.put(record.show, record) is some(replaced) {
     ungroup(edit @shows_by_value, replaced, @field)
   }
 
-  for value in record.values(@field) { @shows_by_value.add(value, record.show) }
+  group(edit @shows_by_value, record, @field)
 }
 
 // A late confirmation of an earlier record says nothing about the present one.
 pub fn Debts.confirm(edit self, show: Str, version: Version) {
+  claim every other: Text {
+    if other == show and (old @records).get(show) is some(owed) and owed.version == version {
+      not @records.has(other)
+    } else {
+      identical(@records.get(other), (old @records).get(other))
+    }
+  }
+
   if @records.get(show)?.version == version and @records.swap_remove(show) is some(paid) {
     ungroup(edit @shows_by_value, paid, @field)
   }
 }
 
 // The shows whose records have this performer or genre.
-pub fn Debts.matching(self, value: Str) -> Set<Text> { @shows_by_value.get(value) }
+pub fn Debts.matching(self, value: Str) -> Set<Text> {
+  claim every show: Text {
+    result.has(show) == (@records.get(show) is some(record) and record.matches(@field, value))
+  }
+
+  @shows_by_value.get(value)
+}
 
 // Returns the next batch to send, which is all the records if they fit. Turns go from the last
 // position toward the first. A new debt comes at the end, and a removal only moves the last one, so
 // neither can make a show miss its turn.
 pub fn Debts.take_turn(edit self) -> List<Record> {
+  claim identical(@records, old @records)
+  claim every record in result { identical(@records.get(record.show), some(record)) }
+  claim if @records.size <= batch_size { identical(result, @records.values()) }
+
   size = @records.size
   if size <= batch_size { return @records.values() }
   @turn_start = (min(@turn_start, size) - batch_size).floor_mod(size)
   List.filled_by(batch_size, at => copy @records.value_at((@turn_start + at) % size))
 }
 
+fn group(edit shows_by_value: Groups, record: Record, field: Field) {
+  claim every value: Text, show: Text {
+    shows_by_value.has(value, show)
+      == ((old shows_by_value).has(value, show)
+        or (show == record.show and record.matches(field, value)))
+  }
+
+  values = record.values(field)
+  for at, value in values {
+    invariant every done: Text, show: Text {
+      shows_by_value.has(done, show)
+        == ((old shows_by_value).has(done, show)
+          or (show == record.show and values.keys()[..at].has(done)))
+    }
+
+    shows_by_value.add(value, record.show)
+  }
+}
+
 fn ungroup(edit shows_by_value: Groups, record: Record, field: Field) {
-  for value in record.values(field) { shows_by_value.remove(value, record.show) }
+  claim every value: Text, show: Text {
+    shows_by_value.has(value, show)
+      == ((old shows_by_value).has(value, show)
+        and not (show == record.show and record.matches(field, value)))
+  }
+
+  values = record.values(field)
+  for at, value in values {
+    invariant every done: Text, show: Text {
+      shows_by_value.has(done, show)
+        == ((old shows_by_value).has(done, show)
+          and not (show == record.show and values.keys()[..at].has(done)))
+    }
+
+    shows_by_value.remove(value, record.show)
+  }
 }

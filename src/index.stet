@@ -60,7 +60,9 @@ pub type Index {
   swept: Map<Text, Version> = Map(),
 }
   claim if @values_by_show is some(values) {
-    every value: Text, show: Text { values.has(show, value) == (@entry(value, show) is not none) }
+    every value: Text, show: Text {
+      if @entries.get(value) is some(shows) and shows.has(show) { values.has(show, value) }
+    }
   }
 
 pub fn Index.new(field: Field) -> Index { Index { field } }
@@ -108,6 +110,22 @@ pub spec fn Index.follows(self, earlier: Index) -> Bool {
     and every value: Text, show: Text {
       if earlier.entry(value, show) is some(entry) { @is_past(value, show, entry.version) }
     }
+}
+
+// A show that was repaired is listed under each value that no edit from then on has lacked.
+pub proof fn Index.lists_what_it_swept(
+  self,
+  history: History,
+  value: Text,
+  show: Text,
+  since: Version,
+) {
+  require @is_true_to(history)
+  require every version: Version {
+    version < since or history.says(show, version, @field, value) != some(false)
+  }
+
+  claim if @has_swept(show, since) { @lists(value, show) }
 }
 
 pub fn Index.has_same_entries(self, other: Index) -> Bool { @entries == other.entries }

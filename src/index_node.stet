@@ -44,9 +44,14 @@ pub spec fn IndexNode.has_restarted(self, before: IndexNode) -> Bool {
   }
 }
 
-// The only promise that an index's node makes is that its latest sweep has begun.
+// An index's node promises that its latest sweep has begun, or that it has caught up with a record.
 pub spec fn IndexNode.can_promise(self, sent: Message) -> Bool {
-  sent is :to_region(_, :scan(scan)) and scan.field == @index.field and scan.sweep == @sweeps_begun
+  match sent {
+    :to_region(_, :scan(scan)) => scan.field == @index.field and scan.sweep == @sweeps_begun
+    :to_region(_, :caught_up(field, show, version)) =>
+      field == @index.field and @index.has_swept(show, version)
+    else => false
+  }
 }
 
 // This replaces a sweep that's under way, which may have read past the latest edits.
@@ -78,6 +83,14 @@ pub fn IndexNode.receive(edit self, message: ToIndex, edit out: Outbox) {
     out.messages.last() is some(:to_region(recipient, :hits(id, hits)))
       and (recipient, id) == (from, lookup)
       and hits.list == @index.hits(value)
+  }
+
+  // It catches up at once, whatever a sweep is waiting for, and confirms that to the sender.
+  claim if message is :catch_up(from, record) {
+    @index.has_swept(record.show, record.version)
+      and out.messages.last() is some(:to_region(recipient, :caught_up(field, show, version)))
+      and (recipient, field, version) == (from, @index.field, record.version)
+      and show == record.show
   }
 
   claim if (old out).has_no_promise() {

@@ -18,6 +18,14 @@ type Lookup {
 
 // `max_delay` is the longest that a message takes as things are now.
 pub fn Region.look_up(edit self, term: Term, now: Int, max_delay: Int, edit out: Outbox) {
+  // It notes exactly the shows that it owes that index and that match.
+  claim @lookups.get(@lookups_begun) is some(lookup) and lookup.term == term and every show: Text {
+    lookup.noted.has(show)
+      == (@owes_index(term.field, show)
+        and @catalog.get(show) is some(record)
+        and record.matches(term.field, term.value))
+  }
+
   claim if (old out).has_no_promise() { out.has_no_promise() }
   claim every history: History {
     if (old self).is_true_to(history, old out) { @is_true_to(history, out) }
@@ -41,6 +49,7 @@ fn Region.receive_hits(edit self, id: LookupId, hits: Hits, edit out: Outbox) {
 
 fn Region.receive_fetched(edit self, id: LookupId, records: [Record], edit out: Outbox) {
   claim @has_cleaned_up(old self, records, out)
+  claim @has_same_debts(old self)
   claim if (old out).has_no_promise() { out.has_no_promise() }
   claim every history: History {
     if (old self).is_true_to(history, old out) and every record in records { history.has(record) } {

@@ -15,6 +15,8 @@ pub type Nodes {
   pub readonly regions: List<Region>,
   pub readonly index_nodes: List<IndexNode>,  // In the order of Field.
   pub readonly history: ProofOnly<History> = proof_only(History()),
+  // The edits in the history that were saved while catch-up was on.
+  pub readonly with_catchup: ProofOnly<History> = proof_only(History()),
   sweep_starts: ProofOnly<List<Snapshot>>,  // For each index's latest sweep.
 }
   claim every id, region in @regions { region.id == id and region.region_count == @regions.size }
@@ -43,6 +45,15 @@ pub type Nodes {
       every id, region in @regions {
         region.catalog.has_reached(show, version) or @regions[version.author].owes(id, show)
       }
+    }
+  }
+
+  // The author of an edit with catch-up on owes its show to each index that hasn't caught up.
+  claim @history.extends(@with_catchup)
+  claim every show: Text, version: Version, field: Field {
+    if @with_catchup.get(show, version) is not none and version.author < @regions.size {
+      @index_nodes[Int(field)].index.has_swept(show, version)
+        or @regions[version.author].owes_index(field, show)
     }
   }
 
@@ -86,6 +97,7 @@ pub spec fn Nodes.index_of(self, field: Field) -> Index { @index_nodes[Int(field
 pub spec fn Nodes.follows(self, earlier: Nodes) -> Bool {
   opaque
   @history.extends(earlier.history)
+    and @with_catchup.extends(earlier.with_catchup)
     and @regions.size == earlier.regions.size
     and (every id, region in @regions { region.catalog.extends(earlier.regions[id].catalog) })
     and every at, node in @index_nodes { node.index.follows(earlier.index_nodes[at].index) }
@@ -102,6 +114,7 @@ pub spec fn Nodes.is_sound(self, message: Message) -> Bool {
     :to_region(_, :stored(from, show, version)) =>
       from < @regions.size and @regions[from].catalog.has_reached(show, version)
     :to_region(_, :scan(scan)) => scan.sweep <= @index_nodes[Int(scan.field)].sweeps_begun
+    :to_region(_, :caught_up(field, show, version)) => @index_of(field).has_swept(show, version)
     :to_index(field, :batch(batch)) => {
       latest = @index_nodes[Int(field)].sweeps_begun
       batch.from < @regions.size
@@ -121,6 +134,13 @@ pub spec fn Nodes.may_post(self, out: Outbox) -> Bool {
 
 pub spec fn Nodes.regions_have_winners(self) -> Bool {
   every region in @regions { @history.has_winners_in(region.catalog) }
+}
+
+// Says whether both indexes have caught up with each edit that was saved with catch-up on.
+pub spec fn Nodes.has_caught_up(self) -> Bool {
+  every show: Text, version: Version, field: Field {
+    if @with_catchup.get(show, version) is not none { @index_of(field).has_swept(show, version) }
+  }
 }
 
 // A sweep that has finished has repaired each show that was edited before it was asked for.
@@ -153,11 +173,23 @@ pub fn Nodes.write(
   // No two edits of a show share a version.
   claim (old @history).get(show, result.0) is none
   claim identical(@history, (old @history).with_edit(Record { show, version: result.0, page }))
+  claim identical(
+    @with_catchup,
+    if is_catchup_on {
+      (old @with_catchup).with_edit(Record { show, version: result.0, page })
+    } else {
+      old @with_catchup
+    },
+  )
   claim @may_post(result.1)
 
   var out = Outbox {}
   version = @regions[id].write(show, page, edit out, is_catchup_on)
   @history = proof_only(@history.with_edit(Record { show, version, page }))
+  if is_catchup_on {
+    @with_catchup = proof_only(@with_catchup.with_edit(Record { show, version, page }))
+  }
+
   (version, out)
 }
 
@@ -223,7 +255,7 @@ pub fn Nodes.crash(edit self, node: NodeId) -> Outbox {
 }
 
 pub fn Nodes.is_idle(self) -> Bool {
-  claim if result { @regions_have_winners() }
+  claim if result { @regions_have_winners() and @has_caught_up() }
 
   @regions.all(region => region.is_idle()) and @index_nodes.all(node => node.is_idle())
 }

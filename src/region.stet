@@ -22,6 +22,13 @@ pub type Region {
   lookups_begun: Int = 0,
   lookups: Map<LookupId, Lookup> = Map(),
 }
+  claim every field: Field { @debts[Int(field)].field == field }
+
+  // What it owes is always its present record of the show.
+  claim every field: Field {
+    every show, record in @debts[Int(field)].records { identical(@catalog.get(show), some(record)) }
+  }
+
   claim every method {
     @id == old @id and @region_count == old @region_count and @catalog.extends(old @catalog)
   }
@@ -36,6 +43,14 @@ pub spec fn Region.is_true_to(self, history: History, out: Outbox) -> Bool {
 // Says whether the region will go on sending its record of the show to the peer.
 pub spec fn Region.owes(self, peer: RegionId, show: Text) -> Bool {
   @unconfirmed.get(peer) is some(shows) and shows.has(show)
+}
+
+pub spec fn Region.owes_index(self, field: Field, show: Text) -> Bool {
+  @debts[Int(field)].records.has(show)
+}
+
+pub spec fn Region.has_same_debts(self, earlier: Region) -> Bool {
+  every field: Field, show: Text { @owes_index(field, show) == earlier.owes_index(field, show) }
 }
 
 // Says whether this is a promise that the region can truly make, in reply to a request.
@@ -107,6 +122,12 @@ pub fn Region.write(
     if (old self).owes(peer, other) { @owes(peer, other) }
   }
 
+  // With catch-up on it owes the show to both indexes. No other debt comes or goes.
+  claim every field: Field, other: Text {
+    @owes_index(field, other)
+      == ((old self).owes_index(field, other) or (is_catchup_on and other == show))
+  }
+
   claim if (old out).has_no_promise() { out.has_no_promise() }
 
   record = Record { show, version: @catalog.next_version(show, @id), page }
@@ -141,6 +162,17 @@ pub fn Region.receive(edit self, message: ToRegion, edit out: Outbox) {
     }
   }
 
+  // A debt ends exactly when its index confirms the version that the region has.
+  claim every field: Field, show: Text {
+    @owes_index(field, show)
+      == ((old self).owes_index(field, show)
+        and not (message is :caught_up(from, confirmed, version)
+          and from == field
+          and confirmed == show
+          and @catalog.get(show) is some(held)
+          and version == held.version))
+  }
+
   claim if (old out).has_no_promise() {
     every sent in out.messages { not sent.is_promise() or @can_promise(sent, message) }
   }
@@ -165,6 +197,7 @@ pub fn Region.receive(edit self, message: ToRegion, edit out: Outbox) {
 
 // Sends again whatever hasn't been answered.
 pub fn Region.retry(edit self, now: Int, edit out: Outbox) {
+  claim @has_same_debts(old self)
   claim if (old out).has_no_promise() { out.has_no_promise() }
   claim every history: History {
     if (old self).is_true_to(history, old out) { @is_true_to(history, out) }
@@ -176,15 +209,13 @@ pub fn Region.retry(edit self, now: Int, edit out: Outbox) {
     }
   }
 
-  for edit debts in @debts {
-    for record in debts.take_turn() { out.to_index(debts.field, :catch_up(@id, record)) }
-  }
-
+  for field in Field.all { @send_debts(field, edit out) }
   @retry_lookups(now, edit out)
 }
 
 // Forgets what isn't on disk.
 pub fn Region.crash(edit self, edit out: Outbox) {
+  claim @has_same_debts(old self)
   claim if (old out).has_no_promise() { out.has_no_promise() }
   claim every history: History {
     if (old self).is_true_to(history, old out) { @is_true_to(history, out) }
@@ -197,6 +228,10 @@ pub fn Region.crash(edit self, edit out: Outbox) {
 pub fn Region.is_idle(self) -> Bool {
   claim if result {
     every peer: RegionId, show: Text { not @owes(peer, show) }
+  }
+
+  claim if result {
+    every field: Field, show: Text { not @owes_index(field, show) }
   }
 
   not @has_lookups() and @unconfirmed.is_empty() and @debts.all(debts => debts.records.is_empty())
@@ -241,6 +276,16 @@ fn Region.replicate(edit self, record: Record, edit out: Outbox) {
   }
 }
 
+fn Region.send_debts(edit self, field: Field, edit out: Outbox) {
+  claim identical(self, Region { ..old self, debts: @debts }) and @has_same_debts(old self)
+  claim if (old out).has_no_promise() { out.has_no_promise() }
+  claim every history: History {
+    if (old self).is_true_to(history, old out) { @is_true_to(history, out) }
+  }
+
+  for record in @debts[Int(field)].take_turn() { out.to_index(field, :catch_up(@id, record)) }
+}
+
 fn Region.confirm(edit self, peer: RegionId, show: Str) {
   edit shows = @unconfirmed.get(peer) else return
   shows.swap_remove(show)
@@ -273,6 +318,17 @@ fn Region.read_batch(self, scan: Scan) -> Batch {
 // so each region clears the entries of its own losing writes.
 fn Region.store(edit self, record: Record, edit out: Outbox) {
   claim @catalog.has_reached(record.show, record.version)
+  claim @has_same_debts(old self)
+  claim every show: Text {
+    identical(
+      @catalog.get(show),
+      if show == record.show and not (old @catalog).has_reached(show, record.version) {
+        some(record)
+      } else {
+        (old @catalog).get(show)
+      },
+    )
+  }
 
   // If its own write loses, each value that only the loser had gets a cleanup.
   claim if (old @catalog).get(record.show) is some(loser)
@@ -300,8 +356,28 @@ fn Region.store(edit self, record: Record, edit out: Outbox) {
 // Saves a record that wins. If its show is owed already, this is the record that's owed from now
 // on.
 fn Region.save(edit self, record: Record, adds_debts: Bool) {
+  proved require not @catalog.has_reached(record.show, record.version)
+  claim every field: Field, show: Text {
+    @owes_index(field, show)
+      == ((old self).owes_index(field, show) or (adds_debts and show == record.show))
+  }
+
   @catalog.merge(record)
-  for edit debts in @debts {
+  for at, edit debts in @debts {
+    invariant every field: Field { @debts[Int(field)].field == field }
+    invariant every field: Field, show: Text {
+      identical(
+        @debts[Int(field)].records.get(show),
+        if Int(field) < at
+            and show == record.show
+            and (adds_debts or (old self).owes_index(field, show)) {
+          some(record)
+        } else {
+          (old @debts)[Int(field)].records.get(show)
+        },
+      )
+    }
+
     if adds_debts or debts.records.has(record.show) { debts.owe(record) }
   }
 }

@@ -70,6 +70,50 @@ pub fn Index.repair(edit self, winners: Catalog) -> List<Repair> {
 
 // Repairs one show, as a sweep that found just this record would.
 pub fn Index.catch_up(edit self, record: Record) -> List<Repair> {
+  // It leaves other shows alone, and all that newer edits have put there.
+  claim every value: Text, show: Text {
+    if show != record.show or (old self).is_ahead(value, show, record.version) {
+      @entry(value, show) == (old self).entry(value, show)
+    }
+  }
+
+  // Otherwise the show has just this record's entries, and no tombstones.
+  claim every value: Text {
+    if not (old self).is_ahead(value, record.show, record.version) {
+      @entry(value, record.show)
+        == if record.matches(@field, value) {
+          some(Entry { version: record.version, is_live: true })
+        } else {
+          none
+        }
+    }
+  }
+
+  claim every value: Text, show: Text, version: Version {
+    @is_past(value, show, version)
+      == ((old self).is_past(value, show, version)
+        or (show == record.show and record.version >= version))
+  }
+
+  claim @follows(old self) and @has_swept(record.show, record.version)
+  claim every history: History {
+    if (old self).is_true_to(history) and history.has(record) { @is_true_to(history) }
+  }
+
+  // It reports exactly the entries that came or went, once each, with the record's version.
+  claim every repair in result {
+    (old self).lists(repair.value, repair.show) == (repair.fault == :stray)
+      and @lists(repair.value, repair.show) == (repair.fault == :missing)
+      and repair.version == record.version
+  }
+
+  claim has_no_repeats(result)
+  claim every value: Text, show: Text {
+    if @lists(value, show) != (old self).lists(value, show) {
+      any repair in result { repair.value == value and repair.show == show }
+    }
+  }
+
   var winners = Catalog()
   winners.merge(record)
   repairs = @repair_slots(@slots_of(record.show) + slots_wanted(winners, @field), winners)
@@ -207,12 +251,21 @@ fn Index.slots_in_use(self) -> List<Slot> {
 }
 
 fn Index.slots_of(edit self, show: Str) -> List<Slot> {
+  claim @field == old @field and identical(@entries, old @entries) and identical(@swept, old @swept)
+  claim every value: Text {
+    if @entry(value, show) is not none { result.has(Slot { value, show }) }
+  }
+
   if @values_by_show is none { @values_by_show = group_by_show(@slots_in_use()) }
   values = @values_by_show else panic("they were just grouped")
   values.get(show).map(value => Slot { value, show })
 }
 
 fn group_by_show(slots: [Slot]) -> Groups {
+  claim every value: Text, show: Text {
+    if slots.has(Slot { value, show }) { result.has(show, value) }
+  }
+
   var values = Groups()
   for slot in slots { values.add(slot.show, slot.value) }
   values

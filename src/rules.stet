@@ -47,6 +47,55 @@ pub proof fn cleared_entry_stays_cleared(
   }
 }
 
+// Rule 8. `Cluster.run` claims that a settle leaves the nodes caught up.
+pub proof fn caught_up_show_is_rebuilt(nodes: Nodes, field: Field, winners: Catalog, show: Text) {
+  require nodes.has_caught_up(), nodes.history.has_winners_in(winners)
+  require winners.get(show) is some(winner) and nodes.with_catchup.has(winner)
+  claim every value: Text {
+    nodes.index_of(field).entry(value, show) == index.rebuilt_entry(winners, field, value, show)
+  }
+}
+
+// Rule 9. A lookup notes its region's debts at `begun`, the index gives its hits at `asked`, and
+// the region checks both at `ended`. Anything may happen in between.
+pub proof fn own_edit_is_found(begun: Nodes, asked: Nodes, ended: Nodes, own: Record, term: Term) {
+  require asked.follows(begun), ended.follows(asked)
+  require begun.with_catchup.has(own), own.matches(term.field, term.value)
+  require every newer: Version {
+    newer <= own.version
+      or ended.history.says(own.show, newer, term.field, term.value) != some(false)
+  }
+
+  claim {
+    noted = begun.regions[own.version.author].debts[Int(term.field)].matching(term.value)
+    hits = asked.index_of(term.field).hits(term.value)
+    found = answer.check(term, hits, noted, ended.regions[own.version.author].catalog)
+    (any record in found.shows { record.show == own.show })
+      or any hit in found.unchecked { hit.show == own.show }
+  }
+
+  (author, field, value) = (own.version.author, term.field, term.value)
+  prove ended.history.has(own) and begun.history.has(own)
+  prove begun.regions[author].catalog.get(own.show) is some(first)
+    and ended.history.has(first)
+    and first.version >= own.version
+    and first.matches(field, value)
+  prove ended.regions[author].catalog.get(own.show) is some(last)
+    and ended.history.has(last)
+    and last.version >= own.version
+    and last.matches(field, value)
+  prove begun.regions[author].owes_index(field, own.show)
+    or asked.index_of(field).has_swept(own.show, own.version)
+  prove asked.index_of(field).is_true_to(asked.history) and asked.index_of(field).field == field
+  prove every newer: Version {
+    newer < own.version or asked.history.says(own.show, newer, field, value) != some(false)
+  }
+
+  asked.index_of(field).lists_what_it_swept(asked.history, value, own.show, own.version)
+}
+
+// Rule 10 follows from rules 2 and 4, which cover every step.
+
 // Rules 3 and 5, from any state and by real commands alone. Anything but an edit may happen during
 // the sweep, such as crashes, cuts and lookups.
 pub fn sweep_to_the_end(edit cluster: Cluster, meanwhile: [Command]) {
