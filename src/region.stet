@@ -209,7 +209,10 @@ pub fn Region.retry(edit self, now: Int, edit out: Outbox) {
     }
   }
 
-  for field in Field.all { @send_debts(field, edit out) }
+  if @has_debts() {
+    for field in Field.all { @send_debts(field, edit out) }
+  }
+
   @retry_lookups(now, edit out)
 }
 
@@ -234,8 +237,10 @@ pub fn Region.is_idle(self) -> Bool {
     every field: Field, show: Text { not @owes_index(field, show) }
   }
 
-  not @has_lookups() and @unconfirmed.is_empty() and @debts.all(debts => debts.records.is_empty())
+  not @has_lookups() and @unconfirmed.is_empty() and not @has_debts()
 }
+
+fn Region.has_debts(self) -> Bool { @debts.any(debts => not debts.records.is_empty()) }
 
 // Sends an index the updates for an edit that's about to replace the region's record.
 fn Region.tell_index(self, record: Record, field: Field, edit out: Outbox) {
