@@ -9,9 +9,9 @@ each lookup, and the stray or missing index entries that get repaired.
     out/cast-indexes generate --seed 7 --steps 200 | out/cast-indexes run --seed 7
 
 `run` plays a script from a file or standard input, and its seed decides the network's faults.
-`generate` makes up a script, and also takes `--regions` and `--shows`. examples/ has four short
-ones. This is from crash.txt, where each line begins with its tick, and `2@east` is a version: the
-show's second edit, made in east.
+`generate` makes up a script, and also takes `--regions`, `--shows` and `--catchup`, which makes
+`catchup on` its second line. examples/ has five short ones. This is from crash.txt, where each line
+begins with its tick, and `2@east` is a version: the show's second edit, made in east.
 
      2 > crashing edit east Orbit Nine | Cy Marlow | mystery
      2   east: saved Orbit Nine (2@east)
@@ -36,6 +36,36 @@ were concurrent, since a region can't always tell a conflict from a later edit.
 It exits with 1 for a mistake in the script, with 2 for a wrong option or an unreadable file, and
 with 3 if its output couldn't all be written.
 
+## Catching up
+An index is told about an edit once, and that message may be lost. After `catchup on`, a region that
+saves an edit also **owes** the show to both indexes. It sends them its present record every tenth
+tick until each confirms it, and they repair that one show without waiting for any other region.
+Meanwhile the region's own lookups add the matching shows that it owes. This is from
+examples/catch-up.txt, which has no sweep.
+
+    12 > crashing edit east Orbit Nine | Cy Marlow | comedy
+    12   east: saved Orbit Nine (2@east)
+    12   east: crashed
+    12 > restart east
+    12 > backlog
+    12   east: owes performers -> Orbit Nine (2@east)
+    12   east: owes genres -> Orbit Nine (2@east)
+    12 > lookup east performer Cy Marlow
+    12 > settle
+    14   east: performer Cy Marlow -> Orbit Nine (2@east)
+    14     added Orbit Nine (2@east), which the index didn't list
+    21   performers: caught up with Orbit Nine (2@east), and repaired 1 stray and 1 missing
+    21     missing Cy Marlow / Orbit Nine, since 2@east won
+    21     stray Ada Voss / Orbit Nine, since 2@east won
+    22 > backlog
+    22   nothing is owed
+
+Another region's lookups can still miss the show until the index has caught up.
+
+**A sweep is still needed** for any show whose winning edit was saved with catch-up off, since
+turning it on adds no debts for earlier edits. Such a show may have missing entries, strays and
+tombstones, even if an edit that it beat was saved with catch-up on.
+
 ## Scripts
 A node is a region, `performers` or `genres`. A line that begins with `#` is a comment. Only `wait`
 and `settle` take time, and a script that leaves work under way is followed by a `settle`.
@@ -48,13 +78,15 @@ and `settle` take time, and a script that leaves work under way is followed by a
 | `crashing edit ...`, `crashing delete ...` | The same, but the region crashes between saving and sending. |
 | `lookup REGION performer NAME`, `lookup REGION genre NAME` | Begins a lookup. |
 | `sweep` | Begins a repair sweep on both index nodes. |
+| `catchup on`, `catchup off` | Sets whether edits add debts, in every region, up or down. It starts off, and turning it off cancels no debt. |
+| `backlog` | Prints the shows that each region, up or down, owes each index. |
 | `crash NODE`, `restart NODE` | Takes a node down, and brings it back with what it had saved. |
 | `cut NODE NODE` | Loses the messages between two nodes. |
 | `hold FROM TO` | Keeps the messages in one direction waiting, one copy of each, for however long. |
 | `heal NODE NODE` | Ends a cut or a hold. |
 | `network loss 20 repeats 10 delay 5` | Sets the percentages of messages lost and repeated (0 to 99), and the longest delay (1 to 1000 ticks). They start as 0, 0 and 1. |
 | `wait TICKS` | Lets up to 1000000 ticks pass. |
-| `settle` | Restarts every node, heals every link and runs until nothing is left to do. |
+| `settle` | Restarts every node, heals every link and runs until nothing is left to do or owed. |
 | `check` | Compares each region with the winning records, and each index with a rebuilt one. |
 
 ## How it works
@@ -64,10 +96,12 @@ and `settle` take time, and a script that leaves work under way is followed by a
   and a cleanup leaves a tombstone.
 - **A lookup** (src/lookups.stet, src/answer.stet) checks every hit against the region's record. If
   the hit is newer than that record, it first fetches the record from the edit's author. It has
-  strays cleared, but it can't see that an entry is missing.
+  strays cleared, but it can't see that an entry is missing, unless its own region owes that show.
 - **A sweep** (src/sweep.stet, src/repair.stet) reads every region, picks the winners and repairs
   the index, leaving what newer edits have put there. One version per show then replaces the
   tombstones.
+- **Debts** (src/debts.stet) are saved with the records. Above 64 to one index, they take turns. The
+  index repairs each show with the same code as a sweep.
 
 ## What's proved
 **Of the whole cluster,** for any commands, any number of regions, and whatever the network loses,
@@ -82,18 +116,32 @@ what every step must preserve.
 - A lookup returns a show only if the record that it checked was really saved, and has that
   performer or genre. It returns no show twice.
 - An entry only leaves an index if a newer edit of its show lacks that value. It only comes back by
-  an edit that has the value, and is newer than any that the index knew of for that entry.
+  an edit that has the value, and is newer than any that the index knew of for that entry. Both
+  hold for catching up too.
 - When a `settle` ends, every region has the winning record of every show, and nothing else.
 - Once a sweep has finished, a show has exactly the entries of its winning record, unless that was
   saved after the sweep was asked for. Late messages don't change that. So from any state, `settle`,
   `sweep` and `settle` leave each index equal to a rebuilt one, whatever happens during the sweep
   other than an edit.
+- When a `settle` ends, a show whose winning edit was saved with catch-up on has exactly that
+  record's entries in both indexes, with no sweep.
+- Say that a region gave a show a name with catch-up on, and no newer edit lacks that name. If the
+  region later notes its debts, and then checks the hits that the index has at that time or after,
+  it returns the show or names it as unchecked. That a lookup keeps its notes, and uses the hits
+  that were sent for it, is only tested.
 
 **Of one node's step,** for every input.
 - An edit makes an update for each value that the page has or had. A region whose own write loses
   makes a cleanup for each value that only the loser had.
 - A lookup's answer accounts for each of its hits once. The hit is returned or called a stray by the
   region's record, if that's at least as new, and is otherwise named as unchecked.
+- A lookup notes exactly the matching shows that its region owes that index. Its answer adds exactly
+  the noted shows that aren't hits and still match.
+- An edit adds debts only with catch-up on, and then to both indexes. What's owed is always the
+  region's present record. A message ends a debt exactly if it's that index's confirmation of that
+  version, and an edit, a retry or a crash ends none.
+- An index that's sent a record to catch up with repairs that show at once, changes no other, and
+  confirms it.
 - An update that isn't late takes effect, and changes only its own entry. A cleanup never removes an
   entry that's as new or newer, and an addition never replaces such a tombstone. It counts as a
   clearing exactly if a live entry went, and as a late cleanup exactly if one outlasted it.
@@ -121,14 +169,16 @@ what every step must preserve.
 - That a lookup asks the right index for the name that it was given, uses the hits that were sent
   for it, fetches the doubtful ones, gives up when it should and has its strays cleared.
 - That on a network that's only slow, every lookup is answered and checks all its hits.
+- That a region sends what it owes every tenth tick, that no show misses its turn, and that 100,000
+  edits catch up in seconds.
 - That a `hold` blocks its link, that a `settle` heals it, that what goes on then arrives, and that
   a longer wait behind it takes no more memory.
 - That the updates and cleanups that a region makes are put on the network.
 - That each answer, clearing and repair is reported and reaches the transcript, and how it's worded.
-- The `check` command, the reading and making up of scripts, and that faults happen as asked, each
-  on its own link.
+- The `check` and `backlog` commands, the reading and making up of scripts, and that faults happen
+  as asked, each on its own link.
 
-src/workload.tests plays generated days of concurrent edits, crashes and network faults, and checks
-the nodes against a plain list of all edits as the ticks pass. Its days go up to the worst that a
-script may ask for, which is 99% lost, 99% repeated and 1,000 ticks late. So do those of
-test/run.sh, which plays the built program. `generate` itself keeps to milder faults.
+src/workload.tests plays generated days of concurrent edits, crashes and network faults, with and
+without catch-up, and checks the nodes against a plain list of all edits as the ticks pass. Its days
+go up to the worst that a script may ask for, which is 99% lost, 99% repeated and 1,000 ticks late.
+So do those of test/run.sh, which plays the built program. `generate` itself keeps to milder faults.
