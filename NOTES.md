@@ -1,7 +1,13 @@
 # Notes
 
 ## Open questions
-None.
+- **Is it enough that a sweep tells the regions that owe it as far as its index has heard?** No node
+  can see another's disk, and asking would take more messages. So the index goes by the debts that
+  the sweep read along with the records, less those that it has confirmed since the sweep began. A
+  region isn't told if all that it still owes came after the sweep read those shows, or had its
+  confirmation lost during the sweep. It then pays as usual. And a region is told needlessly if a
+  message from before the sweep pays its debts after they were read. Being exact would mean letting
+  the simulation look at the regions' disks on the index's behalf.
 
 ## Rules that must always hold
 1. A lookup returns a show only if the record that it checked really matches.
@@ -21,6 +27,9 @@ None.
    when answered, return the show or name it as unchecked, unless a newer edit has dropped the name.
 10. Catching up never removes a newer valid entry, and never brings back one that a newer edit
     cleared.
+11. One index's sweep never ends a debt to the other.
+12. In a script that never turns catch-up on, no sweep sends news, so the seed's faults fall on the
+    same messages as if there were no such thing.
 
 ## Other rules
 - A whole record wins, by its count of edits and then by the later-listed region. Fields aren't
@@ -52,7 +61,12 @@ None.
   there first, the entry is printed, with the version that replaced the write.
 - A debt is for a show, and not for one edit. Whatever record replaces the region's is owed in its
   place, whoever wrote it and whether or not catch-up is still on. The debt ends only when that
-  index confirms the version that the region then has.
+  index confirms the version that the region then has, or sends news of a finished sweep that found
+  that version or a newer one. So an edit that the sweep didn't see stays owed, however late the
+  news comes.
+- A sweep's news is one message to each region that owes its index, sent in the tick that it
+  finishes, whether or not catch-up is still on. It's never sent again, gets no reply and prints
+  nothing. Until it arrives, the region goes on sending what it owes.
 - At each retry, a region sends an index up to 64 of the shows that it owes there, each in a message
   of its own. If it owes more, they take turns, so shows that stay unconfirmed hold up no others.
 - An index confirms every record that it's sent to catch up with, even one that changes nothing or
