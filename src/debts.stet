@@ -49,6 +49,23 @@ pub fn Debts.confirm(edit self, show: Str, version: Version) {
   }
 }
 
+// Ends the debts that a sweep has covered. It may have found a record that beats the one that's
+// owed, but if it only found an older one, the debt stays.
+pub fn Debts.end_swept(edit self, shows: [(Text, Version)]) {
+  claim every show: Text {
+    if (old @records).get(show) is some(owed)
+        and any swept in shows { swept.0 == show and swept.1 >= owed.version } {
+      not @records.has(show)
+    } else {
+      identical(@records.get(show), (old @records).get(show))
+    }
+  }
+
+  for (show, swept) in shows {
+    if @records.get(show)?.version is some(owed) and owed <= swept { @confirm(show, owed) }
+  }
+}
+
 // The shows whose records have this performer or genre.
 pub fn Debts.matching(self, value: Str) -> Set<Text> {
   claim every show: Text {

@@ -24,6 +24,7 @@ pub type ToRegion =
   | fetched(LookupId, List<Record>)
   | scan(Scan)
   | caught_up(Field, show: Text, Version)  // The index has repaired the show from this version.
+  | swept(Field, Frozen<List<(Text, Version)>>)  // The same, for each show of a finished sweep.
 
 pub type ToIndex =
   | update(Cause, List<Update>)
@@ -64,6 +65,7 @@ pub type MessageKey =
   | fetched(LookupId, List<(Text, Version)>)
   | scan(Scan)
   | caught_up(Field, Text, Version)
+  | swept(Field, List<(Text, Version)>)
   | update(Cause, List<Update>)
   | query(RegionId, LookupId, Text)
   | batch(RegionId, Scan, List<(Text, Version)>, is_last: Bool)
@@ -78,6 +80,7 @@ pub fn Message.key(self) -> MessageKey {
     :to_region(_, :fetched(id, records)) => :fetched(id, versions_of(records))
     :to_region(_, :scan(scan)) => :scan(scan)
     :to_region(_, :caught_up(field, show, version)) => :caught_up(field, show, version)
+    :to_region(_, :swept(field, shows)) => :swept(field, shows.value)
     :to_index(_, :update(cause, updates)) => :update(cause, updates)
     :to_index(_, :query(from, id, value)) => :query(from, id, value)
     :to_index(_, :batch(batch)) =>
@@ -108,7 +111,12 @@ pub spec fn ToRegion.is_true_to(self, history: History) -> Bool {
   match self {
     :replicate(_, record) => history.has(record)
     :fetched(_, records) => every record in records { history.has(record) }
-    :stored(_, _, _) | :hits(_, _) | :fetch(_, _, _) | :scan(_) | :caught_up(_, _, _) => true
+    :stored(_, _, _)
+      | :hits(_, _)
+      | :fetch(_, _, _)
+      | :scan(_)
+      | :caught_up(_, _, _)
+      | :swept(_, _) => true
   }
 }
 
@@ -128,9 +136,21 @@ pub spec fn Message.is_copy_of(self, other: Message) -> Bool {
   }
 }
 
+// Says whether the message tells that this index has no more need of the record.
+pub spec fn ToRegion.pays(self, field: Field, owed: Record) -> Bool {
+  match self {
+    :caught_up(from, show, version) =>
+      from == field and show == owed.show and version == owed.version
+    :swept(from, shows) => from == field
+      and any swept in shows.value { swept.0 == owed.show and swept.1 >= owed.version }
+    else => false
+  }
+}
+
 // Says whether the message tells how far its sender has got, which its recipient then relies on.
 pub spec fn Message.is_promise(self) -> Bool {
-  self is :to_region(_, :stored(_, _, _) | :scan(_) | :caught_up(_, _, _)) | :to_index(_, :batch(_))
+  self is :to_region(_, :stored(_, _, _) | :scan(_) | :caught_up(_, _, _) | :swept(_, _))
+    | :to_index(_, :batch(_))
 }
 
 // What a node has to send and report after one step. It saves its data first, so a crash can lose

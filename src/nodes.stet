@@ -115,6 +115,9 @@ pub spec fn Nodes.is_sound(self, message: Message) -> Bool {
       from < @regions.size and @regions[from].catalog.has_reached(show, version)
     :to_region(_, :scan(scan)) => scan.sweep <= @index_nodes[Int(scan.field)].sweeps_begun
     :to_region(_, :caught_up(field, show, version)) => @index_of(field).has_swept(show, version)
+    :to_region(_, :swept(field, shows)) => every swept in shows.value {
+      @index_of(field).has_swept(swept.0, swept.1)
+    }
     :to_index(field, :batch(batch)) => {
       latest = @index_nodes[Int(field)].sweeps_begun
       batch.from < @regions.size

@@ -1,6 +1,7 @@
 // The rules that a region follows. It takes edits, copies them to the other regions, and tells the
 // indexes. Records are sent until they arrive, but an index update is sent only once. With
-// catch-up on, it also owes the show to each index, and sends its record until that's confirmed.
+// catch-up on, it also owes the show to each index, and sends its record until that's confirmed
+// or a sweep has covered it.
 import ./answer { Term }
 import ./debts { Debts }
 import ./events { Cause }
@@ -162,15 +163,12 @@ pub fn Region.receive(edit self, message: ToRegion, edit out: Outbox) {
     }
   }
 
-  // A debt ends exactly when its index confirms the version that the region has.
+  // A debt ends exactly when its index confirms the version that the region has, or has swept
+  // that one or a newer one.
   claim every field: Field, show: Text {
     @owes_index(field, show)
       == ((old self).owes_index(field, show)
-        and not (message is :caught_up(from, confirmed, version)
-          and from == field
-          and confirmed == show
-          and @catalog.get(show) is some(held)
-          and version == held.version))
+        and not (@catalog.get(show) is some(held) and message.pays(field, held)))
   }
 
   claim if (old out).has_no_promise() {
@@ -192,6 +190,7 @@ pub fn Region.receive(edit self, message: ToRegion, edit out: Outbox) {
     :fetched(id, records) => @receive_fetched(id, records, edit out)
     :scan(scan) => out.to_index(scan.field, :batch(@read_batch(scan)))
     :caught_up(field, show, version) => @debts[Int(field)].confirm(show, version)
+    :swept(field, shows) => @debts[Int(field)].end_swept(shows.value)
   }
 }
 

@@ -192,6 +192,31 @@ test "a region owes its present record, however that came, unless the debt had e
   expect region.retried() == [:to_index(:performer, :catch_up(east, newer))]
 }
 
+fn swept_harbor(field: Field, version: Version) -> ToRegion {
+  :swept(field, Frozen.of([("Orbit", version), ("Harbor", version)]))
+}
+
+test "a sweep's news ends the debt to that index alone, even for a write that lost" {
+  var region = in_debt(["Ada"])
+  (field, other) = each((Field.performer, Field.genre), (Field.genre, Field.performer))
+  news = swept_harbor(field, each(version(1), version(1, west), version(2)))
+  for _ in 0..2 { expect region.reply(news).is_empty() }
+  expect region.retried() == [:to_index(other, :catch_up(east, harbor(version(1), ["Ada"])))]
+}
+
+test "a sweep's news leaves a debt whose record is newer than it found, or that it never saw" {
+  var region = in_debt(["Ada"]), lost = Outbox {}
+  if each(true, false) {
+    region.write("Harbor", cast(["Ben"]), edit lost)
+  } else {
+    region.reply(:replicate(west, harbor(version(1, west), ["Ben"])))
+  }
+
+  region.write("Ferry", cast([]), edit lost, is_catchup_on: true)
+  region.reply(swept_harbor(:performer, version(1)))
+  expect region.debts[0].records.keys() == ["Harbor", "Ferry"]
+}
+
 // Begins lookup 1, and returns what's reported when the index has no hits for it.
 fn Region.look_up_unlisted(edit self, meanwhile: [ToRegion]) -> List<events.Event> {
   var out = Outbox {}
@@ -203,8 +228,9 @@ fn Region.look_up_unlisted(edit self, meanwhile: [ToRegion]) -> List<events.Even
 
 test "a lookup adds a noted show even if its debt ends before the hits arrive" {
   var region = in_debt(["Ada"])
-  expect region.look_up_unlisted([:caught_up(:performer, "Harbor", version(1))])
-      is [:answered(_, found)]
+  paid =
+    each(ToRegion.caught_up(:performer, "Harbor", version(1)), swept_harbor(:performer, version(1)))
+  expect region.look_up_unlisted([paid]) is [:answered(_, found)]
     and found.added == [harbor(version(1), ["Ada"])]
 }
 
