@@ -35,7 +35,13 @@ pub type ToIndex =
 // Asks a region for its records from a position on.
 pub data Scan { field: Field, sweep: SweepId, start: Size }
 
-pub data Batch { from: RegionId, scan: Scan, records: List<Record>, is_last: Bool }
+pub data Batch {
+  from: RegionId,
+  scan: Scan,
+  records: List<Record>,
+  is_last: Bool,
+  owed: List<(Text, Version)> = [],  // Those of the records that the region owes this index.
+}
 
 // Says whether the batch has what the catalog has at its positions, or newer records of those
 // shows, and is only called the last if the catalog has no more.
@@ -68,7 +74,7 @@ pub type MessageKey =
   | swept(Field, List<(Text, Version)>)
   | update(Cause, List<Update>)
   | query(RegionId, LookupId, Text)
-  | batch(RegionId, Scan, List<(Text, Version)>, is_last: Bool)
+  | batch(RegionId, Scan, List<(Text, Version)>, is_last: Bool, owed: List<(Text, Version)>)
   | catch_up(RegionId, Text, Version)
 
 pub fn Message.key(self) -> MessageKey {
@@ -84,12 +90,12 @@ pub fn Message.key(self) -> MessageKey {
     :to_index(_, :update(cause, updates)) => :update(cause, updates)
     :to_index(_, :query(from, id, value)) => :query(from, id, value)
     :to_index(_, :batch(batch)) =>
-      :batch(batch.from, batch.scan, versions_of(batch.records), batch.is_last)
+      :batch(batch.from, batch.scan, versions_of(batch.records), batch.is_last, batch.owed)
     :to_index(_, :catch_up(from, record)) => :catch_up(from, record.show, record.version)
   }
 }
 
-fn versions_of(records: [Record]) -> List<(Text, Version)> {
+pub fn versions_of(records: [Record]) -> List<(Text, Version)> {
   records.map(record => (copy record.show, record.version))
 }
 

@@ -7,7 +7,7 @@ import ./debts { Debts }
 import ./events { Cause }
 import ./history { History }
 import ./index { Hit, Hits, Update }
-import ./messages { Batch, LookupId, Message, Outbox, Scan, ToRegion, batch_size }
+import ./messages { Batch, LookupId, Message, Outbox, Scan, ToRegion, batch_size, versions_of }
 import ./records { Catalog, Field, Page, Record, RegionId, Version }
 
 part lookups
@@ -312,10 +312,18 @@ fn Region.read_batch(self, scan: Scan) -> Batch {
   claim result.is_last or result.records.size == batch_size
   claim result.is_last == (scan.start + result.records.size == @catalog.records.size)
 
+  // It names exactly those of the records that it owes the index that's asking.
+  claim every show: Text, version: Version {
+    result.owed.has((show, version))
+      == (@owes_index(scan.field, show)
+        and any record in result.records { record.show == show and record.version == version })
+  }
+
   all = @catalog.records
   end = min(scan.start + batch_size, all.size)
   records = List.filled_by(end - scan.start, at => copy all.value_at(scan.start + at))
-  Batch { from: @id, scan, records, is_last: end == all.size }
+  owed = versions_of(records.filter(record => @debts[Int(scan.field)].records.has(record.show)))
+  Batch { from: @id, scan, records, is_last: end == all.size, owed }
 }
 
 // Keeps another region's record if it wins. Its author may never have seen the write that it beats,

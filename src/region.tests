@@ -217,6 +217,19 @@ test "a sweep's news leaves a debt whose record is newer than it found, or that 
   expect region.debts[0].records.keys() == ["Harbor", "Ferry"]
 }
 
+test "a batch names those of its records that are owed to the index that asked" {
+  var region = in_debt(["Ada"]), lost = Outbox {}
+  for number in 1..=64 {
+    region.write("{number}", cast([]), edit lost, is_catchup_on: number >= 63)
+  }
+
+  region.reply(:caught_up(:genre, "Harbor", version(1)))
+  expect region.read_batch(Scan { field: :performer, sweep: 1, start: 0 }).owed
+    == [("Harbor", version(1)), ("63", version(1))]
+  expect region.read_batch(Scan { field: :genre, sweep: 1, start: 0 }).owed == [("63", version(1))]
+  expect region.read_batch(Scan { field: :genre, sweep: 1, start: 64 }).owed == [("64", version(1))]
+}
+
 // Begins lookup 1, and returns what's reported when the index has no hits for it.
 fn Region.look_up_unlisted(edit self, meanwhile: [ToRegion]) -> List<events.Event> {
   var out = Outbox {}
