@@ -161,3 +161,43 @@ test "debts that take turns behind a held link don't fill the memory" {
 
   play_within(5, [hold, :catchup(true)] + edits + [:wait(20_000), :settle])
 }
+
+// Each region and index with a debt between them.
+fn Cluster.debts(self) -> List<(RegionId, Field)> {
+  @backlog().map(owed => (owed.region, owed.field))
+}
+
+test "a sweep takes no longer if the debts that it read were paid before it finished" {
+  var cluster = Cluster(2, 1)
+  cluster.play([:catchup(true), recast(east, "Ada"), :wait(1)])
+  if each(true, false) {
+    cluster.play([:crash(:region(west)), :sweep, :wait(15)])
+  } else {
+    // The confirmations are on their way while the debts are read.
+    cluster.play([:wait(9), :sweep])
+  }
+
+  last = cluster.run(:settle).last() else panic("a sweep finishes")
+  expect last.event is :swept(_, _) and cluster.now() == last.tick
+}
+
+test "an edit that a sweep didn't see stays owed, however late the news comes" {
+  var cluster = Cluster(1, 1)
+  cluster.play([:catchup(true), recast(east, "Ada"), :sweep, :wait(1)])
+  cluster.play([:block(:held, :index(:performer), :region(east)), :wait(each(0, 1, 5))])
+  cluster.play([:catchup(each(true, false)), recast(east, "Ben", crashes: true)])
+  cluster.play([:restart(:region(east)), :heal(:index(:performer), :region(east)), :wait(2)])
+  expect cluster.debts().has((east, :performer))
+  expect cluster.play([look_up(east, "Ben"), :settle]).first() is some(:answered(_, found))
+    and found.added.size == 1
+  expect cluster.lists("Ben") and not cluster.lists("Ada")
+}
+
+test "a second sweep ends the debts whose news was lost" {
+  var cluster = Cluster(1, 1)
+  cluster.play([:catchup(true), recast(east, "Ada"), :sweep, :wait(2), :crash(:region(east))])
+  cluster.play([:wait(1), :restart(:region(east))])
+  expect cluster.debts().size == 2
+  cluster.play([:sweep, :wait(3)])
+  expect cluster.is_idle()
+}

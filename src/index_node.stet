@@ -44,12 +44,14 @@ pub spec fn IndexNode.has_restarted(self, before: IndexNode) -> Bool {
   }
 }
 
-// An index's node promises that its latest sweep has begun, or that it has caught up with a record.
+// An index's node promises that its latest sweep has begun, or that it has repaired some shows.
 pub spec fn IndexNode.can_promise(self, sent: Message) -> Bool {
   match sent {
     :to_region(_, :scan(scan)) => scan.field == @index.field and scan.sweep == @sweeps_begun
     :to_region(_, :caught_up(field, show, version)) =>
       field == @index.field and @index.has_swept(show, version)
+    :to_region(_, :swept(field, shows)) => field == @index.field
+      and every swept in shows.value { @index.has_swept(swept.0, swept.1) }
     else => false
   }
 }
@@ -126,6 +128,7 @@ pub fn IndexNode.receive(edit self, message: ToIndex, edit out: Outbox) {
       sweep.receive(batch, edit out)
       if sweep.is_finished() {
         out.events.push(:swept(@index.field, @index.repair(sweep.winners)))
+        sweep.tell_debtors(edit out)
         @sweep = none
       }
     }
@@ -170,6 +173,7 @@ fn IndexNode.catch_up(edit self, from: RegionId, record: Record, edit out: Outbo
     out.events.push(:caught_up(@index.field, record.show, record.version, repairs))
   }
 
+  if edit @sweep is some(sweep) { sweep.debtors.confirm(from, record.show, record.version) }
   out.to_region(from, :caught_up(@index.field, record.show, record.version))
 }
 

@@ -85,3 +85,31 @@ test "a sweep that read an older record doesn't undo a catch-up" {
   expect out.events.last() == :swept(:performer, [])
   expect node.index.lists("Ben", "Harbor") and not node.index.lists("Ada", "Harbor")
 }
+
+// A region's only batch, with a record that it owes.
+fn owing_batch(from: RegionId, sweep: Int, record: Record) -> ToIndex {
+  :batch(plain) = batch(from, sweep, [record]) else panic("it's a batch")
+  :batch(Batch { ..plain, owed: [(record.show, record.version)] })
+}
+
+test "a sweep tells the winners to just the regions that owe it, once, when it finishes" {
+  var node = sweeping_node(), out = Outbox {}
+  node.receive(owing_batch(east, 1, harbor(version(1), ["Ada"])), edit out)
+  expect out.messages.is_empty()
+  for _ in 0..2 {
+    node.receive(batch(west, 1, [harbor(version(1, west), ["Ben"])]), edit out)
+  }
+
+  node.retry(edit out)
+  expect out.messages
+    == [:to_region(east, :swept(:performer, Frozen.of([("Harbor", version(1, west))])))]
+}
+
+test "a sweep that starts over forgets who owed it" {
+  var node = sweeping_node(), out = Outbox {}, lost = Outbox {}
+  stale = owing_batch(east, 1, harbor(version(1), ["Ada"]))
+  node.receive(stale, edit out)
+  if each(true, false) { node.crash() } else { node.begin_sweep(edit lost) }
+  for message in [stale, batch(east, 2, []), batch(west, 2, [])] { node.receive(message, edit out) }
+  expect node.is_idle() and out.messages.is_empty()
+}

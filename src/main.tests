@@ -409,7 +409,8 @@ test "an index catches up while a region that's down stops a sweep" with scenari
   ])
 }
 
-test "only an edit with catch-up on adds a debt, and only a confirmation ends one" with scenarios {
+test "only an edit with catch-up on adds a debt, and a confirmation or a sweep ends one"
+    with scenarios {
   input = lines([
     "regions east",
     "cut east performers",
@@ -455,9 +456,7 @@ test "only an edit with catch-up on adds a debt, and only a confirmation ends on
     "   14     missing Dina Reyes / Harbor Lights, since 1@east won",
     "   14   genres: sweep finished, and repaired 0 stray and 0 missing",
     "   15 > backlog",
-    "   15   east: owes performers -> Night Ferry (3@east)",
-    "   15   east: owes genres -> Night Ferry (3@east)",
-    "   15 > settle",
+    "   15   nothing is owed",
   ])
 }
 

@@ -1,5 +1,6 @@
 // Gathers the winning records for a repair. It reads every region to the end, a batch at a time, so
 // it finds each edit that was saved before it began, even one that was never replicated.
+import ./debtors { Debtors }
 import ./messages { Batch, Outbox, Scan, SweepId }
 import ./records { Catalog, Field, RegionId }
 
@@ -10,6 +11,7 @@ pub type Sweep {
   pub readonly field: Field,
   progress: List<Progress>,  // For each region.
   pub readonly winners: Catalog = Catalog(),
+  pub debtors: Debtors = Debtors(),
 }
 
 pub fn Sweep.new(id: SweepId, field: Field, region_count: Size) -> Sweep {
@@ -92,6 +94,7 @@ pub fn Sweep.receive(edit self, batch: Batch, edit out: Outbox) {
   if batch.scan.sweep != @id or @progress[batch.from] != :reading(batch.scan.start) { return }
 
   for record in batch.records { @winners.merge(record) }
+  @debtors.add(batch.from, batch.owed)
   @progress[batch.from] = if batch.is_last {
     :done
   } else {
@@ -99,6 +102,14 @@ pub fn Sweep.receive(edit self, batch: Batch, edit out: Outbox) {
   }
 
   @ask(batch.from, edit out)
+}
+
+// Tells the regions that owe the index which version of each show it has been repaired from.
+pub fn Sweep.tell_debtors(self, edit out: Outbox) {
+  regions = @debtors.regions()
+  if regions.is_empty() { return }
+  shows = Frozen.of(@winners.records.map((show, record) => (copy show, record.version)))
+  for region in regions { out.to_region(region, :swept(@field, shows)) }
 }
 
 fn Sweep.ask(self, region: RegionId, edit out: Outbox) {
