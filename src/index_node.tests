@@ -11,7 +11,7 @@ fn batch(
   is_last: Bool = true,
 ) -> ToIndex {
   scan = Scan { field: :performer, sweep, start }
-  :batch(Batch { from, scan, records: copy records, is_last })
+  :batch(Frozen.of(Batch { from, scan, records: copy records, is_last }))
 }
 
 fn sweeping_node() -> IndexNode {
@@ -89,7 +89,7 @@ test "a sweep that read an older record doesn't undo a catch-up" {
 // A region's only batch, with a record that it owes.
 fn owing_batch(from: RegionId, sweep: Int, record: Record) -> ToIndex {
   :batch(plain) = batch(from, sweep, [record]) else panic("it's a batch")
-  :batch(Batch { ..plain, owed: [(record.show, record.version)] })
+  :batch(Frozen.of(Batch { ..plain.value, owed: [(record.show, record.version)] }))
 }
 
 test "a sweep tells the winners to just the regions that owe it, once, when it finishes" {

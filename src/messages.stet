@@ -29,7 +29,7 @@ pub type ToRegion =
 pub type ToIndex =
   | update(Cause, List<Update>)
   | query(from: RegionId, LookupId, value: Text)
-  | batch(Batch)
+  | batch(Frozen<Batch>)  // Kept apart, since every message takes the room of the largest.
   | catch_up(from: RegionId, Record)
 
 // Asks a region for its records from a position on.

@@ -188,7 +188,7 @@ pub fn Region.receive(edit self, message: ToRegion, edit out: Outbox) {
     :fetch(from, id, shows) =>
       out.to_region(from, :fetched(id, shows.map(show => copy @saved(show))))
     :fetched(id, records) => @receive_fetched(id, records, edit out)
-    :scan(scan) => out.to_index(scan.field, :batch(@read_batch(scan)))
+    :scan(scan) => out.to_index(scan.field, :batch(Frozen.of(@read_batch(scan))))
     :caught_up(field, show, version) => @debts[Int(field)].confirm(show, version)
     :swept(field, shows) => @debts[Int(field)].end_swept(shows.value)
   }
