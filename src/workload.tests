@@ -4,6 +4,7 @@ import ./answer { Answer }
 import ./cluster { Cluster, Happening }
 import ./events { Event }
 import ./network { Delay, Percent }
+import ./records { Version }
 
 // A version, as (edits, author).
 type Stamp = (Int, Int)
@@ -19,6 +20,9 @@ data Waiting { count: Int, edits_before: Int }
 // An index's entry, as (field, value, show).
 type Place = (Field, Text, Text)
 
+// A debt, as (region, index, show).
+type Debt = (Int, Field, Text)
+
 type Watcher {
   cluster: Cluster,
   edits: List<Edit> = [],
@@ -27,6 +31,7 @@ type Watcher {
   is_catchup_on: Bool = false,
   with_catchup: Set<(Text, Stamp)> = Set(),  // The edits that were saved while it was on.
   waiting: Map<Asked, Waiting> = Map(),
+  debts: Map<Debt, Version> = Map(),
   listed: Map<Place, Stamp> = Map(),
   removed: Map<Place, Stamp> = Map(),  // The last stamp of each entry that has gone.
   seen: Set<Text> = Set(),             // The kinds of thing that have happened.
@@ -73,6 +78,7 @@ fn Watcher.run(edit self, command: Command) {
 
   for happening in happenings { @check_event(command, happening.event) }
   @check_entries()
+  @check_debts()
   if command is :settle { @check_caught_up() }
 }
 
@@ -162,6 +168,25 @@ fn Watcher.check_entries(edit self) {
   }
 
   @listed = listed
+}
+
+// A debt only ends once its own index would refuse any update of the show that's no newer, which
+// takes a repair of the whole show.
+fn Watcher.check_debts(edit self) {
+  var debts = Map<Debt, Version>()
+  for region in @cluster.nodes.regions {
+    for owed in region.debts {
+      for show, record in owed.records { debts[(region.id, owed.field, show)] = record.version }
+    }
+  }
+
+  for debt, version in @debts {
+    (_, field, show) = debt
+    index = @cluster.nodes.index_nodes[Int(field)].index
+    expect debts.has(debt) or index.is_past("a name that no edit has", show, version)
+  }
+
+  @debts = debts
 }
 
 // Each show that hasn't been edited since the sweep was asked for has just its winner's entries.
@@ -402,4 +427,36 @@ test "the rules hold when debts take turns" {
   }
 
   watcher.check_end()
+}
+
+// Whatever a stormy day has left, the sweep that follows is only slowed, and edits go on during it.
+test "once a sweep's news has arrived, nothing from before the sweep is owed" (
+  seed: Int,
+  region_count: Few,
+  steps: u8,
+  repeats: Percent,
+  delay: Few,
+) {
+  set_time_limit(120s)
+  var workload = Workload(seed, region_count, 300)
+  var watcher = Watcher { cluster: Cluster(region_count, seed) }
+  watcher.run(:catchup(true))
+  watcher.run(:faults(Faults { loss: 90 }))
+  for number in 0..steps {
+    write = workload.write()
+    watcher.run(:write(write))
+    watcher.run(:restart(:region(write.region)))
+    if number % 50 == 0 { watcher.run(:wait(7)) }
+  }
+
+  before = copy watcher.debts
+  watcher.run(:faults(Faults { repeats, max_delay: delay }))
+  watcher.run(:sweep)
+  while not watcher.cluster.nodes.index_nodes.all(node => node.is_idle()) {
+    watcher.run(:write(Write { ..workload.write(), crashes: false }))
+    watcher.run(:wait(1))
+  }
+
+  watcher.run(:wait(delay))
+  expect not before.any((debt, version) => watcher.debts.get(debt) == version)
 }

@@ -81,3 +81,20 @@ done
 expect_all_right
 test "$(grep -c '   added Show ' transcript)" = 100000
 test "$(grep -c 'performers: caught up with ' transcript)" = 100000
+
+# With no catch-up, a sweep sends no news, which would move the seed's faults. The sum is that of
+# what these days printed before a sweep could pay debts.
+sum=$(for seed in $(seq 1 30); do
+  "$PROGRAM" generate --seed "$seed" --steps 2000 | "$PROGRAM" run --seed "$seed"
+done | cksum)
+test "$sum" = '2006135727 4209007'
+
+# After an outage, the whole backlog is gone one tick after the sweep finishes.
+{
+  printf 'regions east west\ncatchup on\ncrash performers\n'
+  seq 1 100000 | sed 's/.*/edit east Show & | Performer & | drama/'
+  printf 'wait 1\nrestart performers\nsweep\nwait 3127\nbacklog\ncheck\n'
+} | timeout 60 "$PROGRAM" run > transcript
+expect_all_right
+grep -q '^ 3127   performers: sweep finished' transcript
+grep -q '^ 3128   nothing is owed$' transcript
