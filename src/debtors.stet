@@ -20,6 +20,13 @@ pub fn Debtors.confirm(edit self, region: RegionId, show: Str, version: Version)
 
 // The regions with a debt that hasn't been confirmed.
 pub fn Debtors.regions(self) -> Set<RegionId> {
+  claim every region: RegionId {
+    result.has(region) == any show: Text {
+      @owed.get((region, show)) is some(owed)
+        and not (@confirmed.get((region, show)) is some(confirmed) and confirmed >= owed)
+    }
+  }
+
   var regions = Set<RegionId>()
   for (region, show), version in @owed {
     if not @is_confirmed(region, show, version) { regions.add(region) }

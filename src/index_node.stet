@@ -107,6 +107,12 @@ pub fn IndexNode.receive(edit self, message: ToIndex, edit out: Outbox) {
     }
   }
 
+  // No message but the one that finishes a sweep makes it send that sweep's news.
+  claim if (old out).has_no_promise()
+      and any sent in out.messages { sent is :to_region(_, :swept(_, _)) } {
+    not (old self).is_idle() and @is_idle()
+  }
+
   // Only a batch that was read for this sweep counts, and a sweep only ends in a repair.
   claim @sweeps_begun == old @sweeps_begun
   claim every region: RegionId, catalog: Catalog {

@@ -224,6 +224,17 @@ pub fn Nodes.receive(edit self, message: Message) -> Outbox {
   proved require @is_sound(message)
   claim @may_post(result)
 
+  // A debt only ends once its own index has been repaired from the record that was owed, or from a
+  // newer one. So it's no help that the other index has, or that a sweep is under way.
+  claim every id, region in old @regions {
+    every field: Field, show: Text {
+      if region.debts[Int(field)].records.get(show) is some(owed)
+          and not @regions[id].owes_index(field, show) {
+        @index_of(field).has_swept(show, owed.version)
+      }
+    }
+  }
+
   var out = Outbox {}
   match message {
     :to_region(id, content) => @regions[id].receive(content, edit out)

@@ -1,8 +1,8 @@
 // Gathers the winning records for a repair. It reads every region to the end, a batch at a time, so
 // it finds each edit that was saved before it began, even one that was never replicated.
 import ./debtors { Debtors }
-import ./messages { Batch, Outbox, Scan, SweepId }
-import ./records { Catalog, Field, RegionId }
+import ./messages { Batch, Message, Outbox, Scan, SweepId }
+import ./records { Catalog, Field, RegionId, Version }
 
 type Progress = reading(next: Size) | done
 
@@ -104,12 +104,41 @@ pub fn Sweep.receive(edit self, batch: Batch, edit out: Outbox) {
   @ask(batch.from, edit out)
 }
 
+// Says whether the message gives exactly the winners' versions, in the name of this sweep's index.
+pub spec fn Sweep.is_news(self, message: Message) -> Bool {
+  message is :to_region(_, :swept(field, shows))
+    and field == @field
+    and every show: Text, version: Version {
+      shows.value.has((show, version)) == (@winners.get(show)?.version == version)
+    }
+}
+
 // Tells the regions that owe the index which version of each show it has been repaired from.
 pub fn Sweep.tell_debtors(self, edit out: Outbox) {
+  // Each debtor is sent the news, and nothing else is sent.
+  claim every region in @debtors.regions() {
+    any sent in out.messages { sent.recipient() == :region(region) and @is_news(sent) }
+  }
+
+  claim out.messages.size == (old out).messages.size + @debtors.regions().size
+  claim every sent in out.messages {
+    @is_news(sent) or any earlier in (old out).messages { identical(sent, earlier) }
+  }
+
+  claim identical(out.events, old out.events)
+
   regions = @debtors.regions()
   if regions.is_empty() { return }
   shows = Frozen.of(@winners.records.map((show, record) => (copy show, record.version)))
-  for region in regions { out.to_region(region, :swept(@field, shows)) }
+  for region in regions {
+    invariant every told in regions {
+      _rest.has(told) or any sent in out.messages {
+        identical(sent, Message.to_region(told, :swept(@field, shows)))
+      }
+    }
+
+    out.to_region(region, :swept(@field, shows))
+  }
 }
 
 fn Sweep.ask(self, region: RegionId, edit out: Outbox) {
