@@ -6,8 +6,8 @@
   the sweep read along with the records, less those that it has confirmed since the sweep began. A
   region isn't told if all that it still owes came after the sweep read those shows, or had its
   confirmation lost during the sweep. It then pays as usual. And a region is told needlessly if a
-  message from before the sweep pays its debts after they were read. Being exact would mean letting
-  the simulation look at the regions' disks on the index's behalf.
+  confirmation or news that was sent before the sweep pays its debts after they were read. Being
+  exact would mean letting the simulation look at the regions' disks on the index's behalf.
 
 ## Rules that must always hold
 1. A lookup returns a show only if the record that it checked really matches.

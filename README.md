@@ -62,6 +62,12 @@ examples/catch-up.txt, which has no sweep.
 
 Another region's lookups can still miss the show until the index has caught up.
 
+**A sweep pays debts too.** In the tick that an index finishes one, it sends one message to each
+region that it knows to owe it, however many shows that covers. The region then stops owing that
+index each show that was swept at the version that it has, or a newer one. So at `delay 1`, a sweep
+that finishes at tick 2 shows in `backlog` at tick 3. An edit that the sweep didn't see stays owed.
+The news isn't sent again, and a region that misses it pays as usual.
+
 **A sweep is still needed** for any show whose winning edit was saved with catch-up off, since
 turning it on adds no debts for earlier edits. Such a show may have missing entries, strays and
 tombstones, even if an edit that it beat was saved with catch-up on.
@@ -101,7 +107,8 @@ and `settle` take time, and a script that leaves work under way is followed by a
   the index, leaving what newer edits have put there. One version per show then replaces the
   tombstones.
 - **Debts** (src/debts.stet) are saved with the records. Above 64 to one index, they take turns. The
-  index repairs each show with the same code as a sweep.
+  index repairs each show with the same code as a sweep. A sweep learns who owes its index from the
+  batches that it reads, and leaves out the debts that are confirmed meanwhile (src/debtors.stet).
 
 ## What's proved
 **Of the whole cluster,** for any commands, any number of regions, and whatever the network loses,
@@ -125,6 +132,8 @@ what every step must preserve.
   other than an edit.
 - When a `settle` ends, a show whose winning edit was saved with catch-up on has exactly that
   record's entries in both indexes, with no sweep.
+- A message only ends a debt once that same index has been repaired from the record that was owed,
+  or from a newer one. So one index's sweep never ends a debt to the other.
 - Say that a region gave a show a name with catch-up on, and no newer edit lacks that name. If the
   region later notes its debts, and then checks the hits that the index has at that time or after,
   it returns the show or names it as unchecked. That a lookup keeps its notes, and uses the hits
@@ -139,7 +148,11 @@ what every step must preserve.
   the noted shows that aren't hits and still match.
 - An edit adds debts only with catch-up on, and then to both indexes. What's owed is always the
   region's present record. A message ends a debt exactly if it's that index's confirmation of that
-  version, and an edit, a retry or a crash ends none.
+  version, or its news of having swept that version or a newer one. An edit, a retry or a crash ends
+  none.
+- A batch names exactly those of its records that the region owes the index that asked. A sweep's
+  news has exactly the versions of its winners, and no message makes an index send it before the
+  sweep is over.
 - An index that's sent a record to catch up with repairs that show at once, changes no other, and
   confirms it.
 - An update that isn't late takes effect, and changes only its own entry. A cleanup never removes an
@@ -171,6 +184,9 @@ what every step must preserve.
 - That on a network that's only slow, every lookup is answered and checks all its hits.
 - That a region sends what it owes every tenth tick, that no show misses its turn, and that 100,000
   edits catch up in seconds.
+- That a finished sweep sends its news, once, to the regions that it knows to owe it, and that it
+  sends none if nothing was owed. So it's also only tested that scripts without catch-up print what
+  they did before sweeps paid debts.
 - That a `hold` blocks its link, that a `settle` heals it, that what goes on then arrives, and that
   a longer wait behind it takes no more memory.
 - That the updates and cleanups that a region makes are put on the network.
