@@ -121,10 +121,10 @@ what every step must preserve.
 - A held message waits until its own link is cut or healed, or until a `settle`, whatever else
   happens. A `heal` puts it on its way again.
 - A lookup returns a show only if the record that it checked was really saved, and has that
-  performer or genre. It returns no show twice.
-- An entry only leaves an index if a newer edit of its show lacks that value. It only comes back by
-  an edit that has the value, and is newer than any that the index knew of for that entry. Both
-  hold for catching up too.
+  performer or genre. That record needn't be the latest. No show is returned twice.
+- An index only stops listing a show under a name (a performer or a genre) if a newer edit lacks
+  that name. It only lists it again for an edit that has the name, and is newer than any that the
+  index knew of for that entry. Both hold for catching up too.
 - When a `settle` ends, every region has the winning record of every show, and nothing else.
 - Once a sweep has finished, a show has exactly the entries of its winning record, unless that was
   saved after the sweep was asked for. Late messages don't change that. So from any state, `settle`,
@@ -134,34 +134,35 @@ what every step must preserve.
   record's entries in both indexes, with no sweep.
 - A message only ends a debt once that same index has been repaired from the record that was owed,
   or from a newer one. So one index's sweep never ends a debt to the other.
-- Say that a region gave a show a name with catch-up on, and no newer edit lacks that name. If the
-  region later notes its debts, and then checks the hits that the index has at that time or after,
-  it returns the show or names it as unchecked. That a lookup keeps its notes, and uses the hits
-  that were sent for it, is only tested.
+- A region finds its own edits. If it gave a show a name with catch-up on, and no newer edit lacks
+  that name, its later lookups, when answered, return the show or name it as unchecked. The proof
+  takes it that a lookup remembers what was owed when it began, and uses the hits that were sent for
+  it. Those two things are only tested.
 
 **Of one node's step,** for every input.
-- An edit makes an update for each value that the page has or had. A region whose own write loses
-  makes a cleanup for each value that only the loser had.
-- A lookup's answer accounts for each of its hits once. The hit is returned or called a stray by the
-  region's record, if that's at least as new, and is otherwise named as unchecked.
+- An edit makes an update for each name that the page has or had. A region whose own write loses
+  makes a cleanup for each name that only the loser had.
+- A lookup's answer accounts for each of its hits once. If the region's record is at least as new as
+  the hit, it decides whether the show is returned or is a stray. Otherwise the hit is unchecked.
 - A lookup notes exactly the matching shows that its region owes that index. Its answer adds exactly
   the noted shows that aren't hits and still match.
-- An edit adds debts only with catch-up on, and then to both indexes. What's owed is always the
-  region's present record. A message ends a debt exactly if it's that index's confirmation of that
-  version, or its news of having swept that version or a newer one. An edit, a retry or a crash ends
-  none.
-- A batch names exactly those of its records that the region owes the index that asked. A sweep's
-  news has exactly the versions of its winners, and no message makes an index send it before the
-  sweep is over.
+- An edit adds a debt to both indexes if the region is told that catch-up is on, and otherwise adds
+  none. That it's never told so while catch-up is off is only tested.
+- What's owed is always the region's present record. The debt ends when that index's confirmation of
+  that version arrives, or its news of having swept that version or a newer one. No other message
+  ends it, and nor does an edit, a retry or a crash.
+- Each batch of records that a sweep reads says exactly which of them are owed to its index. The
+  sweep's news has exactly the winning versions that it found, and no message makes an index send it
+  before the sweep is over.
 - An index that's sent a record to catch up with repairs that show at once, changes no other, and
   confirms it.
-- An update that isn't late takes effect, and changes only its own entry. A cleanup never removes an
-  entry that's as new or newer, and an addition never replaces such a tombstone. It counts as a
-  clearing exactly if a live entry went, and as a late cleanup exactly if one outlasted it.
+- An update is late if the index already knows that version of its entry, or a newer one. A late
+  update changes nothing, and any other changes just its own entry. A cleanup counts as "cleared"
+  exactly if it took the show off the name's list, and as "kept" exactly if the show stayed on it.
 - A repair leaves alone the entries that are newer than its records. It lists exactly the entries
-  that came or went, once each, with the version of the show's record. Afterward an update is too
-  late exactly if it was before, or is no newer than that record.
-- A catalog never moves a show or takes it back to an older version. A sweep skips no record, calls
+  that came or went, once each, with the version of the show's record. It makes every update up to
+  that version late, and no newer one.
+- A region never loses a show or takes it back to an older version. A sweep skips no record, calls
   no region done early, and holds only records that it was sent.
 
 **Of the network's step,** whatever its links are holding already.
@@ -172,6 +173,9 @@ what every step must preserve.
 ## Where the proofs stop
 - **They don't say that anything finishes.** A cluster that never delivered a message would keep the
   rules above. That a `settle` ends, a sweep finishes and a lookup gets its answer is only tested.
+- **They don't say that a sweep clears the backlog,** only that it ends no debt too soon. An index
+  can overlook a region that owes it, even on a network with no faults, and that region then pays as
+  usual. REVIEWS.md has examples.
 - They cover steps that don't panic. Indexes into lists, counters that could overflow, and that a
   region has each record that it's asked for are checked at run time.
 - They take the order of versions as given. That it's by edits and then by region is only tested.
@@ -184,9 +188,9 @@ what every step must preserve.
 - That on a network that's only slow, every lookup is answered and checks all its hits.
 - That a region sends what it owes every tenth tick, that no show misses its turn, and that 100,000
   edits catch up in seconds.
-- That a finished sweep sends its news, once, to the regions that it knows to owe it, and that it
-  sends none if nothing was owed. So it's also only tested that scripts without catch-up print what
-  they did before sweeps paid debts.
+- How a sweep works out who owes its index, that it sends them its news once when it finishes, and
+  that it sends none if it read no debts. So it's also only tested that scripts without catch-up
+  print what they did before sweeps paid debts.
 - That a `hold` blocks its link, that a `settle` heals it, that what goes on then arrives, and that
   a longer wait behind it takes no more memory.
 - That the updates and cleanups that a region makes are put on the network.
