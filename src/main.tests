@@ -992,3 +992,78 @@ test "a sweep takes no longer when nothing is owed" with scenarios {
     "   14   nothing is owed",
   ])
 }
+
+// Edits this many shows in east. Returns those lines of a script, and what they print at that tick.
+fn many_edits(count: Int, tick: Int) -> (Text, Text) {
+  var input = "", printed = ""
+  margin = "{tick}".pad_start(5)
+  for number in 1..=count {
+    line = "edit east S{number} | P{number} | drama"
+    input.add("{line}\n")
+    printed.add("{margin} > {line}\n{margin}   east: saved S{number} (1@east)\n")
+  }
+
+  (input, printed)
+}
+
+test "a delete reaches another region from behind 64 unconfirmed edits" with scenarios {
+  (edits, saved) = many_edits(64, tick: 2)
+  input = lines([
+    "regions east west",
+    "edit east Night Ferry | Ada Voss | mystery",
+    "settle",
+    "hold west east",
+  ])
+    + edits
+    + lines([
+      "crashing delete east Night Ferry",
+      "restart east",
+      "wait 100",
+      "lookup west performer Ada Voss",
+      "wait 2",
+    ])
+  expected = lines([
+    "    0 > edit east Night Ferry | Ada Voss | mystery",
+    "    0   east: saved Night Ferry (1@east)",
+    "    0 > settle",
+    "    2 > hold west east",
+  ])
+    + saved
+    + lines([
+      "    2 > crashing delete east Night Ferry",
+      "    2   east: saved Night Ferry (2@east)",
+      "    2   east: crashed",
+      "    2 > restart east",
+      "    2 > wait 100",
+      "  102 > lookup west performer Ada Voss",
+      "  102 > wait 2",
+      "  104   west: performer Ada Voss -> no shows",
+      "  104     left out Night Ferry (2@east), which doesn't match",
+      "  104 > settle",
+      "  105   performers: cleared stray Ada Voss / Night Ferry, found by a lookup",
+    ])
+  with_tool(() => {
+    expect run_command("run", input: input) == CommandResult { stdout: expected }
+  })
+}
+
+test "three batches of lost edits all arrive, though none is confirmed" with scenarios {
+  (edits, saved) = many_edits(130, tick: 0)
+  input = lines(["regions east west", "cut east west"])
+    + edits
+    + lines(["wait 2", "heal east west", "hold west east", "wait 100", "check"])
+  expected = lines(["    0 > cut east west"]) + saved + lines([
+    "    0 > wait 2",
+    "    2 > heal east west",
+    "    2 > hold west east",
+    "    2 > wait 100",
+    "  102 > check",
+    "  102   every region has the winning records",
+    "  102   performers: equals a rebuilt index",
+    "  102   genres: equals a rebuilt index",
+    "  102 > settle",
+  ])
+  with_tool(() => {
+    expect run_command("run", input: input) == CommandResult { stdout: expected }
+  })
+}
