@@ -201,3 +201,57 @@ test "a second sweep ends the debts whose news was lost" {
   cluster.play([:sweep, :wait(3)])
   expect cluster.is_idle()
 }
+
+// The ten ticks up to a retry. East first makes some edits whose messages are all lost.
+data Spell {
+  new_shows: u8,
+  old_shows: List<u8>,
+  replies: [Blockage?; 2],  // What's wrong with the link back from each other region.
+}
+
+type FewSpells = List<Spell> where it.size <= 6
+
+// East also edits the first `busy_count` shows at every tick, so that their confirmations are
+// stale.
+test "while a region's messages reach another, each of its edits gets there in its turn" (
+  busy_count: u8,
+  spells: FewSpells,
+) {
+  set_time_limit(120s)
+  var cluster = Cluster(3, 1), show_count = Int(busy_count)
+  var awaited = List<(Int, Text, Version)>()  // Each edit, with the tick when it was saved.
+  last = spells.last() else return
+  quiet = Spell { ..last, new_shows: 0, old_shows: [] }
+  while cluster.now() / 10 <= spells.size + show_count.ceil_div(64) {
+    spell = spells.get(cluster.now() / 10) else quiet
+    for at, blockage in spell.replies {
+      cluster.run(:heal(:region(at + 1), :region(east)))
+      if blockage is some(kind) { cluster.network.block(:region(at + 1), :region(east), kind) }
+    }
+
+    numbers = List.filled_by(spell.new_shows, at => show_count + at)
+      + spell.old_shows.filter(number => number < show_count).map(number => Int(number))
+    show_count += spell.new_shows
+    for number in numbers {
+      write = Write { region: east, show: "{number}", page: cast([]), crashes: true }
+      [:saved(show, saved), ..] =
+        cluster.play([:write(write), :restart(:region(east))]) else panic("east is up")
+      awaited.push((cluster.now(), show, saved))
+    }
+
+    for _ in 0..10 {
+      for number in 0..busy_count {
+        cluster.run(:write(Write { region: east, show: "{number}", page: cast([]) }))
+      }
+
+      cluster.run(:wait(1))
+    }
+
+    // No edit waits for more retries than it takes to send every show once.
+    for (saved_at, show, saved) in awaited {
+      if cluster.now() > saved_at + 10 * show_count.ceil_div(64) {
+        expect cluster.nodes.regions.all(region => region.catalog.has_reached(show, saved))
+      }
+    }
+  }
+}
