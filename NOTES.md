@@ -30,6 +30,8 @@
 11. One index's sweep never ends a debt to the other.
 12. In a script that never turns catch-up on, no sweep sends news, so the seed's faults fall on the
     same messages as if there were no such thing.
+13. While one region's messages reach another, every edit that it saved gets there, however many
+    others stay unconfirmed.
 
 ## Other rules
 - A whole record wins, by its count of edits and then by the later-listed region. Fields aren't
@@ -40,7 +42,8 @@
   one is saved during a sweep and its update is lost, its entries may be wrong until the next sweep.
 - Names are compared exactly, after trimming, so `Drama` isn't `drama`. In an edit, a title can't
   hold `|`, and a performer or a genre can't hold `|` or `,`.
-- Nodes send unanswered requests again every 10 ticks.
+- Nodes send unanswered requests again every 10 ticks. At each retry, a region sends another up to
+  64 of the edits that it hasn't confirmed. If there are more, they take turns, as debts do.
 - A lookup's allowance is 200 ticks, or four times the `delay` that's in force when it begins,
   whichever is more. A later `network` line doesn't change it. The lookup gives up at the first tick
   that's a multiple of 10 and is later than its beginning plus its allowance. If the index never

@@ -98,6 +98,7 @@ and `settle` take time, and a script that leaves work under way is followed by a
 ## How it works
 - **Regions** (src/region.stet) each keep every record. One saves an edit, sends it to the others
   until they confirm it, and tells the indexes once. If its write later loses, it sends cleanups.
+  Above 64 unconfirmed edits to one region, they take turns at the retries (src/turns.stet).
 - **Index entries** (src/index.stet) carry their record's version. Only a newer update changes one,
   and a cleanup leaves a tombstone.
 - **A lookup** (src/lookups.stet, src/answer.stet) checks every hit against the region's record. If
@@ -186,6 +187,7 @@ what every step must preserve.
 - That a lookup asks the right index for the name that it was given, uses the hits that were sent
   for it, fetches the doubtful ones, gives up when it should and has its strays cleared.
 - That on a network that's only slow, every lookup is answered and checks all its hits.
+- That each edit gets to a region that its author's messages reach, however many stay unconfirmed.
 - That a region sends what it owes every tenth tick, that no show misses its turn, and that 100,000
   edits catch up in seconds.
 - How a sweep works out who owes its index, that it sends them its news once when it finishes, and

@@ -2,12 +2,13 @@
 import ./groups { Groups }
 import ./messages { batch_size }
 import ./records { Field, Record, Version }
+import ./turns { Turns }
 
 pub type Debts {
   pub readonly field: Field,
   pub readonly records: Map<Text, Record> = Map(),
   shows_by_value: Groups = Groups(),  // So that a lookup needn't go through the whole backlog.
-  turn_start: Size = 0,               // The position at which the last turn began.
+  turns: Turns = Turns(),
 }
   claim every show, record in @records { record.show == show }
   claim every value: Text, show: Text {
@@ -75,18 +76,13 @@ pub fn Debts.matching(self, value: Str) -> Set<Text> {
   @shows_by_value.get(value)
 }
 
-// Returns the next batch to send, which is all the records if they fit. Turns go from the last
-// position toward the first. A new debt comes at the end, and a removal only moves the last one, so
-// neither can make a show miss its turn.
+// Returns the next batch to send, which is all the records if they fit.
 pub fn Debts.take_turn(edit self) -> List<Record> {
   claim identical(@records, old @records)
   claim every record in result { identical(@records.get(record.show), some(record)) }
   claim if @records.size <= batch_size { identical(result, @records.values()) }
 
-  size = @records.size
-  if size <= batch_size { return @records.values() }
-  @turn_start = (min(@turn_start, size) - batch_size).floor_mod(size)
-  List.filled_by(batch_size, at => copy @records.value_at((@turn_start + at) % size))
+  @turns.next(@records.size).map(at => copy @records.value_at(at))
 }
 
 fn group(edit shows_by_value: Groups, record: Record, field: Field) {

@@ -9,16 +9,19 @@ import ./history { History }
 import ./index { Hit, Hits, Update }
 import ./messages { Batch, LookupId, Message, Outbox, Scan, ToRegion, batch_size, versions_of }
 import ./records { Catalog, Field, Page, Record, RegionId, Version }
+import ./turns { Turns }
 
 part lookups
+
+// The shows edited here that one other region hasn't confirmed.
+type Unconfirmed { shows: Set<Text> = Set(), turns: Turns = Turns() }
 
 // All but `lookups` is on disk, and survives a crash.
 pub type Region {
   pub readonly id: RegionId,
   pub readonly region_count: Size,
   pub readonly catalog: Catalog = Catalog(),
-  // The shows edited here that another region hasn't confirmed, for each region that has any.
-  unconfirmed: Map<RegionId, Set<Text>> = Map(),
+  unconfirmed: Map<RegionId, Unconfirmed> = Map(),  // For each region that has any.
   pub readonly debts: [Debts; 2] = [Debts(:performer), Debts(:genre)],  // In the order of Field.
   lookups_begun: Int = 0,
   lookups: Map<LookupId, Lookup> = Map(),
@@ -43,7 +46,7 @@ pub spec fn Region.is_true_to(self, history: History, out: Outbox) -> Bool {
 
 // Says whether the region will go on sending its record of the show to the peer.
 pub spec fn Region.owes(self, peer: RegionId, show: Text) -> Bool {
-  @unconfirmed.get(peer) is some(shows) and shows.has(show)
+  @unconfirmed.get(peer) is some(waiting) and waiting.shows.has(show)
 }
 
 pub spec fn Region.owes_index(self, field: Field, show: Text) -> Bool {
@@ -202,9 +205,9 @@ pub fn Region.retry(edit self, now: Int, edit out: Outbox) {
     if (old self).is_true_to(history, old out) { @is_true_to(history, out) }
   }
 
-  for peer, shows in @unconfirmed {
-    for at in 0..min(shows.size, batch_size) {
-      out.to_region(peer, :replicate(@id, @saved(shows.key_at(at))))
+  for peer, edit waiting in @unconfirmed {
+    for at in waiting.turns.next(waiting.shows.size) {
+      out.to_region(peer, :replicate(@id, @catalog.records[waiting.shows.key_at(at)]))
     }
   }
 
@@ -275,7 +278,7 @@ fn Region.replicate(edit self, record: Record, edit out: Outbox) {
 
   for peer in 0..@region_count {
     if peer == @id { continue }
-    @unconfirmed.get_or_insert(peer, Set()).add(record.show)
+    @unconfirmed.get_or_insert(peer, Unconfirmed {}).shows.add(record.show)
     out.to_region(peer, :replicate(@id, record))
   }
 }
@@ -291,9 +294,9 @@ fn Region.send_debts(edit self, field: Field, edit out: Outbox) {
 }
 
 fn Region.confirm(edit self, peer: RegionId, show: Str) {
-  edit shows = @unconfirmed.get(peer) else return
-  shows.swap_remove(show)
-  if shows.is_empty() { @unconfirmed.swap_remove(peer) }
+  edit waiting = @unconfirmed.get(peer) else return
+  waiting.shows.swap_remove(show)
+  if waiting.shows.is_empty() { @unconfirmed.swap_remove(peer) }
 }
 
 fn Region.saved(self, show: Str) -> read Record {

@@ -59,6 +59,16 @@ test "a record is sent again until its latest version is confirmed" {
   expect region.is_idle() and region.retried().is_empty()
 }
 
+test "up to 64 unconfirmed edits are all sent at every retry, in order, and never more" {
+  count = each(1, 64, 65, 200)
+  var region = east_after([]), first = Outbox {}
+  for number in 0..count { region.write("{number}", cast([]), edit first) }
+  for _ in 0..3 {
+    sent = region.retried()
+    expect if count <= 64 { sent == first.messages } else { sent.size == 64 }
+  }
+}
+
 fn ada() -> Term { Term { field: :performer, value: "Ada" } }
 
 // Begins lookup 1, and gives it one hit.
