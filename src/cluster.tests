@@ -255,3 +255,16 @@ test "while a region's messages reach another, each of its edits gets there in i
     }
   }
 }
+
+// Gives the performer this many shows besides Harbor.
+fn shows_with(count: Size, region: RegionId, name: Str) -> List<Command> {
+  page = cast([copy name])
+  List.filled_by(count, number => :write(Write { region, show: "Show {number}", page }))
+}
+
+test "lookups that find one show don't fill the memory, though many owed shows once had the name" {
+  first_name = each("Cy", "Ada")
+  edits = shows_with(2000, east, first_name) + shows_with(2000, east, "Ben")
+  lookups = List.filled(4000, look_up(east, "Ada"))
+  play_within(25, [:catchup(true), recast(east, "Ada")] + edits + lookups + [:settle])
+}
