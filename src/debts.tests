@@ -1,3 +1,4 @@
+import tasks
 import ./helpers { harbor, version, west }
 
 fn numbered(number: Int) -> Record { Record { ..harbor(version(1), []), show: "{number}" } }
@@ -82,4 +83,33 @@ test "the shows that match are those that a look at every debt would find" (
       expect debts.matching(name) == Set.of(expected)
     }
   }
+}
+
+type ShowCount = Int where 0 <= it <= 3000
+type Ending = recast | confirmed | swept
+
+// In each wave, that many shows are owed with the name, and then all but a few stop being so.
+test "the shows that match take room for themselves alone, however many once matched" (
+  waves: [(ShowCount, Ending, Few); 2],
+) {
+  set_time_limit(120s)
+  var debts = Debts(:performer)
+  for (count, ending, kept) in waves {
+    shows = List.filled_by(count, number => "{number}")
+    for show in shows { debts.owe(Record { ..harbor(version(1), ["Ada"]), show }) }
+    for show in shows[min(kept, count)..] {
+      match ending {
+        :recast => debts.owe(Record { ..harbor(version(2), ["Ben"]), show })
+        :confirmed => debts.confirm(show, version(1))
+        :swept => debts.end_swept([(show, version(1))])
+      }
+    }
+  }
+
+  // A thousand lookups get a kilobyte each.
+  noted_count = tasks.isolated(limits: tasks.Limits { memory: 1 << 20 }, () => {
+    List.filled_by(1000, _ => debts.matching("Ada")).sum(noted => noted.size)
+  })
+
+  expect noted_count == 1000 * debts.records.count((_, record) => record.matches(:performer, "Ada"))
 }

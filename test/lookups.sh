@@ -5,10 +5,24 @@ set -eu
 
 many() { seq 1 100000 | sed "s/.*/$1/"; }
 
-# Each of these prints the part of a day in which shows lose the genre $1.
+lookup='lookup east genre drama'
+
+# Each of these prints the lookups, and one way for the other shows to lose the genre $1.
 corrected() {
   many "edit east S& | P& | $1"
   many 'edit east S& | P& | comedy'
+  many "$lookup"
+}
+
+beaten_by_west() {
+  many "edit east S& | P& | $1"
+  many 'edit west S& | P& | comedy'
+  echo 'wait 2'
+  many "$lookup"
+}
+
+deleted_between_lookups() {
+  many "edit east S& | P& | $1;delete east S&;$lookup" | tr ';' '\n'
 }
 
 # Plays a day, and prints how many milliseconds of processor time that took.
@@ -16,7 +30,6 @@ time_day() {
   {
     printf 'regions east west\ncatchup %s\nedit east Night Ferry | Ada Voss | drama\n' "$1"
     "$2" "$3"
-    many 'lookup east genre drama'
   } > day
   ("$PROGRAM" run day > transcript; times) > spent
   test "$(grep -c 'east: genre drama -> Night Ferry (1@east)$' transcript)" = 100000
@@ -30,4 +43,7 @@ compare() {
   test "$drama" -le $((2 * mystery + 500))
 }
 
-compare off corrected
+# Catch-up comes last, since a fault there may take 1 MB for each lookup.
+for catchup in off on; do
+  for way in corrected beaten_by_west deleted_between_lookups; do compare "$catchup" "$way"; done
+done
