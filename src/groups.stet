@@ -12,7 +12,12 @@ pub fn Groups.get(self, key: Str) -> Set<Text> {
   claim every name: Text { result.has(name) == @has(key, name) }
 
   names = @by_key.get(key) else return Set()
-  names
+
+  // A plain copy would take all the room that the set needed when it was at its largest.
+  var fitted = Set<Text>()
+  fitted.reserve(names.size)
+  fitted.add_all(names)
+  fitted
 }
 
 pub fn Groups.add(edit self, key: Str, name: Str) {
