@@ -78,4 +78,6 @@
 - A lookup notes its region's matching debts once, when it begins. It may add one of those shows
   after the debt has ended, and it doesn't add a show that only came to match later. A noted show
   that isn't a hit and no longer matches gets no line.
+- A lookup takes about the same memory and time however many shows once had its name, if its region
+  and its index have heard that they lost it.
 - A script is read in full before it's played, so one with a mistake prints only the mistake.

@@ -53,12 +53,22 @@ pub type Outcome =
 pub type Index {
   pub readonly field: Field,
   entries: Map<Text, Map<Text, Entry>> = Map(),  // By value, and then by show.
+  // The live shows of a value, so that a query needn't go through its tombstones. They're only kept
+  // from its first tombstone on, since until then they're just its entries.
+  live_shows: Map<Text, Set<Text>> = Map(),
   // Finds one show's entries. It's only kept from the first catch-up on, as it slows sweeps down.
   values_by_show: Groups? = none,
   // The version at which a sweep or a catch-up last repaired each show. It stands in for that
   // show's tombstones.
   swept: Map<Text, Version> = Map(),
 }
+  claim every value: Text, show: Text {
+    entry = @entries.get(value)?.get(show)
+    match @live_shows.get(value) {
+      some(live) => live.has(show) == (entry?.is_live == true)
+      none => entry?.is_live != false
+    }
+  }
   claim if @values_by_show is some(values) {
     every value: Text, show: Text {
       if @entries.get(value) is some(shows) and shows.has(show) { values.has(show, value) }
@@ -131,6 +141,7 @@ pub proof fn Index.lists_what_it_swept(
 pub fn Index.has_same_entries(self, other: Index) -> Bool { @entries == other.entries }
 
 pub fn Index.hits(self, value: Str) -> List<Hit> {
+  claim never panics
   claim names_each_show_once(result)
   claim every hit in result {
     @entry(value, hit.show) == Entry { version: hit.version, is_live: true }
@@ -143,12 +154,13 @@ pub fn Index.hits(self, value: Str) -> List<Hit> {
   }
 
   shows = @entries.get(value) else return []
-  var hits = List<Hit>()
-  for show, entry in shows {
-    if entry.is_live { hits.push(Hit { show, version: entry.version }) }
-  }
+  live = @live_shows.get(value)
+    else return shows.map((show, entry) => Hit { show, version: entry.version })
 
-  hits
+  // The hits keep the entries' order, which decides the order of a lookup's fetches and cleanups.
+  var positions = live.map(show => shows.position(show) else panic("a live show has an entry"))
+  positions.sort()
+  positions.map(at => Hit { show: shows.key_at(at), version: shows.value_at(at).version })
 }
 
 // What someone who only compared the index before and after would say that an update did.
@@ -213,12 +225,23 @@ pub fn Index.apply(edit self, update: Update) -> ignorable Outcome {
 fn Index.put(edit self, value: Str, show: Str, entry: Entry) {
   edit shows = @entries.get_or_insert(value, Map())
   shows[show] = entry
+  if not entry.is_live {
+    @live_shows.get_or_insert_by(value, () => Set.of(shows.keys())).swap_remove(show)
+  } else if edit @live_shows.get(value) is some(live) {
+    live.add(show)
+  }
+
   if edit @values_by_show is some(values) { values.add(show, value) }
 }
 
 fn Index.drop(edit self, value: Str, show: Str) {
   edit shows = @entries.get(value) else return
   shows.swap_remove(show)
-  if shows.is_empty() { @entries.swap_remove(value) }
+  if edit @live_shows.get(value) is some(live) { live.swap_remove(show) }
+  if shows.is_empty() {
+    @entries.swap_remove(value)
+    @live_shows.swap_remove(value)
+  }
+
   if edit @values_by_show is some(values) { values.remove(show, value) }
 }

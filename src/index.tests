@@ -128,3 +128,28 @@ test "catching up does just what a sweep of that record would" (
     }
   }
 }
+
+// A step gives a show a record with or without Ada, which is sometimes older than the one before.
+test "the hits are those that a look at every entry would find, in the same order" (
+  steps: List<(Digit, Digit, Bool, Arrival)>,
+) {
+  var index = Index(:performer)
+  for at, (number, age, has_ada, arrival) in steps {
+    names: List<Text> = if has_ada { ["Ada"] } else { [] }
+    record = Record { ..harbor(version(at - age), names), show: "{number}" }
+    match arrival {
+      :update(_) => { index.apply(Update.from_record(record, :performer, "Ada")) }
+      :sweep => { _ = index.repair(catalog_of([record])) }
+      :catch_up => { _ = index.catch_up(record) }
+    }
+
+    var expected = List<Hit>()
+    if index.entries.get("Ada") is some(shows) {
+      for show, entry in shows {
+        if entry.is_live { expected.push(Hit { show, version: entry.version }) }
+      }
+    }
+
+    expect index.hits("Ada") == expected
+  }
+}
