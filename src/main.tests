@@ -1067,3 +1067,111 @@ test "three batches of lost edits all arrive, though none is confirmed" with sce
     expect run_command("run", input: input) == CommandResult { stdout: expected }
   })
 }
+
+test "a sweep ends the debt of a region whose write is replaced as it begins" with scenarios {
+  input = lines([
+    "regions east west",
+    "catchup on",
+    "edit east Night Ferry | Ada Voss | mystery",
+    "wait 10",
+    "sweep",
+    "edit west Night Ferry | Ben Okoro | mystery",
+    "wait 3",
+    "backlog",
+  ])
+  expect_transcript(input, [
+    "    0 > catchup on",
+    "    0 > edit east Night Ferry | Ada Voss | mystery",
+    "    0   east: saved Night Ferry (1@east)",
+    "    0 > wait 10",
+    "   10 > sweep",
+    "   10 > edit west Night Ferry | Ben Okoro | mystery",
+    "   10   west: saved Night Ferry (2@west)",
+    "   10 > wait 3",
+    "   12   performers: sweep finished, and repaired 0 stray and 0 missing",
+    "   12   genres: sweep finished, and repaired 0 stray and 0 missing",
+    "   13 > backlog",
+    "   13   nothing is owed",
+  ])
+}
+
+test "a sweep ends the debt of a region whose write loses during it" with scenarios {
+  input = lines([
+    "regions east west",
+    "catchup on",
+    "cut east west",
+    "edit east Night Ferry | Ada Voss | mystery",
+    "edit west Night Ferry | Ben Okoro | mystery",
+    "hold performers west",
+    "sweep",
+    "wait 9",
+    "heal east west",
+    "wait 3",
+    "heal performers west",
+    "wait 3",
+    "backlog",
+  ])
+  expect_transcript(input, [
+    "    0 > catchup on",
+    "    0 > cut east west",
+    "    0 > edit east Night Ferry | Ada Voss | mystery",
+    "    0   east: saved Night Ferry (1@east)",
+    "    0 > edit west Night Ferry | Ben Okoro | mystery",
+    "    0   west: saved Night Ferry (1@west)",
+    "    0 > hold performers west",
+    "    0 > sweep",
+    "    0 > wait 9",
+    "    2   genres: sweep finished, and repaired 0 stray and 0 missing",
+    "    9 > heal east west",
+    "    9 > wait 3",
+    "   11   performers: caught up with Night Ferry (1@west), and repaired 1 stray and 0 missing",
+    "   11     stray Ada Voss / Night Ferry, since 1@west won",
+    "   12 > heal performers west",
+    "   12 > wait 3",
+    "   14   performers: sweep finished, and repaired 0 stray and 0 missing",
+    "   15 > backlog",
+    "   15   nothing is owed",
+    "   15 > settle",
+  ])
+}
+
+test "a sweep ends a debt whose confirmation was lost during it" with scenarios {
+  input = lines([
+    "regions east west",
+    "catchup on",
+    "edit east Night Ferry | Ada Voss | mystery",
+    "hold performers west",
+    "sweep",
+    "wait 3",
+    "hold performers east",
+    "wait 9",
+    "cut performers east",
+    "heal performers east",
+    "heal performers west",
+    "wait 2",
+    "backlog",
+    "wait 1",
+    "backlog",
+  ])
+  expect_transcript(input, [
+    "    0 > catchup on",
+    "    0 > edit east Night Ferry | Ada Voss | mystery",
+    "    0   east: saved Night Ferry (1@east)",
+    "    0 > hold performers west",
+    "    0 > sweep",
+    "    0 > wait 3",
+    "    2   genres: sweep finished, and repaired 0 stray and 0 missing",
+    "    3 > hold performers east",
+    "    3 > wait 9",
+    "   12 > cut performers east",
+    "   12 > heal performers east",
+    "   12 > heal performers west",
+    "   12 > wait 2",
+    "   14   performers: sweep finished, and repaired 0 stray and 0 missing",
+    "   14 > backlog",
+    "   14   east: owes performers -> Night Ferry (1@east)",
+    "   14 > wait 1",
+    "   15 > backlog",
+    "   15   nothing is owed",
+  ])
+}

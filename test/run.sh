@@ -98,3 +98,14 @@ test "$sum" = '2006135727 4209007'
 expect_all_right
 grep -q '^ 3127   performers: sweep finished' transcript
 grep -q '^ 3128   nothing is owed$' transcript
+
+# It's gone too if the index had confirmed it all during the sweep, and those messages were lost.
+{
+  printf 'regions east west\ncatchup on\ncrash performers\n'
+  seq 1 20000 | sed 's/.*/edit east Show & | Performer & | drama/'
+  printf 'wait 4000\ncrash west\nrestart performers\nsweep\nwait 630\n'
+  printf 'hold performers east\nwait 3200\ncut performers east\nheal performers east\n'
+  printf 'restart west\nwait 627\nbacklog\n'
+} | timeout 60 "$PROGRAM" run > transcript
+grep -q '^ 8456   performers: sweep finished' transcript
+grep -q '^ 8457   nothing is owed$' transcript
