@@ -37,10 +37,24 @@ pub spec fn IndexNode.has_kept_up_with(self, region: RegionId, catalog: Catalog)
   }
 }
 
+// Says whether the sweep that's under way has to send the region its news.
+spec fn IndexNode.will_tell(self, region: RegionId) -> Bool {
+  @sweep is some(sweep) and sweep.debtors.regions().has(region)
+}
+
+// Says whether the sweep reads a show in this message that the region owed the index at the time.
+spec fn IndexNode.reads_debt(self, message: ToIndex, region: RegionId) -> Bool {
+  message is :batch(batch)
+    and batch.from == region
+    and not batch.owed.is_empty()
+    and @sweep is some(sweep)
+    and sweep.awaits(batch)
+}
+
 // Says whether a sweep has just begun, with an id that no earlier one had.
 pub spec fn IndexNode.has_restarted(self, before: IndexNode) -> Bool {
   @sweeps_begun > before.sweeps_begun and every region in 0..@region_count {
-    every catalog: Catalog { @has_kept_up_with(region, catalog) }
+    not @will_tell(region) and every catalog: Catalog { @has_kept_up_with(region, catalog) }
   }
 }
 
@@ -111,6 +125,16 @@ pub fn IndexNode.receive(edit self, message: ToIndex, edit out: Outbox) {
   claim if (old out).has_no_promise()
       and any sent in out.messages { sent is :to_region(_, :swept(_, _)) } {
     not (old self).is_idle() and @is_idle()
+  }
+
+  // Once a sweep has read a debt, only sending that region the news lets the index off. No other
+  // region is told.
+  claim if (old out).has_no_promise() {
+    every region: RegionId {
+      ((old self).will_tell(region) or (old self).reads_debt(message, region))
+        == (@will_tell(region)
+          or any sent in out.messages { sent is :to_region(to, :swept(_, _)) and to == region })
+    }
   }
 
   // Only a batch that was read for this sweep counts, and a sweep only ends in a repair.

@@ -52,6 +52,11 @@ pub spec fn Sweep.has_kept_up_with(self, region: RegionId, catalog: Catalog) -> 
   }
 }
 
+// Says whether this is the batch that the sweep needs next from its region.
+pub spec fn Sweep.awaits(self, batch: Batch) -> Bool {
+  batch.scan.sweep == @id and @progress.get(batch.from) == :reading(batch.scan.start)
+}
+
 pub fn Sweep.receive(edit self, batch: Batch, edit out: Outbox) {
   // A sweep only moves on in a region once it has each record of the batch, or one that beats it.
   claim if @progress != old @progress {
@@ -61,8 +66,7 @@ pub fn Sweep.receive(edit self, batch: Batch, edit out: Outbox) {
   claim every show, held in old @winners.records { @winners.has_reached(show, held.version) }
 
   // It takes just the batch that it's waiting for, and then waits for the one right after it.
-  claim if batch.scan.sweep == @id
-      and (old @progress).get(batch.from) == :reading(batch.scan.start) {
+  claim if (old self).awaits(batch) {
     match @progress[batch.from] {
       :reading(next) => not batch.is_last and next == batch.scan.start + batch.records.size
       :done => batch.is_last
