@@ -1,13 +1,7 @@
 # Notes
 
 ## Open questions
-- **Is it enough that a sweep tells the regions that owe it as far as its index has heard?** No node
-  can see another's disk, and asking would take more messages. So the index goes by the debts that
-  the sweep read along with the records, less those that it has confirmed since the sweep began. A
-  region isn't told if all that it still owes came after the sweep read those shows, or had its
-  confirmation lost during the sweep. It then pays as usual. And a region is told needlessly if a
-  confirmation or news that was sent before the sweep pays its debts after they were read. Being
-  exact would mean letting the simulation look at the regions' disks on the index's behalf.
+None.
 
 ## Rules that must always hold
 1. A lookup returns a show only if the record that it checked really matches.
@@ -32,6 +26,7 @@
     same messages as if there were no such thing.
 13. While one region's messages reach another, every edit that it saved gets there, however many
     others stay unconfirmed.
+14. An edit that a sweep didn't see stays owed.
 
 ## Other rules
 - A whole record wins, by its count of edits and then by the later-listed region. Fields aren't
@@ -65,9 +60,10 @@
 - A debt is for a show, and not for one edit. Whatever record replaces the region's is owed in its
   place, whoever wrote it and whether or not catch-up is still on. The debt ends only when that
   index confirms the version that the region then has, or sends news of a finished sweep that found
-  that version or a newer one. So an edit that the sweep didn't see stays owed, however late the
-  news comes.
-- A sweep's news is one message to each region that owes its index, sent in the tick that it
+  that version or a newer one, however late that news comes.
+- A sweep's news is one message to each region that owed its index any show when the sweep read that
+  show there, whatever has been confirmed since. If a region is asked twice for the same shows, the
+  reply that arrives first is the one that counts. The news is sent in the tick that the sweep
   finishes, whether or not catch-up is still on. It's never sent again, gets no reply and prints
   nothing. Until it arrives, the region goes on sending what it owes.
 - At each retry, a region sends an index up to 64 of the shows that it owes there, each in a message

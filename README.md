@@ -63,10 +63,12 @@ examples/catch-up.txt, which has no sweep.
 Another region's lookups can still miss the show until the index has caught up.
 
 **A sweep pays debts too.** In the tick that an index finishes one, it sends one message to each
-region that it knows to owe it, however many shows that covers. The region then stops owing that
+region that owed it any show when the sweep read that show there. The region then stops owing that
 index each show that was swept at the version that it has, or a newer one. So at `delay 1`, a sweep
 that finishes at tick 2 shows in `backlog` at tick 3. An edit that the sweep didn't see stays owed.
-The news isn't sent again, and a region that misses it pays as usual.
+A region that has paid meanwhile gets the news too, and a `settle` may take one trip longer for it.
+No other region is told, so one whose debts all came later pays as usual. So does one that misses
+the news, which isn't sent again.
 
 **A sweep is still needed** for any show whose winning edit was saved with catch-up off, since
 turning it on adds no debts for earlier edits. Such a show may have missing entries, strays and
@@ -109,7 +111,7 @@ and `settle` take time, and a script that leaves work under way is followed by a
   tombstones.
 - **Debts** (src/debts.stet) are saved with the records. Above 64 to one index, they take turns. The
   index repairs each show with the same code as a sweep. A sweep learns who owes its index from the
-  batches that it reads, and leaves out the debts that are confirmed meanwhile (src/debtors.stet).
+  batches that it reads.
 
 ## What's proved
 **Of the whole cluster,** for any commands, any number of regions, and whatever the network loses,
@@ -155,6 +157,8 @@ what every step must preserve.
 - Each batch of records that a sweep reads says exactly which of them are owed to its index. The
   sweep's news has exactly the winning versions that it found, and no message makes an index send it
   before the sweep is over.
+- When a sweep finishes, its index sends the news to exactly the regions that named a debt in a batch
+  that this sweep took in, whatever was confirmed meanwhile.
 - An index that's sent a record to catch up with repairs that show at once, changes no other, and
   confirms it.
 - An update is late if the index already knows that version of its entry, or a newer one. A late
@@ -174,9 +178,8 @@ what every step must preserve.
 ## Where the proofs stop
 - **They don't say that anything finishes.** A cluster that never delivered a message would keep the
   rules above. That a `settle` ends, a sweep finishes and a lookup gets its answer is only tested.
-- **They don't say that a sweep clears the backlog,** only that it ends no debt too soon. An index
-  can overlook a region that owes it, even on a network with no faults, and that region then pays as
-  usual. REVIEWS.md has examples.
+- **They don't say that a sweep clears the backlog,** only who is sent its news, what that ends,
+  and that no debt ends too soon. That the news arrives is only tested.
 - They cover steps that don't panic. Indexes into lists, counters that could overflow, and that a
   region has each record that it's asked for are checked at run time.
 - They take the order of versions as given. That it's by edits and then by region is only tested.
@@ -192,9 +195,8 @@ what every step must preserve.
 - That each edit gets to a region that its author's messages reach, however many stay unconfirmed.
 - That a region sends what it owes every tenth tick, that no show misses its turn, and that 100,000
   edits catch up in seconds.
-- How a sweep works out who owes its index, that it sends them its news once when it finishes, and
-  that it sends none if it read no debts. So it's also only tested that scripts without catch-up
-  print what they did before sweeps paid debts.
+- That a region is sent a sweep's news only once, and that scripts without catch-up print what they
+  did before sweeps paid debts.
 - That a `hold` blocks its link, that a `settle` heals it, that what goes on then arrives, and that
   a longer wait behind it takes no more memory.
 - That the updates and cleanups that a region makes are put on the network.

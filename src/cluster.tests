@@ -167,7 +167,7 @@ fn Cluster.debts(self) -> List<(RegionId, Field)> {
   @backlog().map(owed => (owed.region, owed.field))
 }
 
-test "a sweep takes no longer if the debts that it read were paid before it finished" {
+test "a sweep's news takes its one trip even if the debts that it read were paid meanwhile" {
   var cluster = Cluster(2, 1)
   cluster.play([:catchup(true), recast(east, "Ada"), :wait(1)])
   if each(true, false) {
@@ -178,7 +178,21 @@ test "a sweep takes no longer if the debts that it read were paid before it fini
   }
 
   last = cluster.run(:settle).last() else panic("a sweep finishes")
-  expect last.event is :swept(_, _) and cluster.now() == last.tick
+  expect last.event is :swept(_, _) and cluster.now() == last.tick + 1
+}
+
+test "a region whose debts all came after the sweep read it isn't told, and pays as usual" {
+  var cluster = Cluster(2, 1)
+  cluster.play([:catchup(true), :block(:held, :index(:performer), :region(west)), :sweep, :wait(2)])
+  cluster.play([recast(east, "Ada"), :wait(1), :heal(:index(:performer), :region(west))])
+
+  // The sweep finds east's edit in west.
+  expect cluster.play([:wait(2)]) is [:swept(:performer, _)]
+  expect cluster.nodes.index_nodes[0].index.is_past("Ben", "Harbor", version(1))
+  cluster.play([:wait(6)])
+  expect cluster.debts().has((east, :performer))
+  cluster.play([:wait(1)])
+  expect cluster.is_idle()
 }
 
 test "an edit that a sweep didn't see stays owed, however late the news comes" {

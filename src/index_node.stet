@@ -39,7 +39,7 @@ pub spec fn IndexNode.has_kept_up_with(self, region: RegionId, catalog: Catalog)
 
 // Says whether the sweep that's under way has to send the region its news.
 spec fn IndexNode.will_tell(self, region: RegionId) -> Bool {
-  @sweep is some(sweep) and sweep.debtors.regions().has(region)
+  @sweep is some(sweep) and sweep.debtors.has(region)
 }
 
 // Says whether the sweep reads a show in this message that the region owed the index at the time.
@@ -203,7 +203,6 @@ fn IndexNode.catch_up(edit self, from: RegionId, record: Record, edit out: Outbo
     out.events.push(:caught_up(@index.field, record.show, record.version, repairs))
   }
 
-  if edit @sweep is some(sweep) { sweep.debtors.confirm(from, record.show, record.version) }
   out.to_region(from, :caught_up(@index.field, record.show, record.version))
 }
 

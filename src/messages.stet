@@ -40,7 +40,9 @@ pub data Batch {
   scan: Scan,
   records: List<Record>,
   is_last: Bool,
-  owed: List<(Text, Version)> = [],  // Those of the records that the region owes this index.
+  // Those of the records that the region owes this index. A sweep only asks whether there are any,
+  // but they also decide which batches a held link takes for copies, and so a seed's later faults.
+  owed: List<(Text, Version)> = [],
 }
 
 // Says whether the batch has what the catalog has at its positions, or newer records of those

@@ -1,6 +1,5 @@
 // Gathers the winning records for a repair. It reads every region to the end, a batch at a time, so
 // it finds each edit that was saved before it began, even one that was never replicated.
-import ./debtors { Debtors }
 import ./messages { Batch, Message, Outbox, Scan, SweepId }
 import ./records { Catalog, Field, RegionId, Version }
 
@@ -11,7 +10,9 @@ pub type Sweep {
   pub readonly field: Field,
   progress: List<Progress>,  // For each region.
   pub readonly winners: Catalog = Catalog(),
-  pub debtors: Debtors = Debtors(),
+  // The regions that owed the index any show when the sweep read it there. They stay even if
+  // they've paid since, as the index can't tell whether its confirmations have ended their debts.
+  pub readonly debtors: Set<RegionId> = Set(),
 }
 
 pub fn Sweep.new(id: SweepId, field: Field, region_count: Size) -> Sweep {
@@ -98,7 +99,7 @@ pub fn Sweep.receive(edit self, batch: Batch, edit out: Outbox) {
   if batch.scan.sweep != @id or @progress[batch.from] != :reading(batch.scan.start) { return }
 
   for record in batch.records { @winners.merge(record) }
-  @debtors.add(batch.from, batch.owed)
+  if not batch.owed.is_empty() { @debtors.add(batch.from) }
   @progress[batch.from] = if batch.is_last {
     :done
   } else {
@@ -117,25 +118,24 @@ pub spec fn Sweep.is_news(self, message: Message) -> Bool {
     }
 }
 
-// Tells the regions that owe the index which version of each show it has been repaired from.
+// Tells the debtors which version of each show the index has been repaired from.
 pub fn Sweep.tell_debtors(self, edit out: Outbox) {
   // Each debtor is sent the news, and nothing else is sent.
-  claim every region in @debtors.regions() {
+  claim every region in @debtors {
     any sent in out.messages { sent.recipient() == :region(region) and @is_news(sent) }
   }
 
-  claim out.messages.size == (old out).messages.size + @debtors.regions().size
+  claim out.messages.size == (old out).messages.size + @debtors.size
   claim every sent in out.messages {
     @is_news(sent) or any earlier in (old out).messages { identical(sent, earlier) }
   }
 
   claim identical(out.events, old out.events)
 
-  regions = @debtors.regions()
-  if regions.is_empty() { return }
+  if @debtors.is_empty() { return }
   shows = Frozen.of(@winners.records.map((show, record) => (copy show, record.version)))
-  for region in regions {
-    invariant every told in regions {
+  for region in @debtors {
+    invariant every told in @debtors {
       _rest.has(told) or any sent in out.messages {
         identical(sent, Message.to_region(told, :swept(@field, shows)))
       }
