@@ -1175,3 +1175,45 @@ test "a sweep ends a debt whose confirmation was lost during it" with scenarios 
     "   15   nothing is owed",
   ])
 }
+
+test "a comment at the end of a line is a mistake" with scenarios {
+  (input, line_number) = each(
+    (
+      "regions east\nedit east Night Ferry | Ada Voss | mystery\ndelete east Night Ferry # cancelled\n",
+      3,
+    ),
+    ("regions east west # two regions\n", 1),
+  )
+  with_tool(() => {
+    expect run_command("run", input: input) == CommandResult {
+      exit_code: 1,
+      stderr: "cast-indexes: line {line_number}: a comment needs a line of its own\n",
+    }
+  })
+}
+
+test "any other # is part of a name, and a title may hold a comma" with scenarios {
+  input = lines([
+    "regions east",
+    "  # A comment on a line of its own, # and all.",
+    "edit east Apartment #9 | Sammy Davis Jr., C# | drama",
+    "lookup east performer C#",
+    "lookup east performer Sammy Davis Jr.",
+    "edit east Love, Again | Ada Voss | #1 hits",
+    "lookup east genre #1 hits",
+    "settle",
+  ])
+  expect_transcript(input, [
+    "    0 > edit east Apartment #9 | Sammy Davis Jr., C# | drama",
+    "    0   east: saved Apartment #9 (1@east)",
+    "    0 > lookup east performer C#",
+    "    0 > lookup east performer Sammy Davis Jr.",
+    "    0 > edit east Love, Again | Ada Voss | #1 hits",
+    "    0   east: saved Love, Again (1@east)",
+    "    0 > lookup east genre #1 hits",
+    "    0 > settle",
+    "    2   east: performer C# -> Apartment #9 (1@east)",
+    "    2   east: performer Sammy Davis Jr. -> Apartment #9 (1@east)",
+    "    2   east: genre #1 hits -> Love, Again (1@east)",
+  ])
+}
