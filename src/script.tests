@@ -50,3 +50,47 @@ test error_in {
   "regions a\nnetwork loss 100 repeats 0 delay 1" => "2: expected a percentage from 0 to 99, not 100"
   "regions a\nnetwork loss 0 repeats 0 delay 0" => "2: expected a delay from 1 to 1000 ticks, not 0"
 }
+
+// A script with each kind of line.
+const every_form: List<Text> = [
+  "regions east west",
+  "edit east Night Ferry | Ada Voss , Ben | drama",
+  "delete east Night Ferry",
+  "crashing delete east Night Ferry",
+  "lookup east performer Ada Voss",
+  "sweep",
+  "crash east",
+  "restart east",
+  "cut east west",
+  "hold east west",
+  "heal east west",
+  "network loss 1 repeats 1 delay 1",
+  "catchup on",
+  "wait 1",
+  "settle",
+  "check",
+  "backlog",
+]
+
+const spaces: List<Text> = [" ", "\t", "\u{a0}", " \u{3000}"]
+
+test "a # that's a word by itself is a mistake, wherever it is after a line's first word" {
+  expect error_in(every_form.join("\n")) == "no error"
+  expect forms.all(form => every_form.any(line => line.words().first() == form.words().first()))
+
+  at = each(0..every_form.size)
+  words = every_form[at].words().list()
+  place = each(1..=words.size)
+  (before, after) = (spaces[each(0..spaces.size)], spaces[each(0..spaces.size)])
+  var lines = copy every_form
+  lines[at] = "{words[..place].join(" ")}{before}#{after}{words[place..].join(" ")}"
+  expect error_in(lines.join("\n")) == "{at + 1}: a comment needs a line of its own"
+}
+
+test "a # that touches anything else is part of a name" {
+  name = each("#9", "C#", "##", "a#b", "Apartment #9", "C# Minor")
+  expect command_of("edit east {name} | {name},# |")
+    == :write(Write { region: 0, show: name, page: cast([copy name, "#"]) })
+  expect command_of("lookup east genre {name}") == :look_up(0, Term { field: :genre, value: name })
+  expect parse("regions C# #9").regions == ["C#", "#9"]
+}
