@@ -76,4 +76,6 @@ None.
   that isn't a hit and no longer matches gets no line.
 - A lookup takes about the same memory and time however many shows once had its name, if its region
   and its index have heard that they lost it.
+- A `#` is a word by itself if it has white space of any kind, even a no-break space, or the line's
+  end on each side. One that touches a `|` or a `,` is part of a name.
 - A script is read in full before it's played, so one with a mistake prints only the mistake.

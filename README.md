@@ -75,8 +75,12 @@ turning it on adds no debts for earlier edits. Such a show may have missing entr
 tombstones, even if an edit that it beat was saved with catch-up on.
 
 ## Scripts
-A node is a region, `performers` or `genres`. A line that begins with `#` is a comment. Only `wait`
-and `settle` take time, and a script that leaves work under way is followed by a `settle`.
+A node is a region, `performers` or `genres`. Only `wait` and `settle` take time, and a script that
+leaves work under way is followed by a `settle`.
+
+A line that begins with `#` is a comment. **A comment needs a line of its own:** on any other line, a
+`#` that stands as a word by itself is a mistake, so you can't write a name such as `Apartment # 9`.
+Any other `#` is part of a name, as in `Apartment #9` or `C#`.
 
 | Line | What it does |
 |-|-|

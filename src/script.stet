@@ -21,6 +21,10 @@ pub fn parse(text: Str) -> Script {
     line = unicode.trim(raw_line)
     if line.is_empty() or line.starts_with("#") { continue }
     {
+      if has_comment(line) {
+        fail Mistake { message: "a comment needs a line of its own" }
+      }
+
       if regions.is_empty() {
         regions = parse_regions(line)
       } else {
@@ -37,6 +41,9 @@ pub fn parse(text: Str) -> Script {
 
   Script { regions: regions.keys(), steps }
 }
+
+// A `#` that touches anything else is part of a name, as in `Apartment #9` or `C#`.
+fn has_comment(line: Str) -> Bool { line.has('#') and unicode.words(line).has("#") }
 
 fn parse_regions(line: Str) -> Set<Text> {
   words = line.words().list()
