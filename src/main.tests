@@ -1217,3 +1217,15 @@ test "any other # is part of a name, and a title may hold a comma" with scenario
     "    2   east: genre #1 hits -> Love, Again (1@east)",
   ])
 }
+
+test "a lookup of a name with a comma is a mistake" with scenarios {
+  input = lines([
+    "regions east",
+    "edit east Night Ferry | Sammy Davis, Jr. | mystery",
+    "lookup east performer Sammy Davis, Jr.",
+  ])
+  with_tool(() => {
+    expect run_command("run", input: input)
+      == CommandResult { exit_code: 1, stderr: "cast-indexes: line 3: a name can't hold ','\n" }
+  })
+}
