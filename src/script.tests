@@ -94,3 +94,29 @@ test "a # that touches anything else is part of a name" {
   expect command_of("lookup east genre {name}") == :look_up(0, Term { field: :genre, value: name })
   expect parse("regions C# #9").regions == ["C#", "#9"]
 }
+
+const name_pieces: List<Text> = ["Ada", "Jr.", "C#", ",", "|", ";", "/", "\u{ff0c}", " ", "\u{a0}"]
+
+type Piece = Int where 0 <= it < name_pieces.size
+
+test "a lookup takes exactly the names that an edit can give a show" (
+  field: Field,
+  first: Piece,
+  rest: List<Piece>,
+) {
+  written = name_pieces[first] + rest.first_items(4).map(at => copy name_pieces[at]).join("")
+  name = unicode.trim(written)
+  if name.is_empty() { return }
+  lists = if field == :performer { "{written} |" } else { "| {written}" }
+  can_be_saved = error_in("regions east\nedit east Harbor | {lists}") == "no error"
+    and command_of("edit east Harbor | {lists}") is :write(write)
+    and (write.page.performers.has(name) or write.page.genres.has(name))
+
+  lookup = "lookup east {field.name} {written}"
+  if can_be_saved {
+    expect command_of(lookup) == :look_up(0, Term { field, value: name })
+  } else {
+    culprit = name.chars.first_where(char => char is ',' | '|') else panic("only those part names")
+    expect error_in("regions east\n{lookup}") == "2: a name can't hold '{culprit}'"
+  }
+}
