@@ -35,8 +35,8 @@ None.
   cut off may return its own losing write.
 - "After changes arrive" means that a sweep vouches for the edits saved before it was asked for. If
   one is saved during a sweep and its update is lost, its entries may be wrong until the next sweep.
-- Names are compared exactly, after trimming, so `Drama` isn't `drama`. In an edit, a title can't
-  hold `|`, and a performer or a genre can't hold `|` or `,`.
+- Names are compared exactly, after trimming, so `Drama` isn't `drama`. A title can't hold `|`. If a
+  lookup's name holds both `,` and `|`, the mistake names the first.
 - Nodes send unanswered requests again every 10 ticks. At each retry, a region sends another up to
   64 of the edits that it hasn't confirmed. If there are more, they take turns, as debts do.
 - A lookup's allowance is 200 ticks, or four times the `delay` that's in force when it begins,

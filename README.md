@@ -82,6 +82,10 @@ A line that begins with `#` is a comment. **A comment needs a line of its own:**
 `#` that stands as a word by itself is a mistake, so you can't write a name such as `Apartment # 9`.
 Any other `#` is part of a name, as in `Apartment #9` or `C#`.
 
+**A performer or a genre can't hold `,` or `|`.** In an edit, a comma separates names, so
+`Sammy Davis, Jr.` is saved as two performers, with no warning. Write him as `Sammy Davis Jr.`. A
+lookup of a name with either character is a mistake. A title may hold a comma.
+
 | Line | What it does |
 |-|-|
 | `regions NAME...` | Names the regions. It comes first. |

@@ -64,7 +64,7 @@ fn parse_command(line: Str, regions: Set<Text>) -> Command {
     ["crashing", "edit" | "delete", ..] =>
       :write(Write { ..parse_write(after_words(line, 1), regions), crashes: true })
     ["lookup", region, field_name, _, ..] if Field.from_name(field_name) is some(field) =>
-      :look_up(parse_region(region, regions), Term { field, value: after_words(line, 3) })
+      :look_up(parse_region(region, regions), parse_term(field, after_words(line, 3)))
     ["sweep"] => :sweep
     ["crash", node] => :crash(parse_node(node, regions))
     ["restart", node] => :restart(parse_node(node, regions))
@@ -113,6 +113,15 @@ fn parse_names(list: Str) -> Set<Text> {
   }
 
   names
+}
+
+// An edit splits its names at these characters, so no show has a name that holds one.
+fn parse_term(field: Field, name: Str) -> Term {
+  if name.chars.first_where(char => char is ',' | '|') is some(separator) {
+    fail Mistake { message: "a name can't hold '{separator}'" }
+  }
+
+  Term { field, value: name }
 }
 
 fn parse_region(name: Str, regions: Set<Text>) -> RegionId {
