@@ -48,9 +48,10 @@ None.
 - A node that's down refuses edits, lookups and sweeps, and loses the messages that reach it.
 - Sweeps run only when a script asks. A sweep waits for every region, however long that takes, and a
   new one replaces one that's under way.
-- A cut or a hold replaces the one before it on that link, and a cut loses what the link was
-  holding. A message that's already on its way is only affected if the link is still blocked when it
-  arrives.
+- A link is one direction between two nodes. `cut` and `heal` act on both links, and `hold` on one.
+  A cut or a hold replaces the one before it on that link, so a hold after a cut leaves the other
+  direction cut. A cut loses what the link was holding. A message that's already on its way is only
+  affected if the link is still blocked when it arrives.
 - A held link has no limit. It keeps just the first copy of a message that's repeated or sent again
   unchanged, so waiting longer behind it takes no more memory. `loss` applies when a message is
   sent, and not again when the link is healed.

@@ -57,6 +57,20 @@ test "a region that's behind fetches the record for a doubtful hit" {
     and found.shows.size == 1
 }
 
+test "a hold after a cut leaves the other direction cut" {
+  var cluster = Cluster(2, 1)
+  ends = (NodeId.region(east), NodeId.region(west))
+  cluster.play([:block(:cut, ends.0, ends.1), :block(:held, ends.0, ends.1)])
+  cluster.play([recast(west, "Ben"), :wait(20)])
+  expect cluster.nodes.regions[east].catalog.records.is_empty()
+
+  // It wasn't held either, so it only comes with the next retry.
+  cluster.play([:heal(ends.0, ends.1), :wait(10)])
+  expect cluster.nodes.regions[east].catalog.records.is_empty()
+  cluster.play([:wait(1)])
+  expect cluster.nodes.regions[east].catalog.has_reached("Harbor", version(1, west))
+}
+
 test "a sweep waits for a region that's down, and that region refuses commands" {
   var cluster = Cluster(2, 1)
   cluster.play([recast(east, "Ada", crashes: true)])
