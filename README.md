@@ -78,8 +78,8 @@ tombstones, even if an edit that it beat was saved with catch-up on.
 A node is a region, `performers` or `genres`. Only `wait` and `settle` take time, and a script that
 leaves work under way is followed by a `settle`.
 
-A line that begins with `#` is a comment. **A comment needs a line of its own:** on any other line, a
-`#` that stands as a word by itself is a mistake, so you can't write a name such as `Apartment # 9`.
+A line that begins with `#` is a comment. **A comment needs a line of its own:** on any other line,
+a `#` that stands as a word by itself is a mistake, so you can't write a name such as `Apartment # 9`.
 Any other `#` is part of a name, as in `Apartment #9` or `C#`.
 
 **A performer or a genre can't hold `,` or `|`.** In an edit, a comma separates names, so
@@ -165,8 +165,8 @@ what every step must preserve.
 - Each batch of records that a sweep reads says exactly which of them are owed to its index. The
   sweep's news has exactly the winning versions that it found, and no message makes an index send it
   before the sweep is over.
-- When a sweep finishes, its index sends the news to exactly the regions that named a debt in a batch
-  that this sweep took in, whatever was confirmed meanwhile.
+- When a sweep finishes, its index sends the news to exactly the regions that named a debt in a
+  batch that this sweep took in, whatever was confirmed meanwhile.
 - An index that's sent a record to catch up with repairs that show at once, changes no other, and
   confirms it.
 - An update is late if the index already knows that version of its entry, or a newer one. A late

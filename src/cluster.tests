@@ -237,20 +237,14 @@ data Spell {
   replies: [Blockage?; 2],  // What's wrong with the link back from each other region.
 }
 
-type FewSpells = List<Spell> where it.size <= 6
-
 // East also edits the first `busy_count` shows at every tick, so that their confirmations are
 // stale.
-test "while a region's messages reach another, each of its edits gets there in its turn" (
-  busy_count: u8,
-  spells: FewSpells,
-) {
-  set_time_limit(120s)
+fn expect_edits_to_arrive(busy_count: u8, spells: [Spell]) {
   var cluster = Cluster(3, 1), show_count = Int(busy_count)
   var awaited = List<(Int, Text, Version)>()  // Each edit, with the tick when it was saved.
   last = spells.last() else return
   quiet = Spell { ..last, new_shows: 0, old_shows: [] }
-  while cluster.now() / 10 <= spells.size + show_count.ceil_div(64) {
+  while cluster.now() / 10 <= spells.size + (2 * show_count).ceil_div(64) {
     spell = spells.get(cluster.now() / 10) else quiet
     for at, blockage in spell.replies {
       cluster.run(:heal(:region(at + 1), :region(east)))
@@ -275,13 +269,29 @@ test "while a region's messages reach another, each of its edits gets there in i
       cluster.run(:wait(1))
     }
 
-    // No edit waits for more retries than it takes to send every show once.
+    // At worst an edit waits for the rest of one round of turns, and is the last of the next.
     for (saved_at, show, saved) in awaited {
-      if cluster.now() > saved_at + 10 * show_count.ceil_div(64) {
+      if cluster.now() > saved_at + 10 * (2 * show_count).ceil_div(64) {
         expect cluster.nodes.regions.all(region => region.catalog.has_reached(show, saved))
       }
     }
   }
+}
+
+type FewSpells = List<Spell> where it.size <= 6
+
+test "while a region's messages reach another, each of its edits gets there in its turn" (
+  busy_count: u8,
+  spells: FewSpells,
+) {
+  set_time_limit(120s)
+  expect_edits_to_arrive(busy_count, spells)
+}
+
+test "an edit gets there when another's confirmation moves it to the end of the round" {
+  counts: List<u8> = [205, 248, 10]
+  spells = counts.map(new_shows => Spell { new_shows, old_shows: [], replies: [none, none] })
+  expect_edits_to_arrive(89, spells)
 }
 
 // Gives the performer this many shows besides Harbor.

@@ -6,8 +6,8 @@ pub type Turns { start: Size = 0 }  // The position at which the last turn began
 pub fn Turns.new() -> Turns { Turns {} }
 
 // Returns the positions of the next batch among `size` items, which is all of them if they fit.
-// Turns go from the last position toward the first. A new item comes at the end, and a removal only
-// moves the last one, so neither can make an item miss its turn.
+// A round of turns goes from the last position to the first. A new item comes at the end, and a
+// removal only moves the last one, so a round misses no item that was there when it began.
 pub fn Turns.next(edit self, size: Size) -> List<Size> {
   claim result.size == min(size, batch_size) and every at in result { at < size }
   claim if size <= batch_size {
