@@ -44,16 +44,13 @@ test "above 64 shows, each is sent once in as few turns as will hold them" {
 }
 
 // Between two turns, some debts are added and any that's picked is confirmed.
-test "no show misses its turn, however debts come and go" (
-  first_count: u8,
-  changes: List<(u8, List<u16>)>,
-) {
+fn expect_no_missed_turn(first_count: u8, changes: List<(u8, List<u16>)>) {
   var debts = debts_of(first_count), count = Int(first_count), most = Int(first_count)
   var waited = Map<Text, Int>()
-  for (added, confirmed) in changes + List.filled(8, (0, [])) {
+  for (added, confirmed) in changes + List.filled(16, (0, [])) {
     for record in debts.take_turn() { waited[record.show] = 0 }
     for show, _ in debts.records {
-      expect waited.get_or_insert(show, 0) <= most.ceil_div(64)
+      expect waited.get_or_insert(show, 0) < (2 * most).ceil_div(64)
       waited.increment(show)
     }
 
@@ -62,6 +59,17 @@ test "no show misses its turn, however debts come and go" (
     most = max(most, debts.records.size)
     for pick in confirmed { debts.confirm("{pick % (count + 1)}", version(1)) }
   }
+}
+
+test "no show misses its turn, however debts come and go" (
+  first_count: u8,
+  changes: List<(u8, List<u16>)>,
+) {
+  expect_no_missed_turn(first_count, changes)
+}
+
+test "a show that's first in one round of turns may be last in the next" {
+  expect_no_missed_turn(209, [(0, []), (0, []), (0, [17])])
 }
 
 type Few = Int where 0 <= it <= 2
