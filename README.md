@@ -110,7 +110,7 @@ lookup of a name with either character is a mistake. A title may hold a comma.
   until they confirm it, and tells the indexes once. If its write later loses, it sends cleanups.
   Above 64 unconfirmed edits to one region, they take turns at the retries (src/turns.stet).
 - **Index entries** (src/index.stet) carry their record's version. Only a newer update changes one,
-  and a cleanup leaves a tombstone. A query only goes through the live entries.
+  and a cleanup leaves a tombstone. A query skips those if they far outnumber the live entries.
 - **A lookup** (src/lookups.stet, src/answer.stet) checks every hit against the region's record. If
   the hit is newer than that record, it first fetches the record from the edit's author. It has
   strays cleared, but it can't see that an entry is missing, unless its own region owes that show.
@@ -197,8 +197,7 @@ what every step must preserve.
 ## What's only tested
 - That a lookup asks the right index for the name that it was given, uses the hits that were sent
   for it, fetches the doubtful ones, gives up when it should and has its strays cleared.
-- That a lookup takes no more memory or time for the shows that once had its name
-  (test/lookups.sh).
+- That a lookup takes about the same memory and time, however many shows once had its name.
 - That on a network that's only slow, every lookup is answered and checks all its hits.
 - That each edit gets to a region that its author's messages reach, however many stay unconfirmed.
 - That a region sends what it owes every tenth tick, that no show misses its turn, and that 100,000

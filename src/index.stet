@@ -154,13 +154,21 @@ pub fn Index.hits(self, value: Str) -> List<Hit> {
   }
 
   shows = @entries.get(value) else return []
-  live = @live_shows.get(value)
-    else return shows.map((show, entry) => Hit { show, version: entry.version })
 
-  // The hits keep the entries' order, which decides the order of a lookup's fetches and cleanups.
-  var positions = live.map(show => shows.position(show) else panic("a live show has an entry"))
-  positions.sort()
-  positions.map(at => Hit { show: shows.key_at(at), version: shows.value_at(at).version })
+  // Going through all the entries is quicker, unless nearly all of them are tombstones. Either way
+  // the hits keep the entries' order, which decides the order of a lookup's fetches and cleanups.
+  if @live_shows.get(value) is some(live) and live.size < shows.size / 16 {
+    var positions = live.map(show => shows.position(show) else panic("a live show has an entry"))
+    positions.sort()
+    return positions.map(at => Hit { show: shows.key_at(at), version: shows.value_at(at).version })
+  }
+
+  var hits = List<Hit>()
+  for show, entry in shows {
+    if entry.is_live { hits.push(Hit { show, version: entry.version }) }
+  }
+
+  hits
 }
 
 // What someone who only compared the index before and after would say that an update did.

@@ -131,9 +131,15 @@ test "catching up does just what a sweep of that record would" (
 
 // A step gives a show a record with or without Ada, which is sometimes older than the one before.
 test "the hits are those that a look at every entry would find, in the same order" (
+  tombstone_count: u8,
   steps: List<(Digit, Digit, Bool, Arrival)>,
 ) {
   var index = Index(:performer)
+  for number in 0..tombstone_count {
+    gone = Record { ..harbor(version(1), []), show: "Gone {number}" }
+    index.apply(Update.from_record(gone, :performer, "Ada"))
+  }
+
   for at, (number, age, has_ada, arrival) in steps {
     names: List<Text> = if has_ada { ["Ada"] } else { [] }
     record = Record { ..harbor(version(at - age), names), show: "{number}" }
