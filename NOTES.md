@@ -67,6 +67,8 @@ None.
   reply that arrives first is the one that counts. The news is sent in the tick that the sweep
   finishes, whether or not catch-up is still on. It's never sent again, gets no reply and prints
   nothing. Until it arrives, the region goes on sending what it owes.
+- The news goes out in the order in which the sweep first read a debt in each region, which decides
+  where a seed's faults fall.
 - At each retry, a region sends an index up to 64 of the shows that it owes there, each in a message
   of its own. If it owes more, they take turns, so shows that stay unconfirmed hold up no others.
 - An index confirms every record that it's sent to catch up with, even one that changes nothing or
