@@ -79,8 +79,8 @@ A node is a region, `performers` or `genres`. Only `wait` and `settle` take time
 leaves work under way is followed by a `settle`.
 
 A line that begins with `#` is a comment. **A comment needs a line of its own:** on any other line,
-a `#` that stands as a word by itself is a mistake, so you can't write a name such as `Apartment # 9`.
-Any other `#` is part of a name, as in `Apartment #9` or `C#`.
+a `#` that stands as a word by itself is a mistake, so you can't write a name such as
+`Apartment # 9`. Any other `#` is part of a name, as in `Apartment #9` or `C#`.
 
 **A performer or a genre can't hold `,` or `|`.** In an edit, a comma separates names, so
 `Sammy Davis, Jr.` is saved as two performers, with no warning. Write him as `Sammy Davis Jr.`. A
