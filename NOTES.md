@@ -1,14 +1,12 @@
 # Notes
 
-## Open questions
-None.
-
 ## Rules that must always hold
 1. A lookup returns a show only if the record that it checked really matches.
-2. A late cleanup never removes a newer valid entry.
+2. Neither a late cleanup nor catching up ever removes a newer valid entry.
 3. After changes arrive and a sweep finishes, each index equals exactly one rebuilt from the winning
    records.
-4. An update that's late or repeated never brings back an entry that a newer edit has cleared.
+4. Neither an update that's late or repeated nor catching up ever brings back an entry that a newer
+   edit has cleared.
 5. Every region ends up with the same winning records, whatever was lost, repeated or reordered on
    the way, and whoever crashed.
 6. A hold never loses a message: at least one copy goes on when the link is healed, unless it was
@@ -19,66 +17,61 @@ None.
    that record's entries in both indexes, whatever was lost and whoever crashed.
 9. If a region gave a show a performer or a genre with catch-up on, its later lookups of that name,
    when answered, return the show or name it as unchecked, unless a newer edit has dropped the name.
-10. Catching up never removes a newer valid entry, and never brings back one that a newer edit
-    cleared.
-11. One index's sweep never ends a debt to the other.
-12. In a script that never turns catch-up on, no sweep sends news, so the seed's faults fall on the
-    same messages as if there were no such thing.
-13. While one region's messages reach another, every edit that it saved gets there, however many
+10. A debt ends only when its own index confirms the version that the region then has, or sends news
+    of a finished sweep that found that version or a newer one. So one index's sweep never ends a
+    debt to the other, and an edit that a sweep didn't see stays owed.
+11. While one region's messages reach another, every edit that it saved gets there, however many
     others stay unconfirmed.
-14. An edit that a sweep didn't see stays owed.
 
 ## Other rules
-- A whole record wins, by its count of edits and then by the later-listed region. Fields aren't
-  merged, and the winner isn't always the edit that was made last by the clock.
-- A lookup checks the asking region's record, brought up to the hit's version. So a region that's
-  cut off may return its own losing write.
-- "After changes arrive" means that a sweep vouches for the edits saved before it was asked for. If
-  one is saved during a sweep and its update is lost, its entries may be wrong until the next sweep.
+### Scripts and edits
+- A script is read in full before it's played, so one with a mistake prints only the mistake.
 - Names are compared exactly, after trimming, so `Drama` isn't `drama`. A title can't hold `|`. If a
   lookup's name holds both `,` and `|`, the mistake names the first.
-- Nodes send unanswered requests again every 10 ticks. At each retry, a region sends another up to
-  64 of the edits that it hasn't confirmed. If there are more, they take turns, as debts do.
+- White space of any kind sets a `#` apart as a word, even a no-break space. A `|` or a `,` doesn't.
+- Fields aren't merged, and the winner isn't always the edit that was made last by the clock.
+- An entry that's cleared by the edit that dropped it isn't printed as a repair. So the cleanup for
+  a write that was replaced is only printed if it gets there first.
+
+### Faults and retries
+- A node that's down refuses edits, lookups and sweeps, and loses the messages that reach it.
+- A crash ends a region's lookups, and makes an index node's sweep start over.
+- A cut or a hold replaces the one before it on that link, so a hold after a cut leaves the other
+  direction cut. A cut loses what the link was holding. A message that's already on its way is only
+  affected if the link is still blocked when it arrives.
+- Of a message's copies, a held link keeps the first. `loss` applies when a message is sent, and not
+  again when the link is healed.
+- Nodes send unanswered requests again every 10 ticks. At each retry, a region sends each other
+  region up to 64 unconfirmed edits, and each index up to 64 owed shows, each in a message of its
+  own. If there are more, they take turns, so those that stay unconfirmed hold up no others.
+
+### Lookups
+- A lookup checks the asking region's record, brought up to the hit's version. So a region that's
+  cut off may return its own losing write.
 - A lookup's allowance is 200 ticks, or four times the `delay` that's in force when it begins,
   whichever is more. A later `network` line doesn't change it. The lookup gives up at the first tick
   that's a multiple of 10 and is later than its beginning plus its allowance. If the index never
   answered, it fails. Otherwise it returns what it could check, and names the hits that it couldn't,
   even those whose older record matches.
-- A crash ends a region's lookups, and makes an index node's sweep start over.
-- A node that's down refuses edits, lookups and sweeps, and loses the messages that reach it.
-- Sweeps run only when a script asks. A sweep waits for every region, however long that takes, and a
-  new one replaces one that's under way.
-- A link is one direction between two nodes. `cut` and `heal` act on both links, and `hold` on one.
-  A cut or a hold replaces the one before it on that link, so a hold after a cut leaves the other
-  direction cut. A cut loses what the link was holding. A message that's already on its way is only
-  affected if the link is still blocked when it arrives.
-- A held link has no limit. It keeps just the first copy of a message that's repeated or sent again
-  unchanged, so waiting longer behind it takes no more memory. `loss` applies when a message is
-  sent, and not again when the link is healed.
-- An entry that's cleared by the edit that dropped it isn't printed as a repair. But a region also
-  sends cleanups for any write of its own that another region's edit replaces. If one of those gets
-  there first, the entry is printed, with the version that replaced the write.
-- A debt is for a show, and not for one edit. Whatever record replaces the region's is owed in its
-  place, whoever wrote it and whether or not catch-up is still on. The debt ends only when that
-  index confirms the version that the region then has, or sends news of a finished sweep that found
-  that version or a newer one, however late that news comes.
-- A sweep's news is one message to each region that owed its index any show when the sweep read that
-  show there, whatever has been confirmed since. If a region is asked twice for the same shows, the
-  reply that arrives first is the one that counts. The news is sent in the tick that the sweep
-  finishes, whether or not catch-up is still on. It's never sent again, gets no reply and prints
-  nothing. Until it arrives, the region goes on sending what it owes.
-- The news goes out in the order in which the sweep first read a debt in each region, which decides
-  where a seed's faults fall.
-- At each retry, a region sends an index up to 64 of the shows that it owes there, each in a message
-  of its own. If it owes more, they take turns, so shows that stay unconfirmed hold up no others.
-- An index confirms every record that it's sent to catch up with, even one that changes nothing or
-  is older than what it has. As with a sweep, "since 2@east won" names the record that the repair
-  was made from, which a newer edit may have beaten elsewhere.
 - A lookup notes its region's matching debts once, when it begins. It may add one of those shows
   after the debt has ended, and it doesn't add a show that only came to match later. A noted show
   that isn't a hit and no longer matches gets no line.
-- A lookup takes about the same memory and time however many shows once had its name, if its region
-  and its index have heard that they lost it.
-- A `#` is a word by itself if it has white space of any kind, even a no-break space, or the line's
-  end on each side. One that touches a `|` or a `,` is part of a name.
-- A script is read in full before it's played, so one with a mistake prints only the mistake.
+
+### Sweeps
+- Sweeps run only when a script asks. A sweep waits for every region, however long that takes, and a
+  new one replaces one that's under way.
+- "After changes arrive" means that a sweep vouches for the edits saved before it was asked for. If
+  one is saved during a sweep and its update is lost, its entries may be wrong until the next sweep.
+- If a sweep asks a region twice for the same shows, the reply that arrives first is the one that
+  counts, also for who gets the news.
+- A sweep's news is sent whether or not catch-up is still on, gets no reply and prints nothing. It
+  counts however late it comes, and until then the region goes on sending what it owes.
+- The news goes out in the order in which the sweep first read a debt in each region, which decides
+  where a seed's faults fall.
+
+### Catching up
+- A debt is for a show, and not for one edit. Whatever record replaces the region's is owed in its
+  place, whoever wrote it and whether or not catch-up is still on.
+- An index confirms every record that it's sent to catch up with, even one that changes nothing or
+  is older than what it has. As with a sweep, "since 2@east won" names the record that the repair
+  was made from, which a newer edit may have beaten elsewhere.

@@ -47,6 +47,8 @@ pub proof fn cleared_entry_stays_cleared(
   }
 }
 
+// Rule 6 is claimed of `Cluster.run` and of the network's steps. Rule 7 is only tested.
+
 // Rule 8. `Cluster.run` claims that a settle leaves the nodes caught up.
 pub proof fn caught_up_show_is_rebuilt(nodes: Nodes, field: Field, winners: Catalog, show: Text) {
   require nodes.has_caught_up(), nodes.history.has_winners_in(winners)
@@ -94,7 +96,8 @@ pub proof fn own_edit_is_found(begun: Nodes, asked: Nodes, ended: Nodes, own: Re
   asked.index_of(field).lists_what_it_swept(asked.history, value, own.show, own.version)
 }
 
-// Rule 10 follows from rules 2 and 4, which cover every step.
+// Rule 10 is claimed of `Region.receive`, and `Nodes.receive` adds that the index really has been
+// repaired. Rule 11 is only tested.
 
 // Rules 3 and 5, from any state and by real commands alone. Anything but an edit may happen during
 // the sweep, such as crashes, cuts and lookups.
