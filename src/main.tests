@@ -1,14 +1,39 @@
-// These tests run the real main on a simulated machine.
+// Runs the real main on a simulated machine. This file tests the command line, and has the helpers
+// for end_to_end/, where the tests of what a script prints are sorted by subject.
 import server/scenarios { CommandResult, run_command }
 
 const examples = embed "../examples/"
 const transcripts = embed "../test/golden/"
 
-fn with_tool(scene: fn()) {
+pub fn with_tool(scene: fn()) {
   scenarios.run(main, autostart: false, files: [("day", "regions east\n")], scene)
 }
 
-fn lines(lines: [Str]) -> Text { lines.join("\n") + "\n" }
+pub fn lines(lines: [Str]) -> Text { lines.join("\n") + "\n" }
+
+// Marks the `settle` that the program adds to a script that leaves work under way. The mark isn't
+// printed, and its line isn't part of the script.
+const unasked = " (unasked)"
+
+// A transcript repeats each command after `>`, so a `story` is just the transcript, below the first
+// lines of its script, which aren't printed. This plays that script and expects that transcript.
+pub fn expect_transcript(story: Str) {
+  var input = "", expected = ""
+  for line in story.lines() {
+    if line.trim_start().cut(' ') is (tick, some(rest)) and tick.to_int() is not none {
+      expected.add("{line.trim_suffix(unasked)}\n")
+      if rest.strip_prefix("> ") is some(command) and not command.ends_with(unasked) {
+        input.add("{command}\n")
+      }
+    } else {
+      input.add("{line}\n")
+    }
+  }
+
+  with_tool(() => {
+    expect run_command("run", input: input) == CommandResult { stdout: expected }
+  })
+}
 
 test "each example prints its transcript" with scenarios {
   at = each(0..examples.size)
@@ -85,101 +110,10 @@ test "it refuses more shows or regions than it can number" with scenarios {
   })
 }
 
-fn expect_transcript(input: Str, expected: [Str]) {
+fn expect_output(input: Str, expected: [Str]) {
   with_tool(() => {
     expect run_command("run", input: input) == CommandResult { stdout: lines(expected) }
   })
-}
-
-test "a held link loses nothing after another was held for a long time" with scenarios {
-  input = lines([
-    "regions east west",
-    "hold east west",
-    "edit east Orbit Nine | Cy Marlow | comedy",
-    "wait 1000000",
-    "hold west performers",
-    "edit west Night Ferry | Ada Voss | mystery",
-    "wait 5",
-    "heal west performers",
-    "wait 5",
-    "lookup west performer Ada Voss",
-    "wait 5",
-  ])
-  expect_transcript(input, [
-    "    0 > hold east west",
-    "    0 > edit east Orbit Nine | Cy Marlow | comedy",
-    "    0   east: saved Orbit Nine (1@east)",
-    "    0 > wait 1000000",
-    "1000000 > hold west performers",
-    "1000000 > edit west Night Ferry | Ada Voss | mystery",
-    "1000000   west: saved Night Ferry (1@west)",
-    "1000000 > wait 5",
-    "1000005 > heal west performers",
-    "1000005 > wait 5",
-    "1000010 > lookup west performer Ada Voss",
-    "1000010 > wait 5",
-    "1000012   west: performer Ada Voss -> Night Ferry (1@west)",
-    "1000015 > settle",
-  ])
-}
-
-test "a held link loses nothing after a long time of retries" with scenarios {
-  input = lines([
-    "regions east",
-    "hold east performers",
-    "sweep",
-    "wait 1000000",
-    "wait 5",
-    "edit east Night Ferry | Ada Voss | mystery",
-    "heal east performers",
-    "wait 2",
-    "lookup east performer Ada Voss",
-    "wait 2",
-  ])
-  expect_transcript(input, [
-    "    0 > hold east performers",
-    "    0 > sweep",
-    "    0 > wait 1000000",
-    "    2   genres: sweep finished, and repaired 0 stray and 0 missing",
-    "1000000 > wait 5",
-    "1000005 > edit east Night Ferry | Ada Voss | mystery",
-    "1000005   east: saved Night Ferry (1@east)",
-    "1000005 > heal east performers",
-    "1000005 > wait 2",
-    "1000006   performers: sweep finished, and repaired 0 stray and 0 missing",
-    "1000007 > lookup east performer Ada Voss",
-    "1000007 > wait 2",
-    "1000009   east: performer Ada Voss -> Night Ferry (1@east)",
-  ])
-}
-
-test "a hold after a cut keeps only what came after the cut" with scenarios {
-  input = lines([
-    "regions east",
-    "hold east performers",
-    "edit east Night Ferry | Ada Voss | mystery",
-    "cut east performers",
-    "hold east performers",
-    "edit east Orbit Nine | Ada Voss | comedy",
-    "heal east performers",
-    "wait 5",
-    "lookup east performer Ada Voss",
-    "wait 5",
-  ])
-  expect_transcript(input, [
-    "    0 > hold east performers",
-    "    0 > edit east Night Ferry | Ada Voss | mystery",
-    "    0   east: saved Night Ferry (1@east)",
-    "    0 > cut east performers",
-    "    0 > hold east performers",
-    "    0 > edit east Orbit Nine | Ada Voss | comedy",
-    "    0   east: saved Orbit Nine (1@east)",
-    "    0 > heal east performers",
-    "    0 > wait 5",
-    "    5 > lookup east performer Ada Voss",
-    "    5 > wait 5",
-    "    7   east: performer Ada Voss -> Orbit Nine (1@east)",
-  ])
 }
 
 test "a lookup keeps its allowance when the network speeds up" with scenarios {
@@ -195,7 +129,7 @@ test "a lookup keeps its allowance when the network speeds up" with scenarios {
     "heal west performers",
     "wait 5",
   ])
-  expect_transcript(input, [
+  expect_output(input, [
     "    0 > edit east Orbit Nine | Ada Voss | comedy",
     "    0   east: saved Orbit Nine (1@east)",
     "    0 > settle",
@@ -226,7 +160,7 @@ test "each lookup gives up by the delay that it began with" with scenarios {
     "network loss 0 repeats 0 delay 1000",
     "wait 2100",
   ])
-  expect_transcript(input, [
+  expect_output(input, [
     "    0 > cut east performers",
     "    0 > network loss 0 repeats 0 delay 52",
     "    0 > lookup east performer Ada Voss",
@@ -256,7 +190,7 @@ test "a hit is left unchecked only once the lookup's allowance is over" with sce
     "lookup west genre drama",
     "wait 500",
   ])
-  expect_transcript(input, [
+  expect_output(input, [
     "    0 > cut east west",
     "    0 > edit east The Long Table | Dina Reyes | drama",
     "    0   east: saved The Long Table (1@east)",
@@ -279,7 +213,7 @@ test "a later edit from another region isn't called a conflict" with scenarios {
     "edit west Night Ferry | Ben Okoro | mystery",
     "wait 5",
   ])
-  expect_transcript(input, [
+  expect_output(input, [
     "    0 > edit east Night Ferry | Ada Voss | mystery",
     "    0   east: saved Night Ferry (1@east)",
     "    0 > settle",
@@ -300,7 +234,7 @@ test "a concurrent edit is reported in the same words as a later one" with scena
     "lookup east performer Ben Okoro",
     "wait 5",
   ])
-  expect_transcript(input, [
+  expect_output(input, [
     "    0 > edit east Harbor Lights | Ada Voss | drama",
     "    0   east: saved Harbor Lights (1@east)",
     "    0 > edit west Harbor Lights | Ben Okoro | drama",
@@ -336,7 +270,7 @@ test "a debt survives a crash, and a settle pays it" with scenarios {
     "backlog",
     "check",
   ])
-  expect_transcript(input, [
+  expect_output(input, [
     "    0 > catchup on",
     "    0 > edit east Orbit Nine | Ada Voss | mystery",
     "    0   east: saved Orbit Nine (1@east)",
@@ -379,7 +313,7 @@ test "an index catches up while a region that's down stops a sweep" with scenari
     "settle",
     "check",
   ])
-  expect_transcript(input, [
+  expect_output(input, [
     "    0 > crash north",
     "    0   north: crashed",
     "    0 > catchup on",
@@ -428,7 +362,7 @@ test "only an edit with catch-up on adds a debt, and a confirmation or a sweep e
     "wait 3",
     "backlog",
   ])
-  expect_transcript(input, [
+  expect_output(input, [
     "    0 > cut east performers",
     "    0 > edit east Harbor Lights | Dina Reyes | drama",
     "    0   east: saved Harbor Lights (1@east)",
@@ -475,7 +409,7 @@ test "a region owes its present record, whoever wrote it" with scenarios {
     "backlog",
     "check",
   ])
-  expect_transcript(input, [
+  expect_output(input, [
     "    0 > cut west performers",
     "    0 > edit west Night Ferry | Ben Okoro | mystery",
     "    0   west: saved Night Ferry (1@west)",
@@ -524,7 +458,7 @@ test "a held record brings back nothing that a newer edit cleared" with scenario
     "check",
     "backlog",
   ])
-  expect_transcript(input, [
+  expect_output(input, [
     "    0 > catchup on",
     "    0 > hold west performers",
     "    0 > edit west Night Ferry | Ada Voss | mystery",
@@ -570,7 +504,7 @@ test "a region finds its own edit before the index has it" with scenarios {
     "lookup west performer Ada Voss",
     "wait 2",
   ])
-  expect_transcript(input, [
+  expect_output(input, [
     "    0 > edit east Harbor Lights | Ada Voss | drama",
     "    0   east: saved Harbor Lights (1@east)",
     "    0 > catchup on",
@@ -619,7 +553,7 @@ test "a late confirmation ends no debt, and a lookup doesn't add a show that's b
     "settle",
     "check",
   ])
-  expect_transcript(input, [
+  expect_output(input, [
     "    0 > catchup on",
     "    0 > edit east Night Ferry | Ada Voss | mystery",
     "    0   east: saved Night Ferry (1@east)",
@@ -661,7 +595,7 @@ test "added shows are sorted by title, even when the lookup gives up on a hit" w
     "lookup east genre drama",
     "wait 210",
   ])
-  expect_transcript(input, [
+  expect_output(input, [
     "    0 > cut east west",
     "    0 > edit west Harbor Lights | | drama",
     "    0   west: saved Harbor Lights (1@west)",
@@ -711,7 +645,7 @@ test "a finished sweep shows in the backlog one trip later" with scenarios {
     "settle",
     "check",
   ])
-  expect_transcript(input, [
+  expect_output(input, [
     "    0 > catchup on",
     "    0 > crashing edit east Orbit Nine | Cy Marlow | comedy",
     "    0   east: saved Orbit Nine (1@east)",
@@ -756,7 +690,7 @@ test "a sweep ends the debt of a region whose own write lost" with scenarios {
     "settle",
     "check",
   ])
-  expect_transcript(input, [
+  expect_output(input, [
     "    0 > catchup on",
     "    0 > cut east west",
     "    0 > edit east Night Ferry | Ada Voss | mystery",
@@ -790,7 +724,7 @@ test "one index's sweep ends no debt to the other" with scenarios {
     "settle",
     "check",
   ])
-  expect_transcript(input, [
+  expect_output(input, [
     "    0 > catchup on",
     "    0 > crash genres",
     "    0   genres: crashed",
@@ -830,7 +764,7 @@ test "a region that's cut off or down misses a sweep's news, and pays as usual" 
     "settle",
     "backlog",
   ])
-  expect_transcript(input, [
+  expect_output(input, [
     "    0 > catchup on",
     "    0 > edit east Night Ferry | Ada Voss | mystery",
     "    0   east: saved Night Ferry (1@east)",
@@ -876,7 +810,7 @@ test "a sweep ends no debt until it has finished" with scenarios {
     "settle",
     "check",
   ])
-  expect_transcript(input, [
+  expect_output(input, [
     "    0 > catchup on",
     "    0 > crash north",
     "    0   north: crashed",
@@ -922,7 +856,7 @@ test "a sweep's news can be held, and counts with catch-up off" with scenarios {
     "settle",
     "backlog",
   ])
-  expect_transcript(input, [
+  expect_output(input, [
     "    0 > catchup on",
     "    0 > edit east Night Ferry | Ada Voss | mystery",
     "    0   east: saved Night Ferry (1@east)",
@@ -979,7 +913,7 @@ test "a sweep takes no longer when nothing is owed" with scenarios {
     "settle",
     "backlog",
   ])
-  expect_transcript(input, [
+  expect_output(input, [
     "    0 > catchup on",
     "    0 > edit east Night Ferry | Ada Voss | mystery",
     "    0   east: saved Night Ferry (1@east)",
@@ -1079,7 +1013,7 @@ test "a sweep ends the debt of a region whose write is replaced as it begins" wi
     "wait 3",
     "backlog",
   ])
-  expect_transcript(input, [
+  expect_output(input, [
     "    0 > catchup on",
     "    0 > edit east Night Ferry | Ada Voss | mystery",
     "    0   east: saved Night Ferry (1@east)",
@@ -1111,7 +1045,7 @@ test "a sweep ends the debt of a region whose write loses during it" with scenar
     "wait 3",
     "backlog",
   ])
-  expect_transcript(input, [
+  expect_output(input, [
     "    0 > catchup on",
     "    0 > cut east west",
     "    0 > edit east Night Ferry | Ada Voss | mystery",
@@ -1153,7 +1087,7 @@ test "a sweep ends a debt whose confirmation was lost during it" with scenarios 
     "wait 1",
     "backlog",
   ])
-  expect_transcript(input, [
+  expect_output(input, [
     "    0 > catchup on",
     "    0 > edit east Night Ferry | Ada Voss | mystery",
     "    0   east: saved Night Ferry (1@east)",
@@ -1203,7 +1137,7 @@ test "any other # is part of a name, and a title may hold a comma" with scenario
     "lookup east genre #1 hits",
     "settle",
   ])
-  expect_transcript(input, [
+  expect_output(input, [
     "    0 > edit east Apartment #9 | Sammy Davis Jr., C# | drama",
     "    0   east: saved Apartment #9 (1@east)",
     "    0 > lookup east performer C#",
