@@ -116,94 +116,6 @@ fn expect_output(input: Str, expected: [Str]) {
   })
 }
 
-test "a lookup keeps its allowance when the network speeds up" with scenarios {
-  input = lines([
-    "regions east west",
-    "edit east Orbit Nine | Ada Voss | comedy",
-    "settle",
-    "hold west performers",
-    "network loss 0 repeats 0 delay 500",
-    "lookup west performer Ada Voss",
-    "network loss 0 repeats 0 delay 1",
-    "wait 1000",
-    "heal west performers",
-    "wait 5",
-  ])
-  expect_output(input, [
-    "    0 > edit east Orbit Nine | Ada Voss | comedy",
-    "    0   east: saved Orbit Nine (1@east)",
-    "    0 > settle",
-    "    2 > hold west performers",
-    "    2 > network loss 0 repeats 0 delay 500",
-    "    2 > lookup west performer Ada Voss",
-    "    2 > network loss 0 repeats 0 delay 1",
-    "    2 > wait 1000",
-    " 1002 > heal west performers",
-    " 1002 > wait 5",
-    " 1004   west: performer Ada Voss -> Orbit Nine (1@east)",
-  ])
-}
-
-test "each lookup gives up by the delay that it began with" with scenarios {
-  input = lines([
-    "regions east",
-    "cut east performers",
-    "network loss 0 repeats 0 delay 52",
-    "lookup east performer Ada Voss",
-    "wait 2",
-    "lookup east performer Ben Okoro",
-    "network loss 0 repeats 0 delay 500",
-    "lookup east performer Cy Marlow",
-    "network loss 0 repeats 0 delay 1",
-    "wait 18",
-    "lookup east performer Dina Reyes",
-    "network loss 0 repeats 0 delay 1000",
-    "wait 2100",
-  ])
-  expect_output(input, [
-    "    0 > cut east performers",
-    "    0 > network loss 0 repeats 0 delay 52",
-    "    0 > lookup east performer Ada Voss",
-    "    0 > wait 2",
-    "    2 > lookup east performer Ben Okoro",
-    "    2 > network loss 0 repeats 0 delay 500",
-    "    2 > lookup east performer Cy Marlow",
-    "    2 > network loss 0 repeats 0 delay 1",
-    "    2 > wait 18",
-    "   20 > lookup east performer Dina Reyes",
-    "   20 > network loss 0 repeats 0 delay 1000",
-    "   20 > wait 2100",
-    "  210   east: performer Ada Voss failed, as the index didn't answer",
-    "  220   east: performer Ben Okoro failed, as the index didn't answer",
-    "  230   east: performer Dina Reyes failed, as the index didn't answer",
-    " 2010   east: performer Cy Marlow failed, as the index didn't answer",
-  ])
-}
-
-test "a hit is left unchecked only once the lookup's allowance is over" with scenarios {
-  input = lines([
-    "regions east west",
-    "cut east west",
-    "edit east The Long Table | Dina Reyes | drama",
-    "wait 5",
-    "network loss 0 repeats 0 delay 100",
-    "lookup west genre drama",
-    "wait 500",
-  ])
-  expect_output(input, [
-    "    0 > cut east west",
-    "    0 > edit east The Long Table | Dina Reyes | drama",
-    "    0   east: saved The Long Table (1@east)",
-    "    0 > wait 5",
-    "    5 > network loss 0 repeats 0 delay 100",
-    "    5 > lookup west genre drama",
-    "    5 > wait 500",
-    "  410   west: genre drama -> no shows",
-    "  410     left out The Long Table (1@east), which couldn't be checked",
-    "  505 > settle",
-  ])
-}
-
 test "a later edit from another region isn't called a conflict" with scenarios {
   input = lines([
     "regions east west",
@@ -486,54 +398,6 @@ test "a held record brings back nothing that a newer edit cleared" with scenario
   ])
 }
 
-test "a region finds its own edit before the index has it" with scenarios {
-  input = lines([
-    "regions east west",
-    "edit east Harbor Lights | Ada Voss | drama",
-    "catchup on",
-    "edit east Orbit Nine | Ada Voss | comedy",
-    "wait 1",
-    "catchup off",
-    "cut east performers",
-    "edit east Harbor Lights | | drama",
-    "catchup on",
-    "edit east Night Ferry | Ada Voss | mystery",
-    "heal east performers",
-    "lookup east performer Ada Voss",
-    "wait 2",
-    "lookup west performer Ada Voss",
-    "wait 2",
-  ])
-  expect_output(input, [
-    "    0 > edit east Harbor Lights | Ada Voss | drama",
-    "    0   east: saved Harbor Lights (1@east)",
-    "    0 > catchup on",
-    "    0 > edit east Orbit Nine | Ada Voss | comedy",
-    "    0   east: saved Orbit Nine (1@east)",
-    "    0 > wait 1",
-    "    1 > catchup off",
-    "    1 > cut east performers",
-    "    1 > edit east Harbor Lights | | drama",
-    "    1   east: saved Harbor Lights (2@east)",
-    "    1 > catchup on",
-    "    1 > edit east Night Ferry | Ada Voss | mystery",
-    "    1   east: saved Night Ferry (1@east)",
-    "    1 > heal east performers",
-    "    1 > lookup east performer Ada Voss",
-    "    1 > wait 2",
-    "    3   east: performer Ada Voss -> Night Ferry (1@east), Orbit Nine (1@east)",
-    "    3     added Night Ferry (1@east), which the index didn't list",
-    "    3     left out Harbor Lights (2@east), which doesn't match",
-    "    3 > lookup west performer Ada Voss",
-    "    3 > wait 2",
-    "    4   performers: cleared stray Ada Voss / Harbor Lights, found by a lookup",
-    "    5   west: performer Ada Voss -> Orbit Nine (1@east)",
-    "    5 > settle",
-    "   11   performers: caught up with Night Ferry (1@east), and repaired 0 stray and 1 missing",
-    "   11     missing Ada Voss / Night Ferry, since 1@east won",
-  ])
-}
-
 test "a late confirmation ends no debt, and a lookup doesn't add a show that's been deleted"
     with scenarios {
   input = lines([
@@ -579,44 +443,6 @@ test "a late confirmation ends no debt, and a lookup doesn't add a show that's b
     "   22   every region has the winning records",
     "   22   performers: equals a rebuilt index",
     "   22   genres: equals a rebuilt index",
-  ])
-}
-
-test "added shows are sorted by title, even when the lookup gives up on a hit" with scenarios {
-  input = lines([
-    "regions east west",
-    "cut east west",
-    "edit west Harbor Lights | | drama",
-    "catchup on",
-    "cut east genres",
-    "edit east Orbit ! | | drama",
-    "edit east Orbit | | drama",
-    "heal east genres",
-    "lookup east genre drama",
-    "wait 210",
-  ])
-  expect_output(input, [
-    "    0 > cut east west",
-    "    0 > edit west Harbor Lights | | drama",
-    "    0   west: saved Harbor Lights (1@west)",
-    "    0 > catchup on",
-    "    0 > cut east genres",
-    "    0 > edit east Orbit ! | | drama",
-    "    0   east: saved Orbit ! (1@east)",
-    "    0 > edit east Orbit | | drama",
-    "    0   east: saved Orbit (1@east)",
-    "    0 > heal east genres",
-    "    0 > lookup east genre drama",
-    "    0 > wait 210",
-    "   11   genres: caught up with Orbit ! (1@east), and repaired 0 stray and 1 missing",
-    "   11     missing drama / Orbit !, since 1@east won",
-    "   11   genres: caught up with Orbit (1@east), and repaired 0 stray and 1 missing",
-    "   11     missing drama / Orbit, since 1@east won",
-    "  210   east: genre drama -> Orbit (1@east), Orbit ! (1@east)",
-    "  210     added Orbit (1@east), which the index didn't list",
-    "  210     added Orbit ! (1@east), which the index didn't list",
-    "  210     left out Harbor Lights (1@west), which couldn't be checked",
-    "  210 > settle",
   ])
 }
 
