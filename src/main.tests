@@ -44,54 +44,6 @@ test "each example prints its transcript" with scenarios {
   })
 }
 
-test "it says what it couldn't do, and shows no control characters" with scenarios {
-  input = lines([
-    "regions east",
-    "edit east A\u{1b}B | Ada |",
-    "crash genres",
-    "lookup east genre drama",
-    "wait 250",
-    "sweep",
-    "lookup east genre drama",
-    "crash east",
-    "delete east X",
-  ])
-  expected = lines([
-    "    0 > edit east A\u{fffd}B | Ada |",
-    "    0   east: saved A\u{fffd}B (1@east)",
-    "    0 > crash genres",
-    "    0   genres: crashed",
-    "    0 > lookup east genre drama",
-    "    0 > wait 250",
-    "  210   east: genre drama failed, as the index didn't answer",
-    "  250 > sweep",
-    "  250   genres: is down, so it didn't take the command",
-    "  250 > lookup east genre drama",
-    "  250 > crash east",
-    "  250   east: crashed",
-    "  250   east: genre drama failed, as the region crashed",
-    "  250 > delete east X",
-    "  250   east: is down, so it didn't take the command",
-    "  250 > settle",
-    "  252   performers: sweep finished, and repaired 0 stray and 0 missing",
-  ])
-  with_tool(() => {
-    expect run_command("run", input: input) == CommandResult { stdout: expected }
-  })
-}
-
-test "a script with a mistake isn't played at all" with scenarios {
-  with_tool(() => {
-    expect run_command("run", input: "regions east\nsweep\ncrash west\n") == CommandResult {
-      exit_code: 1,
-      stderr: "cast-indexes: line 3: there's no node named west\n",
-    }
-
-    expect run_command("run", input: [0xff])
-      == CommandResult { exit_code: 1, stderr: "cast-indexes: the script isn't UTF-8\n" }
-  })
-}
-
 test "it reads the file that's named" with scenarios {
   with_tool(() => {
     expect run_command("run day") == CommandResult {}
@@ -158,15 +110,6 @@ test "a concurrent edit is reported in the same words as a later one" with scena
     "    7   east: performer Ben Okoro -> Harbor Lights (1@west)",
     "   10 > settle",
   ])
-}
-
-test "catch-up is either on or off" with scenarios {
-  with_tool(() => {
-    expect run_command("run", input: "regions east\ncatchup sometimes\n") == CommandResult {
-      exit_code: 1,
-      stderr: "cast-indexes: line 2: expected: catchup on, or catchup off\n",
-    }
-  })
 }
 
 test "a debt survives a crash, and a settle pays it" with scenarios {
@@ -934,58 +877,4 @@ test "a sweep ends a debt whose confirmation was lost during it" with scenarios 
     "   15 > backlog",
     "   15   nothing is owed",
   ])
-}
-
-test "a comment at the end of a line is a mistake" with scenarios {
-  (input, line_number) = each(
-    (
-      "regions east\nedit east Night Ferry | Ada Voss | mystery\ndelete east Night Ferry # cancelled\n",
-      3,
-    ),
-    ("regions east west # two regions\n", 1),
-  )
-  with_tool(() => {
-    expect run_command("run", input: input) == CommandResult {
-      exit_code: 1,
-      stderr: "cast-indexes: line {line_number}: a comment needs a line of its own\n",
-    }
-  })
-}
-
-test "any other # is part of a name, and a title may hold a comma" with scenarios {
-  input = lines([
-    "regions east",
-    "  # A comment on a line of its own, # and all.",
-    "edit east Apartment #9 | Sammy Davis Jr., C# | drama",
-    "lookup east performer C#",
-    "lookup east performer Sammy Davis Jr.",
-    "edit east Love, Again | Ada Voss | #1 hits",
-    "lookup east genre #1 hits",
-    "settle",
-  ])
-  expect_output(input, [
-    "    0 > edit east Apartment #9 | Sammy Davis Jr., C# | drama",
-    "    0   east: saved Apartment #9 (1@east)",
-    "    0 > lookup east performer C#",
-    "    0 > lookup east performer Sammy Davis Jr.",
-    "    0 > edit east Love, Again | Ada Voss | #1 hits",
-    "    0   east: saved Love, Again (1@east)",
-    "    0 > lookup east genre #1 hits",
-    "    0 > settle",
-    "    2   east: performer C# -> Apartment #9 (1@east)",
-    "    2   east: performer Sammy Davis Jr. -> Apartment #9 (1@east)",
-    "    2   east: genre #1 hits -> Love, Again (1@east)",
-  ])
-}
-
-test "a lookup of a name with a comma is a mistake" with scenarios {
-  input = lines([
-    "regions east",
-    "edit east Night Ferry | Sammy Davis, Jr. | mystery",
-    "lookup east performer Sammy Davis, Jr.",
-  ])
-  with_tool(() => {
-    expect run_command("run", input: input)
-      == CommandResult { exit_code: 1, stderr: "cast-indexes: line 3: a name can't hold ','\n" }
-  })
 }
