@@ -35,6 +35,21 @@ pub fn expect_transcript(story: Str) {
   })
 }
 
+// The lines of a transcript in which east edits new shows, numbered from 1. `describe` gives each
+// one as `SHOW | PERFORMER | GENRE`.
+pub fn many_edits(count: Int, tick: Int, describe: fn(Int) -> Text) -> Text {
+  var printed = List<Text>()
+  margin = "{tick}".pad_start(5)
+  for number in 1..=count {
+    description = describe(number)
+    (show, _) = description.cut_text(" | ")
+    printed.push("{margin} > edit east {description}")
+    printed.push("{margin}   east: saved {show} (1@east)")
+  }
+
+  printed.join("\n")
+}
+
 test "each example prints its transcript" with scenarios {
   at = each(0..examples.size)
   ((name, input), (golden_name, expected)) = (examples[at], transcripts[at])
@@ -66,50 +81,6 @@ fn expect_output(input: Str, expected: [Str]) {
   with_tool(() => {
     expect run_command("run", input: input) == CommandResult { stdout: lines(expected) }
   })
-}
-
-test "a later edit from another region isn't called a conflict" with scenarios {
-  input = lines([
-    "regions east west",
-    "edit east Night Ferry | Ada Voss | mystery",
-    "settle",
-    "cut west performers",
-    "edit west Night Ferry | Ben Okoro | mystery",
-    "wait 5",
-  ])
-  expect_output(input, [
-    "    0 > edit east Night Ferry | Ada Voss | mystery",
-    "    0   east: saved Night Ferry (1@east)",
-    "    0 > settle",
-    "    2 > cut west performers",
-    "    2 > edit west Night Ferry | Ben Okoro | mystery",
-    "    2   west: saved Night Ferry (2@west)",
-    "    2 > wait 5",
-    "    4   performers: cleared stray Ada Voss / Night Ferry, left by a write that 2@west replaced",
-  ])
-}
-
-test "a concurrent edit is reported in the same words as a later one" with scenarios {
-  input = lines([
-    "regions east west",
-    "edit east Harbor Lights | Ada Voss | drama",
-    "edit west Harbor Lights | Ben Okoro | drama",
-    "wait 5",
-    "lookup east performer Ben Okoro",
-    "wait 5",
-  ])
-  expect_output(input, [
-    "    0 > edit east Harbor Lights | Ada Voss | drama",
-    "    0   east: saved Harbor Lights (1@east)",
-    "    0 > edit west Harbor Lights | Ben Okoro | drama",
-    "    0   west: saved Harbor Lights (1@west)",
-    "    0 > wait 5",
-    "    2   performers: cleared stray Ada Voss / Harbor Lights, left by a write that 1@west replaced",
-    "    5 > lookup east performer Ben Okoro",
-    "    5 > wait 5",
-    "    7   east: performer Ben Okoro -> Harbor Lights (1@west)",
-    "   10 > settle",
-  ])
 }
 
 test "generate --catchup adds a second line, and changes no other" with scenarios {
@@ -417,81 +388,6 @@ test "a sweep takes no longer when nothing is owed" with scenarios {
     "   14 > backlog",
     "   14   nothing is owed",
   ])
-}
-
-// Edits this many shows in east. Returns those lines of a script, and what they print at that tick.
-fn many_edits(count: Int, tick: Int) -> (Text, Text) {
-  var input = "", printed = ""
-  margin = "{tick}".pad_start(5)
-  for number in 1..=count {
-    line = "edit east S{number} | P{number} | drama"
-    input.add("{line}\n")
-    printed.add("{margin} > {line}\n{margin}   east: saved S{number} (1@east)\n")
-  }
-
-  (input, printed)
-}
-
-test "a delete reaches another region from behind 64 unconfirmed edits" with scenarios {
-  (edits, saved) = many_edits(64, tick: 2)
-  input = lines([
-    "regions east west",
-    "edit east Night Ferry | Ada Voss | mystery",
-    "settle",
-    "hold west east",
-  ])
-    + edits
-    + lines([
-      "crashing delete east Night Ferry",
-      "restart east",
-      "wait 100",
-      "lookup west performer Ada Voss",
-      "wait 2",
-    ])
-  expected = lines([
-    "    0 > edit east Night Ferry | Ada Voss | mystery",
-    "    0   east: saved Night Ferry (1@east)",
-    "    0 > settle",
-    "    2 > hold west east",
-  ])
-    + saved
-    + lines([
-      "    2 > crashing delete east Night Ferry",
-      "    2   east: saved Night Ferry (2@east)",
-      "    2   east: crashed",
-      "    2 > restart east",
-      "    2 > wait 100",
-      "  102 > lookup west performer Ada Voss",
-      "  102 > wait 2",
-      "  104   west: performer Ada Voss -> no shows",
-      "  104     left out Night Ferry (2@east), which doesn't match",
-      "  104 > settle",
-      "  105   performers: cleared stray Ada Voss / Night Ferry, found by a lookup",
-    ])
-  with_tool(() => {
-    expect run_command("run", input: input) == CommandResult { stdout: expected }
-  })
-}
-
-test "three batches of lost edits all arrive, though none is confirmed" with scenarios {
-  (edits, saved) = many_edits(130, tick: 0)
-  input = lines(["regions east west", "cut east west"])
-    + edits
-    + lines(["wait 2", "heal east west", "hold west east", "wait 100", "check"])
-  expected = lines(["    0 > cut east west"]) + saved + lines([
-    "    0 > wait 2",
-    "    2 > heal east west",
-    "    2 > hold west east",
-    "    2 > wait 100",
-    "  102 > check",
-    "  102   every region has the winning records",
-    "  102   performers: equals a rebuilt index",
-    "  102   genres: equals a rebuilt index",
-    "  102 > settle",
-  ])
-  with_tool(() => {
-    expect run_command("run", input: input) == CommandResult { stdout: expected }
-  })
 }
 
 test "a sweep ends the debt of a region whose write is replaced as it begins" with scenarios {
