@@ -1,6 +1,6 @@
 // Runs the real main on a simulated machine. This file tests the command line, and has the helpers
 // for end_to_end/, where the tests of what a script prints are sorted by subject.
-import server/scenarios { CommandResult, run_command }
+import server/scenarios { CommandResult, run_command, write_file }
 
 const examples = embed "../examples/"
 const transcripts = embed "../test/golden/"
@@ -16,8 +16,9 @@ pub fn lines(lines: [Str]) -> Text { lines.join("\n") + "\n" }
 const unasked = " (unasked)"
 
 // A transcript repeats each command after `>`, so a `story` is just the transcript, below the first
-// lines of its script, which aren't printed. This plays that script and expects that transcript.
-pub fn expect_transcript(story: Str) {
+// lines of its script, which aren't printed. This plays that script from standard input and from a
+// file, and expects that transcript.
+pub fn expect_transcript(story: Str, command_line: Str = "run") {
   var input = "", expected = ""
   for line in story.lines() {
     if line.trim_start().cut(' ') is (tick, some(rest)) and tick.to_int() is not none {
@@ -31,7 +32,9 @@ pub fn expect_transcript(story: Str) {
   }
 
   with_tool(() => {
-    expect run_command("run", input: input) == CommandResult { stdout: expected }
+    expect run_command(command_line, input: input) == CommandResult { stdout: expected }
+    write_file("day.txt", input)
+    expect run_command("{command_line} day.txt") == CommandResult { stdout: expected }
   })
 }
 
@@ -62,8 +65,10 @@ test "each example prints its transcript" with scenarios {
 test "it reads the file that's named" with scenarios {
   with_tool(() => {
     expect run_command("run day") == CommandResult {}
-    expect run_command("run x")
-      == CommandResult { exit_code: 2, stderr: "cast-indexes: \"x\": no such file or folder\n" }
+    expect run_command("run absent.txt") == CommandResult {
+      exit_code: 2,
+      stderr: "cast-indexes: \"absent.txt\": no such file or folder\n",
+    }
   })
 }
 

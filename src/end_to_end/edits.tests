@@ -72,3 +72,40 @@ test "a concurrent edit is reported in the same words as a later one" with scena
        10 > settle (unasked)
     """)
 }
+
+test "a late cleanup leaves a newer entry, and a sweep drops the tombstones" with scenarios {
+  expect_transcript("""
+    regions east west
+        0 > edit east Night Ferry | Ada Voss | mystery
+        0   east: saved Night Ferry (1@east)
+        0 > settle
+        2 > hold west performers
+        2 > edit west Night Ferry | Ben Okoro | mystery
+        2   west: saved Night Ferry (2@west)
+        2 > wait 5
+        4   performers: cleared stray Ada Voss / Night Ferry, left by a write that 2@west replaced
+        7 > edit east Night Ferry | Ada Voss | mystery
+        7   east: saved Night Ferry (3@east)
+        7 > wait 5
+       12 > heal west performers
+       12 > wait 2
+       13   performers: kept Ada Voss / Night Ferry (3@east), despite a late cleanup from 2@west
+       14 > lookup west performer Ada Voss
+       14 > lookup west performer Ben Okoro
+       14 > wait 2
+       16   west: performer Ada Voss -> Night Ferry (3@east)
+       16   west: performer Ben Okoro -> no shows
+       16 > check
+       16   every region has the winning records
+       16   performers: lists the right shows, but has old versions or tombstones
+       16   genres: equals a rebuilt index
+       16 > sweep
+       16 > settle
+       18   performers: sweep finished, and repaired 0 stray and 0 missing
+       18   genres: sweep finished, and repaired 0 stray and 0 missing
+       18 > check
+       18   every region has the winning records
+       18   performers: equals a rebuilt index
+       18   genres: equals a rebuilt index
+    """)
+}

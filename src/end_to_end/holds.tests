@@ -58,3 +58,33 @@ test "a hold after a cut keeps only what came after the cut" with scenarios {
         7   east: performer Ada Voss -> Orbit Nine (1@east)
     """)
 }
+
+test "a hold after a cut keeps one direction's messages, and loses the other's" with scenarios {
+  expect_transcript("""
+    regions east west
+        0 > cut east west
+        0 > hold east west
+        0 > edit east Night Ferry | Ada Voss | mystery
+        0   east: saved Night Ferry (1@east)
+        0 > edit west Orbit Nine | Cy Marlow | comedy
+        0   west: saved Orbit Nine (1@west)
+        0 > wait 15
+       15 > check
+       15   east: lacks some winning records
+       15   west: lacks some winning records
+       15   performers: equals a rebuilt index
+       15   genres: equals a rebuilt index
+       15 > heal east west
+       15 > wait 1
+       16 > check
+       16   east: lacks some winning records
+       16   performers: equals a rebuilt index
+       16   genres: equals a rebuilt index
+       16 > wait 5
+       21 > check
+       21   every region has the winning records
+       21   performers: equals a rebuilt index
+       21   genres: equals a rebuilt index
+       21 > settle (unasked)
+    """)
+}

@@ -115,3 +115,27 @@ test "added shows are sorted by title, even when the lookup gives up on a hit" w
       210 > settle (unasked)
     """)
 }
+
+test "a lookup matches its own field's names exactly, and fetches what it lacks" with scenarios {
+  expect_transcript("""
+    regions east west
+        0 > cut east west
+        0 > edit east The Long Table | Dina Reyes, Dina Reyes | drama
+        0   east: saved The Long Table (1@east)
+        0 > edit east Harbor Lights | Dina Reyes | Drama
+        0   east: saved Harbor Lights (1@east)
+        0 > heal east west
+        0 > lookup west genre drama
+        0 > lookup west performer Dina Reyes
+        0 > lookup west performer drama
+        0 > wait 4
+        2   west: performer drama -> no shows
+        4   west: genre drama -> The Long Table (1@east)
+        4   west: performer Dina Reyes -> Harbor Lights (1@east), The Long Table (1@east)
+        4 > check
+        4   every region has the winning records
+        4   performers: equals a rebuilt index
+        4   genres: equals a rebuilt index
+        4 > settle (unasked)
+    """)
+}

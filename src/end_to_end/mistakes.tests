@@ -69,3 +69,13 @@ test "a lookup of a name with a comma is a mistake" with scenarios {
   ])
   expect_mistake(input, "line 3: a name can't hold ','")
 }
+
+test "a lookup of a name with a bar and a comma is refused for the first of them" with scenarios {
+  input = lines([
+    "regions east",
+    "edit east Night Ferry | Ada Voss | mystery",
+    "",
+    "lookup east genre mystery | drama, comedy",
+  ])
+  expect_mistake(input, "line 4: a name can't hold '|'")
+}
