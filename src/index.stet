@@ -60,7 +60,7 @@ pub type Index {
   values_by_show: Groups? = none,
   // The version at which a sweep or a catch-up last repaired each show. It stands in for that
   // show's tombstones.
-  swept: Map<Text, Version> = Map(),
+  repaired: Map<Text, Version> = Map(),
 }
   claim every value: Text, show: Text {
     entry = @entries.get(value)?.get(show)
@@ -89,25 +89,25 @@ pub fn Index.lists(self, value: Str, show: Str) -> Bool {
 // Says whether the index already knows about this version or a newer one.
 pub fn Index.is_past(self, value: Str, show: Str, version: Version) -> Bool {
   (@entry(value, show) is some(entry) and entry.version >= version)
-    or (@swept.get(show) is some(swept) and swept >= version)
+    or (@repaired.get(show) is some(repaired) and repaired >= version)
 }
 
-// Says whether the show has been repaired from this version or a newer one.
-pub spec fn Index.has_swept(self, show: Text, version: Version) -> Bool {
-  @swept.get(show) is some(swept) and swept >= version
+// Says whether a sweep or a catch-up has repaired the show from this version or a newer one.
+pub spec fn Index.has_repaired(self, show: Text, version: Version) -> Bool {
+  @repaired.get(show) is some(repaired) and repaired >= version
 }
 
 // Says whether each entry agrees with the record of its version, and whether each show that was
-// swept has just that record's entries, apart from what newer edits have put there.
+// repaired has just that record's entries, apart from what newer edits have put there.
 pub spec fn Index.is_true_to(self, history: History) -> Bool {
   every value: Text, show: Text {
     match @entry(value, show) {
       some(entry) => history.says(show, entry.version, @field, value) == some(entry.is_live)
-        and if @swept.get(show) is some(swept) {
-          entry.version > swept or (entry.version == swept and entry.is_live)
+        and if @repaired.get(show) is some(repaired) {
+          entry.version > repaired or (entry.version == repaired and entry.is_live)
         }
-      none => if @swept.get(show) is some(swept) {
-        history.says(show, swept, @field, value) == some(false)
+      none => if @repaired.get(show) is some(repaired) {
+        history.says(show, repaired, @field, value) == some(false)
       }
     }
   }
@@ -116,14 +116,14 @@ pub spec fn Index.is_true_to(self, history: History) -> Bool {
 // Says whether the index has forgotten none of the versions that an earlier one knew about.
 pub spec fn Index.follows(self, earlier: Index) -> Bool {
   @field == earlier.field
-    and (every show, version in earlier.swept { @has_swept(show, version) })
+    and (every show, version in earlier.repaired { @has_repaired(show, version) })
     and every value: Text, show: Text {
       if earlier.entry(value, show) is some(entry) { @is_past(value, show, entry.version) }
     }
 }
 
 // A show that was repaired is listed under each value that no edit from then on has lacked.
-pub proof fn Index.lists_what_it_swept(
+pub proof fn Index.lists_what_it_repaired(
   self,
   history: History,
   value: Text,
@@ -135,7 +135,7 @@ pub proof fn Index.lists_what_it_swept(
     version < since or history.says(show, version, @field, value) != some(false)
   }
 
-  claim if @has_swept(show, since) { @lists(value, show) }
+  claim if @has_repaired(show, since) { @lists(value, show) }
 }
 
 pub fn Index.has_same_entries(self, other: Index) -> Bool { @entries == other.entries }

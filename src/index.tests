@@ -123,7 +123,7 @@ test "catching up does just what a sweep of that record would" (
         expected = swept.repair(catalog_of([record]))
         expect index.catch_up(record).sorted_by(repair => repair.value[..])
           == expected.sorted_by(repair => repair.value[..])
-        expect index.entries == swept.entries and index.swept == swept.swept
+        expect index.entries == swept.entries and index.repaired == swept.repaired
       }
     }
   }

@@ -33,7 +33,7 @@ pub spec fn IndexNode.is_true_to(self, history: History) -> Bool {
 pub spec fn IndexNode.has_kept_up_with(self, region: RegionId, catalog: Catalog) -> Bool {
   match @sweep {
     some(sweep) => sweep.has_kept_up_with(region, catalog)
-    none => every show, record in catalog.records { @index.has_swept(show, record.version) }
+    none => every show, record in catalog.records { @index.has_repaired(show, record.version) }
   }
 }
 
@@ -63,9 +63,9 @@ pub spec fn IndexNode.can_promise(self, sent: Message) -> Bool {
   match sent {
     :to_region(_, :scan(scan)) => scan.field == @index.field and scan.sweep == @sweeps_begun
     :to_region(_, :caught_up(field, show, version)) =>
-      field == @index.field and @index.has_swept(show, version)
+      field == @index.field and @index.has_repaired(show, version)
     :to_region(_, :swept(field, shows)) => field == @index.field
-      and every swept in shows.value { @index.has_swept(swept.0, swept.1) }
+      and every swept in shows.value { @index.has_repaired(swept.0, swept.1) }
     else => false
   }
 }
@@ -103,7 +103,7 @@ pub fn IndexNode.receive(edit self, message: ToIndex, edit out: Outbox) {
 
   // It catches up at once, whatever a sweep is waiting for, and confirms that to the sender.
   claim if message is :catch_up(from, record) {
-    @index.has_swept(record.show, record.version)
+    @index.has_repaired(record.show, record.version)
       and out.messages.last() is some(:to_region(recipient, :caught_up(field, show, version)))
       and (recipient, field, version) == (from, @index.field, record.version)
       and show == record.show

@@ -52,7 +52,7 @@ pub type Nodes {
   claim @history.extends(@with_catchup)
   claim every show: Text, version: Version, field: Field {
     if @with_catchup.get(show, version) is not none and version.author < @regions.size {
-      @index_nodes[Int(field)].index.has_swept(show, version)
+      @index_nodes[Int(field)].index.has_repaired(show, version)
         or @regions[version.author].owes_index(field, show)
     }
   }
@@ -114,9 +114,9 @@ pub spec fn Nodes.is_sound(self, message: Message) -> Bool {
     :to_region(_, :stored(from, show, version)) =>
       from < @regions.size and @regions[from].catalog.has_reached(show, version)
     :to_region(_, :scan(scan)) => scan.sweep <= @index_nodes[Int(scan.field)].sweeps_begun
-    :to_region(_, :caught_up(field, show, version)) => @index_of(field).has_swept(show, version)
+    :to_region(_, :caught_up(field, show, version)) => @index_of(field).has_repaired(show, version)
     :to_region(_, :swept(field, shows)) => every swept in shows.value {
-      @index_of(field).has_swept(swept.0, swept.1)
+      @index_of(field).has_repaired(swept.0, swept.1)
     }
     :to_index(field, :batch(batch)) => {
       latest = @index_nodes[Int(field)].sweeps_begun
@@ -142,7 +142,7 @@ pub spec fn Nodes.regions_have_winners(self) -> Bool {
 // Says whether both indexes have caught up with each edit that was saved with catch-up on.
 pub spec fn Nodes.has_caught_up(self) -> Bool {
   every show: Text, version: Version, field: Field {
-    if @with_catchup.get(show, version) is not none { @index_of(field).has_swept(show, version) }
+    if @with_catchup.get(show, version) is not none { @index_of(field).has_repaired(show, version) }
   }
 }
 
@@ -151,7 +151,7 @@ pub proof fn Nodes.finished_sweep_missed_nothing(self, field: Field) {
   require @index_nodes[Int(field)].is_idle()
   claim every show: Text, version: Version {
     if @history_at_sweep(field).get(show, version) is not none {
-      @index_nodes[Int(field)].index.has_swept(show, version)
+      @index_nodes[Int(field)].index.has_repaired(show, version)
     }
   }
 }
@@ -230,7 +230,7 @@ pub fn Nodes.receive(edit self, message: Message) -> Outbox {
     every field: Field, show: Text {
       if region.debts[Int(field)].records.get(show) is some(owed)
           and not @regions[id].owes_index(field, show) {
-        @index_of(field).has_swept(show, owed.version)
+        @index_of(field).has_repaired(show, owed.version)
       }
     }
   }

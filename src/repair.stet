@@ -21,7 +21,7 @@ pub spec fn rebuilt_entry(winners: Catalog, field: Field, value: Str, show: Str)
 pub spec fn Index.is_covered_by(self, winners: Catalog) -> Bool {
   (every value: Text, show: Text {
     if @entry(value, show) is some(entry) { winners.has_reached(show, entry.version) }
-  }) and (every show, version in @swept { winners.has_reached(show, version) })
+  }) and (every show, version in @repaired { winners.has_reached(show, version) })
 }
 
 // Returns the stray entries that it removed and the missing ones that it added.
@@ -49,7 +49,7 @@ pub fn Index.repair(edit self, winners: Catalog) -> List<Repair> {
 
   claim @field == old @field
   claim @follows(old self)
-  claim every show, record in winners.records { @has_swept(show, record.version) }
+  claim every show, record in winners.records { @has_repaired(show, record.version) }
   claim every history: History {
     if (old self).is_true_to(history) and history.has_all(winners) { @is_true_to(history) }
   }
@@ -64,7 +64,7 @@ pub fn Index.repair(edit self, winners: Catalog) -> List<Repair> {
   }
 
   repairs = @repair_slots(@slots_in_use() + slots_wanted(winners, @field), winners)
-  @mark_swept(winners)
+  @mark_repaired(winners)
   repairs
 }
 
@@ -95,7 +95,7 @@ pub fn Index.catch_up(edit self, record: Record) -> List<Repair> {
         or (show == record.show and record.version >= version))
   }
 
-  claim @follows(old self) and @has_swept(record.show, record.version)
+  claim @follows(old self) and @has_repaired(record.show, record.version)
   claim every history: History {
     if (old self).is_true_to(history) and history.has(record) { @is_true_to(history) }
   }
@@ -117,7 +117,7 @@ pub fn Index.catch_up(edit self, record: Record) -> List<Repair> {
   var winners = Catalog()
   winners.merge(record)
   repairs = @repair_slots(@slots_of(record.show) + slots_wanted(winners, @field), winners)
-  @mark_swept(winners)
+  @mark_repaired(winners)
   repairs
 }
 
@@ -146,12 +146,12 @@ spec fn Index.repaired_entry(self, winners: Catalog, value: Str, show: Str) -> E
 // Says whether the index has heard of an edit that beats this version.
 fn Index.is_ahead(self, value: Str, show: Str, version: Version) -> Bool {
   (@entry(value, show) is some(entry) and entry.version > version)
-    or (@swept.get(show) is some(swept) and swept > version)
+    or (@repaired.get(show) is some(repaired) and repaired > version)
 }
 
 // A slot may be listed twice, and the second visit changes nothing.
 fn Index.repair_slots(edit self, slots: [Slot], winners: Catalog) -> List<Repair> {
-  claim @field == old @field and identical(@swept, old @swept)
+  claim @field == old @field and identical(@repaired, old @repaired)
   claim every value: Text, show: Text {
     @entry(value, show)
       == if slots.has(Slot { value, show }) {
@@ -171,7 +171,7 @@ fn Index.repair_slots(edit self, slots: [Slot], winners: Catalog) -> List<Repair
 
   var repairs = List<Repair>()
   for at, slot in slots {
-    invariant @field == old @field and identical(@swept, old @swept)
+    invariant @field == old @field and identical(@repaired, old @repaired)
     invariant every value: Text, show: Text {
       @entry(value, show)
         == if slots[..at].has(Slot { value, show }) {
@@ -196,7 +196,7 @@ fn Index.repair_slots(edit self, slots: [Slot], winners: Catalog) -> List<Repair
 }
 
 fn Index.repair_slot(edit self, slot: Slot, winners: Catalog) -> Repair? {
-  claim @field == old @field and identical(@swept, old @swept)
+  claim @field == old @field and identical(@repaired, old @repaired)
   claim @entry(slot.value, slot.show) == (old self).repaired_entry(winners, slot.value, slot.show)
   claim every value: Text, show: Text {
     slot == Slot { value, show } or @entry(value, show) == (old self).entry(value, show)
@@ -220,20 +220,23 @@ fn Index.repair_slot(edit self, slot: Slot, winners: Catalog) -> Repair? {
   Repair { fault: if belongs { :missing } else { :stray }, value, show, version }
 }
 
-fn Index.mark_swept(edit self, winners: Catalog) {
+fn Index.mark_repaired(edit self, winners: Catalog) {
   claim @field == old @field and identical(@entries, old @entries)
-  claim every show, version in old @swept { @swept.get(show) is some(swept) and swept >= version }
-  claim every show, record in winners.records {
-    @swept.get(show) is some(swept) and swept >= record.version
+  claim every show, version in old @repaired {
+    @repaired.get(show) is some(repaired) and repaired >= version
   }
 
-  claim every show, version in @swept {
-    (old @swept).get(show) == version or winners.has_reached(show, version)
+  claim every show, record in winners.records {
+    @repaired.get(show) is some(repaired) and repaired >= record.version
+  }
+
+  claim every show, version in @repaired {
+    (old @repaired).get(show) == version or winners.has_reached(show, version)
   }
 
   for show, record in winners.records {
-    if @swept.get(show) is some(swept) and swept > record.version { continue }
-    @swept[show] = record.version
+    if @repaired.get(show) is some(repaired) and repaired > record.version { continue }
+    @repaired[show] = record.version
   }
 }
 
@@ -251,7 +254,9 @@ fn Index.slots_in_use(self) -> List<Slot> {
 }
 
 fn Index.slots_of(edit self, show: Str) -> List<Slot> {
-  claim @field == old @field and identical(@entries, old @entries) and identical(@swept, old @swept)
+  claim @field == old @field
+    and identical(@entries, old @entries)
+    and identical(@repaired, old @repaired)
   claim every value: Text {
     if @entry(value, show) is not none { result.has(Slot { value, show }) }
   }

@@ -87,13 +87,13 @@ pub proof fn own_edit_is_found(begun: Nodes, asked: Nodes, ended: Nodes, own: Re
     and last.version >= own.version
     and last.matches(field, value)
   prove begun.regions[author].owes_index(field, own.show)
-    or asked.index_of(field).has_swept(own.show, own.version)
+    or asked.index_of(field).has_repaired(own.show, own.version)
   prove asked.index_of(field).is_true_to(asked.history) and asked.index_of(field).field == field
   prove every newer: Version {
     newer < own.version or asked.history.says(own.show, newer, field, value) != some(false)
   }
 
-  asked.index_of(field).lists_what_it_swept(asked.history, value, own.show, own.version)
+  asked.index_of(field).lists_what_it_repaired(asked.history, value, own.show, own.version)
 }
 
 // Rule 10 is claimed of `Region.receive`, and `Nodes.receive` adds that the index really has been
