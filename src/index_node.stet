@@ -52,7 +52,7 @@ spec fn IndexNode.reads_debt(self, message: ToIndex, region: RegionId) -> Bool {
 }
 
 // Says whether a sweep has just begun, with an id that no earlier one had.
-pub spec fn IndexNode.has_restarted(self, before: IndexNode) -> Bool {
+pub spec fn IndexNode.has_new_sweep(self, before: IndexNode) -> Bool {
   @sweeps_begun > before.sweeps_begun and every region in 0..@region_count {
     not @will_tell(region) and every catalog: Catalog { @has_kept_up_with(region, catalog) }
   }
@@ -64,7 +64,7 @@ pub spec fn IndexNode.can_promise(self, sent: Message) -> Bool {
     :to_region(_, :scan(scan)) => scan.field == @index.field and scan.sweep == @sweeps_begun
     :to_region(_, :caught_up(field, show, version)) =>
       field == @index.field and @index.has_repaired(show, version)
-    :to_region(_, :swept(field, shows)) => field == @index.field
+    :to_region(_, :news(field, shows)) => field == @index.field
       and every swept in shows.value { @index.has_repaired(swept.0, swept.1) }
     else => false
   }
@@ -72,7 +72,7 @@ pub spec fn IndexNode.can_promise(self, sent: Message) -> Bool {
 
 // This replaces a sweep that's under way, which may have read past the latest edits.
 pub fn IndexNode.begin_sweep(edit self, edit out: Outbox) {
-  claim @has_restarted(old self)
+  claim @has_new_sweep(old self)
   claim if (old out).has_no_promise() {
     every sent in out.messages { not sent.is_promise() or @can_promise(sent) }
   }
@@ -123,7 +123,7 @@ pub fn IndexNode.receive(edit self, message: ToIndex, edit out: Outbox) {
 
   // No message but the one that finishes a sweep makes it send that sweep's news.
   claim if (old out).has_no_promise()
-      and any sent in out.messages { sent is :to_region(_, :swept(_, _)) } {
+      and any sent in out.messages { sent is :to_region(_, :news(_, _)) } {
     not (old self).is_idle() and @is_idle()
   }
 
@@ -133,7 +133,7 @@ pub fn IndexNode.receive(edit self, message: ToIndex, edit out: Outbox) {
     every region: RegionId {
       ((old self).will_tell(region) or (old self).reads_debt(message, region))
         == (@will_tell(region)
-          or any sent in out.messages { sent is :to_region(to, :swept(_, _)) and to == region })
+          or any sent in out.messages { sent is :to_region(to, :news(_, _)) and to == region })
     }
   }
 
@@ -181,7 +181,7 @@ pub fn IndexNode.retry(self, edit out: Outbox) {
 
 // Forgets what isn't on disk, so that a sweep starts over once the node is back.
 pub fn IndexNode.crash(edit self) {
-  claim if (old self).is_idle() { identical(self, old self) } else { @has_restarted(old self) }
+  claim if (old self).is_idle() { identical(self, old self) } else { @has_new_sweep(old self) }
   claim every history: History {
     if (old self).is_true_to(history) { @is_true_to(history) }
   }

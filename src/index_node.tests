@@ -102,7 +102,7 @@ test "a sweep tells the winners to just the regions that owe it, once, when it f
 
   node.retry(edit out)
   expect out.messages
-    == [:to_region(east, :swept(:performer, Frozen.of([("Harbor", version(1, west))])))]
+    == [:to_region(east, :news(:performer, Frozen.of([("Harbor", version(1, west))])))]
 }
 
 test "a sweep that starts over forgets who owed it" {

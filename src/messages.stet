@@ -4,7 +4,8 @@ import ./history { History }
 import ./index { Hit, Hits, Update }
 import ./records { Catalog, Field, Record, RegionId, Version }
 
-// The most records that a node sends to another in one go.
+// The most records in one batch of a sweep, and the most that a region resends to one node at a
+// retry. It doesn't limit `:fetched`, which has every record that a lookup asked for.
 pub const batch_size = 64
 
 // Each region keeps all the records, and each index lives on a node of its own.
@@ -24,7 +25,7 @@ pub type ToRegion =
   | fetched(LookupId, List<Record>)
   | scan(Scan)
   | caught_up(Field, show: Text, Version)  // The index has repaired the show from this version.
-  | swept(Field, Frozen<List<(Text, Version)>>)  // The same, for each show of a finished sweep.
+  | news(Field, Frozen<List<(Text, Version)>>)  // The same, for each show of a finished sweep.
 
 pub type ToIndex =
   | update(Cause, List<Update>)
@@ -73,7 +74,7 @@ pub type MessageKey =
   | fetched(LookupId, List<(Text, Version)>)
   | scan(Scan)
   | caught_up(Field, Text, Version)
-  | swept(Field, List<(Text, Version)>)
+  | news(Field, List<(Text, Version)>)
   | update(Cause, List<Update>)
   | query(RegionId, LookupId, Text)
   | batch(RegionId, Scan, List<(Text, Version)>, is_last: Bool, owed: List<(Text, Version)>)
@@ -88,7 +89,7 @@ pub fn Message.key(self) -> MessageKey {
     :to_region(_, :fetched(id, records)) => :fetched(id, versions_of(records))
     :to_region(_, :scan(scan)) => :scan(scan)
     :to_region(_, :caught_up(field, show, version)) => :caught_up(field, show, version)
-    :to_region(_, :swept(field, shows)) => :swept(field, shows.value)
+    :to_region(_, :news(field, shows)) => :news(field, shows.value)
     :to_index(_, :update(cause, updates)) => :update(cause, updates)
     :to_index(_, :query(from, id, value)) => :query(from, id, value)
     :to_index(_, :batch(batch)) =>
@@ -124,7 +125,7 @@ pub spec fn ToRegion.is_true_to(self, history: History) -> Bool {
       | :fetch(_, _, _)
       | :scan(_)
       | :caught_up(_, _, _)
-      | :swept(_, _) => true
+      | :news(_, _) => true
   }
 }
 
@@ -149,7 +150,7 @@ pub spec fn ToRegion.pays(self, field: Field, owed: Record) -> Bool {
   match self {
     :caught_up(from, show, version) =>
       from == field and show == owed.show and version == owed.version
-    :swept(from, shows) => from == field
+    :news(from, shows) => from == field
       and any swept in shows.value { swept.0 == owed.show and swept.1 >= owed.version }
     else => false
   }
@@ -157,7 +158,7 @@ pub spec fn ToRegion.pays(self, field: Field, owed: Record) -> Bool {
 
 // Says whether the message tells how far its sender has got, which its recipient then relies on.
 pub spec fn Message.is_promise(self) -> Bool {
-  self is :to_region(_, :stored(_, _, _) | :scan(_) | :caught_up(_, _, _) | :swept(_, _))
+  self is :to_region(_, :stored(_, _, _) | :scan(_) | :caught_up(_, _, _) | :news(_, _))
     | :to_index(_, :batch(_))
 }
 

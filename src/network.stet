@@ -157,7 +157,7 @@ pub fn Network.next_arrival(edit self) -> Message? {
   none
 }
 
-// Blocks one direction of a link, also for the messages that are already on their way.
+// Blocks the link from one node to another, also for the messages that are already on their way.
 pub fn Network.block(edit self, from: NodeId, to: NodeId, blockage: Blockage) {
   claim @carries_no_more_than(old self)
   claim @is_held(from, to) == (blockage == :held)
@@ -177,11 +177,11 @@ pub fn Network.block(edit self, from: NodeId, to: NodeId, blockage: Blockage) {
   }
 }
 
-// Opens both directions of a link.
+// Opens the two links between these nodes.
 pub fn Network.heal(edit self, a: NodeId, b: NodeId) {
   claim @carries_no_more_than(old self)
 
-  // All that the link held goes on, and the other links keep theirs.
+  // All that those two held goes on, and the other links keep theirs.
   claim every from: NodeId, message: Message {
     if (old self).holds(from, message) {
       link = (from, message.recipient())

@@ -103,7 +103,7 @@ type Action =
   | heal_all
   | tick
 
-// What one direction of a link does without faults. It knows nothing of any other link.
+// What one link does without faults. It knows nothing of any other link.
 type PlainLink { blockage: Blockage? = none, moving: List<Int> = [], waiting: List<Int> = [] }
 
 // Returns what arrives.

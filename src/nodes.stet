@@ -43,7 +43,7 @@ pub type Nodes {
   claim every show: Text, version: Version {
     if @history.get(show, version) is not none and version.author < @regions.size {
       every id, region in @regions {
-        region.catalog.has_reached(show, version) or @regions[version.author].owes(id, show)
+        region.catalog.has_reached(show, version) or @regions[version.author].will_resend(id, show)
       }
     }
   }
@@ -115,7 +115,7 @@ pub spec fn Nodes.is_sound(self, message: Message) -> Bool {
       from < @regions.size and @regions[from].catalog.has_reached(show, version)
     :to_region(_, :scan(scan)) => scan.sweep <= @index_nodes[Int(scan.field)].sweeps_begun
     :to_region(_, :caught_up(field, show, version)) => @index_of(field).has_repaired(show, version)
-    :to_region(_, :swept(field, shows)) => every swept in shows.value {
+    :to_region(_, :news(field, shows)) => every swept in shows.value {
       @index_of(field).has_repaired(swept.0, swept.1)
     }
     :to_index(field, :batch(batch)) => {

@@ -45,7 +45,7 @@ pub spec fn Region.is_true_to(self, history: History, out: Outbox) -> Bool {
 }
 
 // Says whether the region will go on sending its record of the show to the peer.
-pub spec fn Region.owes(self, peer: RegionId, show: Text) -> Bool {
+pub spec fn Region.will_resend(self, peer: RegionId, show: Text) -> Bool {
   @unconfirmed.get(peer) is some(waiting) and waiting.shows.has(show)
 }
 
@@ -120,10 +120,10 @@ pub fn Region.write(
     }
   }
 
-  // It owes this edit to each other region, along with all that it owed before.
-  claim every peer in 0..@region_count { peer == @id or @owes(peer, show) }
+  // It will resend this edit to each other region, along with all that it was resending before.
+  claim every peer in 0..@region_count { peer == @id or @will_resend(peer, show) }
   claim every peer: RegionId, other: Text {
-    if (old self).owes(peer, other) { @owes(peer, other) }
+    if (old self).will_resend(peer, other) { @will_resend(peer, other) }
   }
 
   // With catch-up on it owes the show to both indexes. No other debt comes or goes.
@@ -157,7 +157,7 @@ pub fn Region.receive(edit self, message: ToRegion, edit out: Outbox) {
 
   // It only stops sending a record once the peer has confirmed that version or a newer one.
   claim every peer: RegionId, show: Text {
-    if (old self).owes(peer, show) and not @owes(peer, show) {
+    if (old self).will_resend(peer, show) and not @will_resend(peer, show) {
       message is :stored(from, confirmed, version)
         and from == peer
         and confirmed == show
@@ -185,7 +185,7 @@ pub fn Region.receive(edit self, message: ToRegion, edit out: Outbox) {
     }
     :stored(from, show, version) => {
       // A late confirmation of an earlier edit says nothing about the current one.
-      if version >= @saved(show).version { @confirm(from, show) }
+      if version >= @saved(show).version { @stop_resending(from, show) }
     }
     :hits(id, hits) => @receive_hits(id, hits, edit out)
     :fetch(from, id, shows) =>
@@ -193,7 +193,7 @@ pub fn Region.receive(edit self, message: ToRegion, edit out: Outbox) {
     :fetched(id, records) => @receive_fetched(id, records, edit out)
     :scan(scan) => out.to_index(scan.field, :batch(Frozen.of(@read_batch(scan))))
     :caught_up(field, show, version) => @debts[Int(field)].confirm(show, version)
-    :swept(field, shows) => @debts[Int(field)].end_swept(shows.value)
+    :news(field, shows) => @debts[Int(field)].end_swept(shows.value)
   }
 }
 
@@ -232,7 +232,7 @@ pub fn Region.crash(edit self, edit out: Outbox) {
 
 pub fn Region.is_idle(self) -> Bool {
   claim if result {
-    every peer: RegionId, show: Text { not @owes(peer, show) }
+    every peer: RegionId, show: Text { not @will_resend(peer, show) }
   }
 
   claim if result {
@@ -265,9 +265,9 @@ fn Region.tell_index(self, record: Record, field: Field, edit out: Outbox) {
 }
 
 fn Region.replicate(edit self, record: Record, edit out: Outbox) {
-  claim every peer in 0..@region_count { peer == @id or @owes(peer, record.show) }
+  claim every peer in 0..@region_count { peer == @id or @will_resend(peer, record.show) }
   claim every peer: RegionId, show: Text {
-    if (old self).owes(peer, show) { @owes(peer, show) }
+    if (old self).will_resend(peer, show) { @will_resend(peer, show) }
   }
 
   claim out.keeps_updates_of(old out)
@@ -293,7 +293,7 @@ fn Region.send_debts(edit self, field: Field, edit out: Outbox) {
   for record in @debts[Int(field)].take_turn() { out.to_index(field, :catch_up(@id, record)) }
 }
 
-fn Region.confirm(edit self, peer: RegionId, show: Str) {
+fn Region.stop_resending(edit self, peer: RegionId, show: Str) {
   edit waiting = @unconfirmed.get(peer) else return
   waiting.shows.swap_remove(show)
   if waiting.shows.is_empty() { @unconfirmed.swap_remove(peer) }

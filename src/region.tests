@@ -202,14 +202,14 @@ test "a region owes its present record, however that came, unless the debt had e
   expect region.retried() == [:to_index(:performer, :catch_up(east, newer))]
 }
 
-fn swept_harbor(field: Field, version: Version) -> ToRegion {
-  :swept(field, Frozen.of([("Orbit", version), ("Harbor", version)]))
+fn news_of_harbor(field: Field, version: Version) -> ToRegion {
+  :news(field, Frozen.of([("Orbit", version), ("Harbor", version)]))
 }
 
 test "a sweep's news ends the debt to that index alone, even for a write that lost" {
   var region = in_debt(["Ada"])
   (field, other) = each((Field.performer, Field.genre), (Field.genre, Field.performer))
-  news = swept_harbor(field, each(version(1), version(1, west), version(2)))
+  news = news_of_harbor(field, each(version(1), version(1, west), version(2)))
   for _ in 0..2 { expect region.reply(news).is_empty() }
   expect region.retried() == [:to_index(other, :catch_up(east, harbor(version(1), ["Ada"])))]
 }
@@ -223,7 +223,7 @@ test "a sweep's news leaves a debt whose record is newer than it found, or that 
   }
 
   region.write("Ferry", cast([]), edit lost, is_catchup_on: true)
-  region.reply(swept_harbor(:performer, version(1)))
+  region.reply(news_of_harbor(:performer, version(1)))
   expect region.debts[0].records.keys() == ["Harbor", "Ferry"]
 }
 
@@ -251,8 +251,10 @@ fn Region.look_up_unlisted(edit self, meanwhile: [ToRegion]) -> List<events.Even
 
 test "a lookup adds a noted show even if its debt ends before the hits arrive" {
   var region = in_debt(["Ada"])
-  paid =
-    each(ToRegion.caught_up(:performer, "Harbor", version(1)), swept_harbor(:performer, version(1)))
+  paid = each(
+    ToRegion.caught_up(:performer, "Harbor", version(1)),
+    news_of_harbor(:performer, version(1)),
+  )
   expect region.look_up_unlisted([paid]) is [:answered(_, found)]
     and found.added == [harbor(version(1), ["Ada"])]
 }

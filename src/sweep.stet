@@ -111,7 +111,7 @@ pub fn Sweep.receive(edit self, batch: Batch, edit out: Outbox) {
 
 // Says whether the message gives exactly the winners' versions, in the name of this sweep's index.
 pub spec fn Sweep.is_news(self, message: Message) -> Bool {
-  message is :to_region(_, :swept(field, shows))
+  message is :to_region(_, :news(field, shows))
     and field == @field
     and every show: Text, version: Version {
       shows.value.has((show, version)) == (@winners.get(show)?.version == version)
@@ -137,11 +137,11 @@ pub fn Sweep.tell_debtors(self, edit out: Outbox) {
   for region in @debtors {
     invariant every told in @debtors {
       _rest.has(told) or any sent in out.messages {
-        identical(sent, Message.to_region(told, :swept(@field, shows)))
+        identical(sent, Message.to_region(told, :news(@field, shows)))
       }
     }
 
-    out.to_region(region, :swept(@field, shows))
+    out.to_region(region, :news(@field, shows))
   }
 }
 
