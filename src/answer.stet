@@ -1,16 +1,16 @@
 // Checks an index's hits against a region's records. Only this module can make an Answer.
-import ./index { Hit }
-import ./records { Catalog, Field, Record }
+import ./index
+import ./records { Catalog, Field, Record, ShowVersion }
 
 // What a lookup asks for.
 pub data Term { field: Field, value: Text }
 
 pub type Answer {
   pub readonly term: Term,
-  pub readonly shows: List<Record> = [],   // What the lookup returns.
-  pub readonly added: List<Record> = [],   // Those of `shows` that the index didn't list.
+  pub readonly shows: List<Record> = [],  // What the lookup returns.
+  pub readonly added: List<Record> = [],  // Those of `shows` that the index didn't list.
   pub readonly strays: List<Record> = [],  // Shows that the index listed, but that don't match.
-  pub readonly unchecked: List<Hit> = [],  // Hits from edits that the region couldn't get.
+  pub readonly unchecked: List<ShowVersion> = [],  // Hits from edits that the region couldn't get.
 }
   // A lookup returns a show only if its record matches, and never calls such a show a stray.
   claim every record in @shows { record.matches(@term.field, @term.value) }
@@ -21,10 +21,12 @@ pub type Answer {
   }
 
 // A record that's older than a hit can neither confirm that hit nor refute it.
-pub fn can_check(catalog: Catalog, hit: Hit) -> Bool { catalog.has_reached(hit.show, hit.version) }
+pub fn can_check(catalog: Catalog, hit: ShowVersion) -> Bool {
+  catalog.has_reached(hit.show, hit.version)
+}
 
 // `noted` has the shows that the index may not have heard of yet.
-pub fn check(term: Term, hits: [Hit], noted: Set<Text>, catalog: Catalog) -> Answer {
+pub fn check(term: Term, hits: [ShowVersion], noted: Set<Text>, catalog: Catalog) -> Answer {
   proved require index.names_each_show_once(hits)
 
   // A hit fares the same whether or not it was noted, and the added shows are returned too.
@@ -52,7 +54,7 @@ pub fn check(term: Term, hits: [Hit], noted: Set<Text>, catalog: Catalog) -> Ans
   answer
 }
 
-fn check_hits(term: Term, hits: [Hit], catalog: Catalog) -> Answer {
+fn check_hits(term: Term, hits: [ShowVersion], catalog: Catalog) -> Answer {
   proved require index.names_each_show_once(hits)
   claim result.term == term and result.added.is_empty()
 
@@ -133,7 +135,7 @@ fn Answer.add(edit self, shows: Set<Text>, catalog: Catalog) {
   }
 }
 
-fn unlisted(take shows: Set<Text>, hits: [Hit]) -> Set<Text> {
+fn unlisted(take shows: Set<Text>, hits: [ShowVersion]) -> Set<Text> {
   claim every show: Text {
     result.has(show) == ((old shows).has(show) and every hit in hits { hit.show != show })
   }

@@ -1,7 +1,7 @@
-import ./helpers { catalog_of, harbor, version }
+import ./helpers { catalog_of, harbor, show_at, version }
 
 fn check_ada(hit_edits: Int, records: [Record], noted: Set<Text> = Set()) -> Answer {
-  hit = Hit { show: "Harbor", version: version(hit_edits) }
+  hit = show_at("Harbor", version(hit_edits))
   check(Term { field: :performer, value: "Ada" }, [hit], noted, catalog_of(records))
 }
 

@@ -6,7 +6,7 @@ import ./index
 import ./messages { Message, NodeId, Outbox }
 import ./network { Blockage, Faults, Network }
 import ./nodes { Nodes }
-import ./records { Catalog, Field, Page, Record, RegionId, Version }
+import ./records { Catalog, Field, Page, Record, RegionId, ShowVersion, Version }
 
 part rules
 
@@ -135,7 +135,7 @@ fn Cluster.write(edit self, write: Write) {
   node = NodeId.region(write.region)
   if @refuses(node) { return }
   (version, out) = @nodes.write(write.region, write.show, write.page, @is_catchup_on)
-  @report(:saved(write.show, version))
+  @report(:saved(ShowVersion { show: write.show, version }))
   if write.crashes { @crash(node) } else { @post(node, out) }
 }
 

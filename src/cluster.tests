@@ -150,7 +150,8 @@ test "after a crash in an edit with catch-up on, a settle mends the index" {
   cluster.play([recast(east, "Ada"), :settle, :catchup(true), recast(east, "Ben", crashes: true)])
   cluster.play([:catchup(each(true, false)), :faults(Faults { loss: each(0, 90) })])
   expect cluster.play([:wait(100)]).is_empty()
-  expect cluster.play([:settle]) is [:caught_up(:performer, "Harbor", _, [_, _])]
+  expect cluster.play([:settle]) is [:caught_up(:performer, repaired, [_, _])]
+    and repaired.show == "Harbor"
   expect cluster.lists("Ben") and not cluster.lists("Ada")
 }
 
@@ -241,7 +242,7 @@ data Spell {
 // stale.
 fn expect_edits_to_arrive(busy_count: u8, spells: [Spell]) {
   var cluster = Cluster(3, 1), show_count = Int(busy_count)
-  var awaited = List<(Int, Text, Version)>()  // Each edit, with the tick when it was saved.
+  var awaited = List<(Int, ShowVersion)>()  // Each edit, with the tick when it was saved.
   last = spells.last() else return
   quiet = Spell { ..last, new_shows: 0, old_shows: [] }
   while cluster.now() / 10 <= spells.size + (2 * show_count).ceil_div(64) {
@@ -256,9 +257,9 @@ fn expect_edits_to_arrive(busy_count: u8, spells: [Spell]) {
     show_count += spell.new_shows
     for number in numbers {
       write = Write { region: east, show: "{number}", page: cast([]), crashes: true }
-      [:saved(show, saved), ..] =
+      [:saved(saved), ..] =
         cluster.play([:write(write), :restart(:region(east))]) else panic("east is up")
-      awaited.push((cluster.now(), show, saved))
+      awaited.push((cluster.now(), saved))
     }
 
     for _ in 0..10 {
@@ -270,9 +271,11 @@ fn expect_edits_to_arrive(busy_count: u8, spells: [Spell]) {
     }
 
     // At worst an edit waits for the rest of one round of turns, and is the last of the next.
-    for (saved_at, show, saved) in awaited {
+    for (saved_at, saved) in awaited {
       if cluster.now() > saved_at + 10 * (2 * show_count).ceil_div(64) {
-        expect cluster.nodes.regions.all(region => region.catalog.has_reached(show, saved))
+        expect cluster.nodes.regions.all(
+          region => region.catalog.has_reached(saved.show, saved.version)
+        )
       }
     }
   }

@@ -1,7 +1,7 @@
 // The shows that a region owes one index, each with the region's present record of it.
 import ./groups { Groups }
 import ./messages { batch_size }
-import ./records { Field, Record, Version }
+import ./records { Field, Record, ShowVersion }
 import ./turns { Turns }
 
 pub type Debts {
@@ -36,34 +36,36 @@ pub fn Debts.owe(edit self, record: Record) {
 }
 
 // A late confirmation of an earlier record says nothing about the present one.
-pub fn Debts.confirm(edit self, show: Str, version: Version) {
-  claim every other: Text {
-    if other == show and (old @records).get(show) is some(owed) and owed.version == version {
-      not @records.has(other)
-    } else {
-      identical(@records.get(other), (old @records).get(other))
-    }
-  }
-
-  if @records.get(show)?.version == version and @records.swap_remove(show) is some(paid) {
-    ungroup(edit @shows_by_value, paid, @field)
-  }
-}
-
-// Ends the debts that a sweep has covered. It may have found a record that beats the one that's
-// owed, but if it only found an older one, the debt stays.
-pub fn Debts.end_swept(edit self, shows: [(Text, Version)]) {
+pub fn Debts.confirm(edit self, repaired: ShowVersion) {
   claim every show: Text {
-    if (old @records).get(show) is some(owed)
-        and any swept in shows { swept.0 == show and swept.1 >= owed.version } {
+    if show == repaired.show
+        and (old @records).get(show) is some(owed)
+        and owed.version == repaired.version {
       not @records.has(show)
     } else {
       identical(@records.get(show), (old @records).get(show))
     }
   }
 
-  for (show, swept) in shows {
-    if @records.get(show)?.version is some(owed) and owed <= swept { @confirm(show, owed) }
+  if @records.get(repaired.show)?.version == repaired.version { @end(repaired.show) }
+}
+
+// Ends the debts that a sweep has covered. It may have found a record that beats the one that's
+// owed, but if it only found an older one, the debt stays.
+pub fn Debts.end_swept(edit self, shows: [ShowVersion]) {
+  claim every show: Text {
+    if (old @records).get(show) is some(owed)
+        and any swept in shows { swept.show == show and swept.version >= owed.version } {
+      not @records.has(show)
+    } else {
+      identical(@records.get(show), (old @records).get(show))
+    }
+  }
+
+  for swept in shows {
+    if @records.get(swept.show)?.version is some(owed) and owed <= swept.version {
+      @end(swept.show)
+    }
   }
 }
 
@@ -83,6 +85,10 @@ pub fn Debts.take_turn(edit self) -> List<Record> {
   claim if @records.size <= batch_size { identical(result, @records.values()) }
 
   @turns.next(@records.size).map(at => copy @records.value_at(at))
+}
+
+fn Debts.end(edit self, show: Str) {
+  if @records.swap_remove(show) is some(paid) { ungroup(edit @shows_by_value, paid, @field) }
 }
 
 fn group(edit shows_by_value: Groups, record: Record, field: Field) {

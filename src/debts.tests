@@ -1,5 +1,5 @@
 import tasks
-import ./helpers { harbor, version, west }
+import ./helpers { harbor, show_at, version, west }
 
 fn numbered(number: Int) -> Record { Record { ..harbor(version(1), []), show: "{number}" } }
 
@@ -13,10 +13,10 @@ test "a debt only ends when its present version is confirmed" {
   var debts = Debts(:performer)
   debts.owe(harbor(version(1), ["Ada"]))
   debts.owe(harbor(version(1, west), ["Ben"]))
-  debts.confirm("Harbor", version(1))
-  debts.confirm("Orbit", version(1, west))
+  debts.confirm(show_at("Harbor", version(1)))
+  debts.confirm(show_at("Orbit", version(1, west)))
   expect debts.take_turn() == [harbor(version(1, west), ["Ben"])]
-  for _ in 0..2 { debts.confirm("Harbor", version(1, west)) }
+  for _ in 0..2 { debts.confirm(show_at("Harbor", version(1, west))) }
   expect debts.take_turn().is_empty()
 }
 
@@ -57,7 +57,7 @@ fn expect_no_missed_turn(first_count: u8, changes: List<(u8, List<u16>)>) {
     for number in count..count + added / 2 { debts.owe(numbered(number)) }
     count += added / 2
     most = max(most, debts.records.size)
-    for pick in confirmed { debts.confirm("{pick % (count + 1)}", version(1)) }
+    for pick in confirmed { debts.confirm(show_at("{pick % (count + 1)}", version(1))) }
   }
 }
 
@@ -83,7 +83,7 @@ test "the shows that match are those that a look at every debt would find" (
     if names is some(cast) {
       debts.owe(Record { ..harbor(version(edits), cast.map(name => "{name}")), show: "{number}" })
     } else {
-      debts.confirm("{number}", version(edits))
+      debts.confirm(show_at("{number}", version(edits)))
     }
 
     for name in ["0", "1", "2"] {
@@ -108,8 +108,8 @@ test "the shows that match take room for themselves alone, however many once mat
     for show in shows[min(kept, count)..] {
       match ending {
         :recast => debts.owe(Record { ..harbor(version(2), ["Ben"]), show })
-        :confirmed => debts.confirm(show, version(1))
-        :swept => debts.end_swept([(show, version(1))])
+        :confirmed => debts.confirm(show_at(show, version(1)))
+        :swept => debts.end_swept([show_at(show, version(1))])
       }
     }
   }

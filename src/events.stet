@@ -4,10 +4,10 @@ import ./audit { Audit }
 import ./history { History }
 import ./index { Repair, Update }
 import ./messages { NodeId }
-import ./records { Field, Record, RegionId, Version }
+import ./records { Field, Record, RegionId, ShowVersion, Version }
 
 pub type Event =
-  | saved(show: Text, Version)
+  | saved(ShowVersion)
   | crashed(NodeId)
   | refused(NodeId)  // The node was down when it was given a command.
   | answered(RegionId, Answer)
@@ -15,7 +15,7 @@ pub type Event =
   | cleared(Field, Update, Cause)
   | cleanup_ignored(Field, Update, kept: Version)
   | swept(Field, List<Repair>)
-  | caught_up(Field, show: Text, Version, List<Repair>)
+  | caught_up(Field, ShowVersion, List<Repair>)
   | audited(Audit)
   | backlog(List<Owed>)
 

@@ -1,10 +1,12 @@
 // Short ways to write the records that tests need.
-import ./records { Catalog, Page, Record, RegionId, Version }
+import ./records { Catalog, Page, Record, RegionId, ShowVersion, Version }
 
 pub const east = 0
 pub const west = 1
 
 pub fn version(edits: Int, author: RegionId = east) -> Version { Version { edits, author } }
+
+pub fn show_at(show: Str, version: Version) -> ShowVersion { ShowVersion { show, version } }
 
 // A page with these performers and no genres.
 pub fn cast(take names: List<Text>) -> Frozen<Page> {

@@ -1,13 +1,13 @@
 // Every edit that any region has ever saved. No node stores this: it's what the claims compare the
 // nodes and their messages with.
-import ./records { Catalog, Field, Record, Version }
+import ./records { Catalog, Field, Record, ShowVersion, Version }
 
-pub spec data History { edits: SpecMap<(Text, Version), Record> }
+pub spec data History { edits: SpecMap<ShowVersion, Record> }
 
-pub spec fn History.new() -> History { History { edits: SpecMap<(Text, Version), Record>() } }
+pub spec fn History.new() -> History { History { edits: SpecMap<ShowVersion, Record>() } }
 
 pub spec fn History.get(self, show: Text, version: Version) -> Record? {
-  @edits.get((show, version))
+  @edits.get(ShowVersion { show, version })
 }
 
 // Says whether this very record was saved, with this page at this version.
@@ -41,7 +41,7 @@ pub spec fn History.says(self, show: Text, version: Version, field: Field, value
 }
 
 pub spec fn History.with_edit(self, record: Record) -> History {
-  History { edits: @edits.with_entry((record.show, record.version), record) }
+  History { edits: @edits.with_entry(record.show_version(), record) }
 }
 
 // Says whether each edit of an earlier history is still there, with the same page.

@@ -2,7 +2,7 @@
 // from, so that updates can arrive late, twice or in any order.
 import ./groups { Groups }
 import ./history { History }
-import ./records { Catalog, Field, Record, Version }
+import ./records { Catalog, Field, Record, ShowVersion, Version }
 
 part repair
 
@@ -26,18 +26,16 @@ pub spec fn Update.is_true_to(self, history: History, field: Field) -> Bool {
   history.says(@show, @entry.version, field, @value) == some(@entry.is_live)
 }
 
-// A live entry, as a lookup receives it.
-pub data Hit { show: Text, version: Version }
-
-pub spec fn names_each_show_once(hits: [Hit]) -> Bool {
+pub spec fn names_each_show_once(hits: [ShowVersion]) -> Bool {
   every later in 0..hits.size, earlier in 0..later { hits[earlier].show != hits[later].show }
 }
 
-// An index's reply to a query. The type carries its rule across the network.
-pub type Hits { pub readonly list: List<Hit> }
+// An index's reply to a query, with a hit for each live entry. The type carries its rule across the
+// network.
+pub type Hits { pub readonly list: List<ShowVersion> }
   claim names_each_show_once(@list)
 
-pub fn Hits.new(take list: List<Hit>) -> Hits {
+pub fn Hits.new(take list: List<ShowVersion>) -> Hits {
   proved require names_each_show_once(list)
 
   Hits { list }
@@ -140,7 +138,7 @@ pub proof fn Index.lists_what_it_repaired(
 
 pub fn Index.has_same_entries(self, other: Index) -> Bool { @entries == other.entries }
 
-pub fn Index.hits(self, value: Str) -> List<Hit> {
+pub fn Index.hits(self, value: Str) -> List<ShowVersion> {
   claim never panics
   claim names_each_show_once(result)
   claim every hit in result {
@@ -160,12 +158,15 @@ pub fn Index.hits(self, value: Str) -> List<Hit> {
   if @live_shows.get(value) is some(live) and live.size < shows.size / 16 {
     var positions = live.map(show => shows.position(show) else panic("a live show has an entry"))
     positions.sort()
-    return positions.map(at => Hit { show: shows.key_at(at), version: shows.value_at(at).version })
+    return positions.map(at => ShowVersion {
+      show: shows.key_at(at),
+      version: shows.value_at(at).version,
+    })
   }
 
-  var hits = List<Hit>()
+  var hits = List<ShowVersion>()
   for show, entry in shows {
-    if entry.is_live { hits.push(Hit { show, version: entry.version }) }
+    if entry.is_live { hits.push(ShowVersion { show, version: entry.version }) }
   }
 
   hits

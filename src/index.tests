@@ -1,4 +1,4 @@
-import ./helpers { catalog_of, east, harbor, version, west }
+import ./helpers { catalog_of, east, harbor, show_at, version, west }
 
 fn addition(version: Version) -> Update {
   Update.from_record(harbor(version, ["Ada"]), :performer, "Ada")
@@ -11,7 +11,7 @@ fn cleanup(version: Version) -> Update {
 test "a cleanup clears the entry of a write that lost" {
   var index = Index(:performer)
   expect index.apply(addition(version(1, east))) == :added
-  expect index.hits("Ada") == [Hit { show: "Harbor", version: version(1, east) }]
+  expect index.hits("Ada") == [show_at("Harbor", version(1, east))]
   expect index.apply(cleanup(version(1, west))) == :cleared
   expect index.hits("Ada").is_empty()
 }
@@ -21,7 +21,7 @@ test "a late cleanup leaves a newer entry" {
   index.apply(addition(version(1)))
   expect index.apply(addition(version(3))) == :unchanged
   expect index.apply(cleanup(version(2))) == :kept_newer(version(3))
-  expect index.hits("Ada") == [Hit { show: "Harbor", version: version(3) }]
+  expect index.hits("Ada") == [show_at("Harbor", version(3))]
 }
 
 test "an addition that arrives after its cleanup stays cleared" {
@@ -51,7 +51,7 @@ test "a repair reports the stray and the missing, and leaves nothing else behind
     Repair { fault: :missing, value: "Cy", show: "Harbor", version: version(2) },
   ]
   expect index.entries.keys().sorted() == ["Ben", "Cy"]
-  expect index.hits("Ben") == [Hit { show: "Harbor", version: version(2) }]
+  expect index.hits("Ben") == [show_at("Harbor", version(2))]
   expect index.repair(winners).is_empty()
 }
 
@@ -83,8 +83,8 @@ test "catching up repairs one show, and leaves the others" {
     Repair { fault: :missing, value: "Cy", show: "Harbor", version: version(2) },
   ]
   expect index.entry("Di", "Harbor") is none
-  expect index.hits("Ada") == [Hit { show: "Orbit", version: version(1) }]
-  expect index.hits("Ben") == [Hit { show: "Harbor", version: version(2) }]
+  expect index.hits("Ada") == [show_at("Orbit", version(1))]
+  expect index.hits("Ben") == [show_at("Harbor", version(2))]
 }
 
 test "catching up with an older record doesn't undo a newer edit, however that arrived" {
@@ -149,10 +149,10 @@ test "the hits are those that a look at every entry would find, in the same orde
       :catch_up => { _ = index.catch_up(record) }
     }
 
-    var expected = List<Hit>()
+    var expected = List<ShowVersion>()
     if index.entries.get("Ada") is some(shows) {
       for show, entry in shows {
-        if entry.is_live { expected.push(Hit { show, version: entry.version }) }
+        if entry.is_live { expected.push(ShowVersion { show, version: entry.version }) }
       }
     }
 

@@ -62,10 +62,10 @@ pub spec fn IndexNode.has_new_sweep(self, before: IndexNode) -> Bool {
 pub spec fn IndexNode.can_promise(self, sent: Message) -> Bool {
   match sent {
     :to_region(_, :scan(scan)) => scan.field == @index.field and scan.sweep == @sweeps_begun
-    :to_region(_, :caught_up(field, show, version)) =>
-      field == @index.field and @index.has_repaired(show, version)
+    :to_region(_, :caught_up(field, repaired)) =>
+      field == @index.field and @index.has_repaired(repaired.show, repaired.version)
     :to_region(_, :news(field, shows)) => field == @index.field
-      and every swept in shows.value { @index.has_repaired(swept.0, swept.1) }
+      and every swept in shows.value { @index.has_repaired(swept.show, swept.version) }
     else => false
   }
 }
@@ -104,9 +104,10 @@ pub fn IndexNode.receive(edit self, message: ToIndex, edit out: Outbox) {
   // It catches up at once, whatever a sweep is waiting for, and confirms that to the sender.
   claim if message is :catch_up(from, record) {
     @index.has_repaired(record.show, record.version)
-      and out.messages.last() is some(:to_region(recipient, :caught_up(field, show, version)))
-      and (recipient, field, version) == (from, @index.field, record.version)
-      and show == record.show
+      and out.messages.last() is some(:to_region(recipient, :caught_up(field, repaired)))
+      and (recipient, field) == (from, @index.field)
+      and repaired.show == record.show
+      and repaired.version == record.version
   }
 
   claim if (old out).has_no_promise() {
@@ -200,10 +201,10 @@ fn IndexNode.reset_sweep(edit self) {
 fn IndexNode.catch_up(edit self, from: RegionId, record: Record, edit out: Outbox) {
   repairs = @index.catch_up(record)
   if not repairs.is_empty() {
-    out.events.push(:caught_up(@index.field, record.show, record.version, repairs))
+    out.events.push(:caught_up(@index.field, record.show_version(), repairs))
   }
 
-  out.to_region(from, :caught_up(@index.field, record.show, record.version))
+  out.to_region(from, :caught_up(@index.field, record.show_version()))
 }
 
 spec fn events_for(update: Update, cause: Cause, before: Index, after: Index) -> [Event] {

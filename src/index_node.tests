@@ -1,5 +1,5 @@
-import ./helpers { east, harbor, version, west }
-import ./index { Hit, Repair }
+import ./helpers { east, harbor, show_at, version, west }
+import ./index { Repair }
 import ./messages { Batch, Scan }
 import ./records { Record, RegionId }
 
@@ -57,7 +57,7 @@ test "it reports a cleanup that comes too late, and still has the entry to give"
   node.receive(:update(:lookup, [cleanup]), edit out)
   node.receive(:query(west, 7, "Ada"), edit out)
   expect out.events == [:cleanup_ignored(:performer, cleanup, version(3))]
-  hits = Hits([Hit { show: "Harbor", version: version(3) }])
+  hits = Hits([show_at("Harbor", version(3))])
   expect out.messages == [:to_region(west, :hits(7, hits))]
 }
 
@@ -69,11 +69,11 @@ test "it catches up without waiting for a sweep, confirms each time and reports 
 
   node.receive(:catch_up(east, harbor(version(1), ["Ben"])), edit out)
   added = Repair { fault: :missing, value: "Ada", show: "Harbor", version: version(2) }
-  expect out.events == [:caught_up(:performer, "Harbor", version(2), [added])]
+  expect out.events == [:caught_up(:performer, show_at("Harbor", version(2)), [added])]
   expect out.messages == [
-    :to_region(west, :caught_up(:performer, "Harbor", version(2))),
-    :to_region(west, :caught_up(:performer, "Harbor", version(2))),
-    :to_region(east, :caught_up(:performer, "Harbor", version(1))),
+    :to_region(west, :caught_up(:performer, show_at("Harbor", version(2)))),
+    :to_region(west, :caught_up(:performer, show_at("Harbor", version(2)))),
+    :to_region(east, :caught_up(:performer, show_at("Harbor", version(1)))),
   ]
 }
 
@@ -89,7 +89,7 @@ test "a sweep that read an older record doesn't undo a catch-up" {
 // A region's only batch, with a record that it owes.
 fn owing_batch(from: RegionId, sweep: Int, record: Record) -> ToIndex {
   :batch(plain) = batch(from, sweep, [record]) else panic("it's a batch")
-  :batch(Frozen.of(Batch { ..plain.value, owed: [(record.show, record.version)] }))
+  :batch(Frozen.of(Batch { ..plain.value, owed: [record.show_version()] }))
 }
 
 test "a sweep tells the winners to just the regions that owe it, once, when it finishes" {
@@ -102,7 +102,7 @@ test "a sweep tells the winners to just the regions that owe it, once, when it f
 
   node.retry(edit out)
   expect out.messages
-    == [:to_region(east, :news(:performer, Frozen.of([("Harbor", version(1, west))])))]
+    == [:to_region(east, :news(:performer, Frozen.of([show_at("Harbor", version(1, west))])))]
 }
 
 test "a sweep that starts over forgets who owed it" {

@@ -100,7 +100,7 @@ fn Region.advance(edit self, id: LookupId, edit out: Outbox) {
 }
 
 // The hits from edits that haven't reached this region.
-fn Region.doubtful(self, hits: Hits) -> List<Hit> {
+fn Region.doubtful(self, hits: Hits) -> List<ShowVersion> {
   hits.list.filter(hit => not answer.can_check(@catalog, hit))
 }
 

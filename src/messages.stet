@@ -1,8 +1,8 @@
 // What nodes send each other. Any message may be lost, repeated, delayed or overtaken.
 import ./events { Cause, Event }
 import ./history { History }
-import ./index { Hit, Hits, Update }
-import ./records { Catalog, Field, Record, RegionId, Version }
+import ./index { Hits, Update }
+import ./records { Catalog, Field, Record, RegionId, ShowVersion, Version }
 
 // The most records in one batch of a sweep, and the most that a region resends to one node at a
 // retry. It doesn't limit `:fetched`, which has every record that a lookup asked for.
@@ -19,13 +19,13 @@ pub type Message = to_region(RegionId, ToRegion) | to_index(Field, ToIndex)
 
 pub type ToRegion =
   | replicate(from: RegionId, Record)
-  | stored(from: RegionId, show: Text, Version)  // The sender has this version or a newer one.
+  | stored(from: RegionId, ShowVersion)  // The sender has this version or a newer one.
   | hits(LookupId, Hits)
   | fetch(from: RegionId, LookupId, shows: List<Text>)
   | fetched(LookupId, List<Record>)
   | scan(Scan)
-  | caught_up(Field, show: Text, Version)  // The index has repaired the show from this version.
-  | news(Field, Frozen<List<(Text, Version)>>)  // The same, for each show of a finished sweep.
+  | caught_up(Field, ShowVersion)           // The index has repaired the show from this version.
+  | news(Field, Frozen<List<ShowVersion>>)  // The same, for each show of a finished sweep.
 
 pub type ToIndex =
   | update(Cause, List<Update>)
@@ -43,7 +43,7 @@ pub data Batch {
   is_last: Bool,
   // Those of the records that the region owes this index. A sweep only asks whether there are any,
   // but they also decide which batches a held link takes for copies, and so a seed's later faults.
-  owed: List<(Text, Version)> = [],
+  owed: List<ShowVersion> = [],
 }
 
 // Says whether the batch has what the catalog has at its positions, or newer records of those
@@ -67,39 +67,39 @@ pub fn Message.recipient(self) -> NodeId {
 // Tells a message from the others to the same node. It names each record by its show and version,
 // which only one edit has, so comparing two takes no longer for a larger page.
 pub type MessageKey =
-  | replicate(RegionId, Text, Version)
-  | stored(RegionId, Text, Version)
-  | hits(LookupId, List<Hit>)
+  | replicate(RegionId, ShowVersion)
+  | stored(RegionId, ShowVersion)
+  | hits(LookupId, List<ShowVersion>)
   | fetch(RegionId, LookupId, List<Text>)
-  | fetched(LookupId, List<(Text, Version)>)
+  | fetched(LookupId, List<ShowVersion>)
   | scan(Scan)
-  | caught_up(Field, Text, Version)
-  | news(Field, List<(Text, Version)>)
+  | caught_up(Field, ShowVersion)
+  | news(Field, List<ShowVersion>)
   | update(Cause, List<Update>)
   | query(RegionId, LookupId, Text)
-  | batch(RegionId, Scan, List<(Text, Version)>, is_last: Bool, owed: List<(Text, Version)>)
-  | catch_up(RegionId, Text, Version)
+  | batch(RegionId, Scan, List<ShowVersion>, is_last: Bool, owed: List<ShowVersion>)
+  | catch_up(RegionId, ShowVersion)
 
 pub fn Message.key(self) -> MessageKey {
   match self {
-    :to_region(_, :replicate(from, record)) => :replicate(from, record.show, record.version)
-    :to_region(_, :stored(from, show, version)) => :stored(from, show, version)
+    :to_region(_, :replicate(from, record)) => :replicate(from, record.show_version())
+    :to_region(_, :stored(from, stored)) => :stored(from, stored)
     :to_region(_, :hits(id, hits)) => :hits(id, hits.list)
     :to_region(_, :fetch(from, id, shows)) => :fetch(from, id, shows)
     :to_region(_, :fetched(id, records)) => :fetched(id, versions_of(records))
     :to_region(_, :scan(scan)) => :scan(scan)
-    :to_region(_, :caught_up(field, show, version)) => :caught_up(field, show, version)
+    :to_region(_, :caught_up(field, repaired)) => :caught_up(field, repaired)
     :to_region(_, :news(field, shows)) => :news(field, shows.value)
     :to_index(_, :update(cause, updates)) => :update(cause, updates)
     :to_index(_, :query(from, id, value)) => :query(from, id, value)
     :to_index(_, :batch(batch)) =>
       :batch(batch.from, batch.scan, versions_of(batch.records), batch.is_last, batch.owed)
-    :to_index(_, :catch_up(from, record)) => :catch_up(from, record.show, record.version)
+    :to_index(_, :catch_up(from, record)) => :catch_up(from, record.show_version())
   }
 }
 
-pub fn versions_of(records: [Record]) -> List<(Text, Version)> {
-  records.map(record => (copy record.show, record.version))
+pub fn versions_of(records: [Record]) -> List<ShowVersion> {
+  records.map(record => record.show_version())
 }
 
 // A key leaves out nothing that could make two messages differ.
@@ -120,12 +120,8 @@ pub spec fn ToRegion.is_true_to(self, history: History) -> Bool {
   match self {
     :replicate(_, record) => history.has(record)
     :fetched(_, records) => every record in records { history.has(record) }
-    :stored(_, _, _)
-      | :hits(_, _)
-      | :fetch(_, _, _)
-      | :scan(_)
-      | :caught_up(_, _, _)
-      | :news(_, _) => true
+    :stored(_, _) | :hits(_, _) | :fetch(_, _, _) | :scan(_) | :caught_up(_, _) | :news(_, _) =>
+      true
   }
 }
 
@@ -148,17 +144,17 @@ pub spec fn Message.is_copy_of(self, other: Message) -> Bool {
 // Says whether the message tells that this index has no more need of the record.
 pub spec fn ToRegion.pays(self, field: Field, owed: Record) -> Bool {
   match self {
-    :caught_up(from, show, version) =>
-      from == field and show == owed.show and version == owed.version
+    :caught_up(from, repaired) =>
+      from == field and repaired.show == owed.show and repaired.version == owed.version
     :news(from, shows) => from == field
-      and any swept in shows.value { swept.0 == owed.show and swept.1 >= owed.version }
+      and any swept in shows.value { swept.show == owed.show and swept.version >= owed.version }
     else => false
   }
 }
 
 // Says whether the message tells how far its sender has got, which its recipient then relies on.
 pub spec fn Message.is_promise(self) -> Bool {
-  self is :to_region(_, :stored(_, _, _) | :scan(_) | :caught_up(_, _, _) | :news(_, _))
+  self is :to_region(_, :stored(_, _) | :scan(_) | :caught_up(_, _) | :news(_, _))
     | :to_index(_, :batch(_))
 }
 

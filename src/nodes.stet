@@ -111,12 +111,13 @@ proof fn follows_is_transitive(first: Nodes, second: Nodes, third: Nodes) {
 // Says whether all that the message tells its recipient is true.
 pub spec fn Nodes.is_sound(self, message: Message) -> Bool {
   message.is_true_to(@history) and match message {
-    :to_region(_, :stored(from, show, version)) =>
-      from < @regions.size and @regions[from].catalog.has_reached(show, version)
+    :to_region(_, :stored(from, stored)) =>
+      from < @regions.size and @regions[from].catalog.has_reached(stored.show, stored.version)
     :to_region(_, :scan(scan)) => scan.sweep <= @index_nodes[Int(scan.field)].sweeps_begun
-    :to_region(_, :caught_up(field, show, version)) => @index_of(field).has_repaired(show, version)
+    :to_region(_, :caught_up(field, repaired)) =>
+      @index_of(field).has_repaired(repaired.show, repaired.version)
     :to_region(_, :news(field, shows)) => every swept in shows.value {
-      @index_of(field).has_repaired(swept.0, swept.1)
+      @index_of(field).has_repaired(swept.show, swept.version)
     }
     :to_index(field, :batch(batch)) => {
       latest = @index_nodes[Int(field)].sweeps_begun

@@ -9,6 +9,11 @@ pub data Version { edits: Int, author: RegionId }
 
 Version is Ordered
 
+// A show at a version. Only one edit has both, so this names a record without holding its page.
+// Whatever keeps or sends the pair uses this type. A function that only looks one up or prints it
+// takes the two apart, so that its caller needn't copy a title.
+pub data ShowVersion { show: Text, version: Version }
+
 // The parts of a page that have an index.
 pub table Field | index_name: Str {
   performer     | "performers"
@@ -20,6 +25,8 @@ pub data Page { performers: Set<Text> = Set(), genres: Set<Text> = Set() }
 
 // Copies of a record share its page, since every retry puts another copy on the network.
 pub data Record { show: Text, version: Version, page: Frozen<Page> }
+
+pub fn Record.show_version(self) -> ShowVersion { ShowVersion { show: @show, version: @version } }
 
 pub fn Record.values(self, field: Field) -> read Set<Text> {
   match field {

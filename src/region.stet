@@ -6,9 +6,9 @@ import ./answer { Term }
 import ./debts { Debts }
 import ./events { Cause }
 import ./history { History }
-import ./index { Hit, Hits, Update }
+import ./index { Hits, Update }
 import ./messages { Batch, LookupId, Message, Outbox, Scan, ToRegion, batch_size, versions_of }
-import ./records { Catalog, Field, Page, Record, RegionId, Version }
+import ./records { Catalog, Field, Page, Record, RegionId, ShowVersion, Version }
 import ./turns { Turns }
 
 part lookups
@@ -60,8 +60,8 @@ pub spec fn Region.has_same_debts(self, earlier: Region) -> Bool {
 // Says whether this is a promise that the region can truly make, in reply to a request.
 pub spec fn Region.can_promise(self, sent: Message, request: ToRegion) -> Bool {
   match sent {
-    :to_region(_, :stored(from, show, version)) =>
-      from == @id and @catalog.has_reached(show, version)
+    :to_region(_, :stored(from, stored)) =>
+      from == @id and @catalog.has_reached(stored.show, stored.version)
     :to_index(field, :batch(batch)) => request is :scan(scan)
       and field == scan.field
       and batch.scan == scan
@@ -158,11 +158,11 @@ pub fn Region.receive(edit self, message: ToRegion, edit out: Outbox) {
   // It only stops sending a record once the peer has confirmed that version or a newer one.
   claim every peer: RegionId, show: Text {
     if (old self).will_resend(peer, show) and not @will_resend(peer, show) {
-      message is :stored(from, confirmed, version)
+      message is :stored(from, stored)
         and from == peer
-        and confirmed == show
+        and stored.show == show
         and @catalog.get(show) is some(held)
-        and version >= held.version
+        and stored.version >= held.version
     }
   }
 
@@ -181,18 +181,18 @@ pub fn Region.receive(edit self, message: ToRegion, edit out: Outbox) {
   match message {
     :replicate(from, record) => {
       @store(record, edit out)
-      out.to_region(from, :stored(@id, record.show, record.version))
+      out.to_region(from, :stored(@id, record.show_version()))
     }
-    :stored(from, show, version) => {
+    :stored(from, stored) => {
       // A late confirmation of an earlier edit says nothing about the current one.
-      if version >= @saved(show).version { @stop_resending(from, show) }
+      if stored.version >= @saved(stored.show).version { @stop_resending(from, stored.show) }
     }
     :hits(id, hits) => @receive_hits(id, hits, edit out)
     :fetch(from, id, shows) =>
       out.to_region(from, :fetched(id, shows.map(show => copy @saved(show))))
     :fetched(id, records) => @receive_fetched(id, records, edit out)
     :scan(scan) => out.to_index(scan.field, :batch(Frozen.of(@read_batch(scan))))
-    :caught_up(field, show, version) => @debts[Int(field)].confirm(show, version)
+    :caught_up(field, repaired) => @debts[Int(field)].confirm(repaired)
     :news(field, shows) => @debts[Int(field)].end_swept(shows.value)
   }
 }
@@ -317,7 +317,7 @@ fn Region.read_batch(self, scan: Scan) -> Batch {
 
   // It names exactly those of the records that it owes the index that's asking.
   claim every show: Text, version: Version {
-    result.owed.has((show, version))
+    result.owed.has(ShowVersion { show, version })
       == (@owes_index(scan.field, show)
         and any record in result.records { record.show == show and record.version == version })
   }

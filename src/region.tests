@@ -1,4 +1,4 @@
-import ./helpers { cast, east, harbor, version, west }
+import ./helpers { cast, east, harbor, show_at, version, west }
 import ./messages { Message, ToIndex }
 
 fn update(name: Str, version: Version, is_live: Bool) -> Update {
@@ -39,7 +39,7 @@ test "a region clears what its own losing write left" {
   winner = harbor(version(1, west), ["Ben", "Cy"])
   expect region.reply(:replicate(west, winner)) == [
     :to_index(:performer, :update(:lost_write, [update("Ada", winner.version, false)])),
-    :to_region(west, :stored(east, "Harbor", winner.version)),
+    :to_region(west, :stored(east, show_at("Harbor", winner.version))),
   ]
   expect region.catalog.get("Harbor") == winner
 }
@@ -47,15 +47,15 @@ test "a region clears what its own losing write left" {
 test "a record that loses is confirmed, and changes nothing" {
   var region = east_after([["Ada"], ["Ben"]])
   expect region.reply(:replicate(west, harbor(version(1, west), ["Cy"])))
-    == [:to_region(west, :stored(east, "Harbor", version(1, west)))]
+    == [:to_region(west, :stored(east, show_at("Harbor", version(1, west))))]
   expect region.catalog.get("Harbor") == harbor(version(2), ["Ben"])
 }
 
 test "a record is sent again until its latest version is confirmed" {
   var region = east_after([["Ada"], ["Ben"]])
-  region.reply(:stored(west, "Harbor", version(1)))
+  region.reply(:stored(west, show_at("Harbor", version(1))))
   expect region.retried() == [:to_region(west, :replicate(east, harbor(version(2), ["Ben"])))]
-  region.reply(:stored(west, "Harbor", version(2)))
+  region.reply(:stored(west, show_at("Harbor", version(2))))
   expect region.is_idle() and region.retried().is_empty()
 }
 
@@ -76,7 +76,7 @@ fn Region.look_up_ada(edit self, hit_version: Version) -> Outbox {
   var asked = Outbox {}, out = Outbox {}
   @look_up(ada(), now: 0, max_delay: 1, edit asked)
   expect asked.messages == [:to_index(:performer, :query(east, 1, "Ada"))]
-  @receive(:hits(1, Hits([Hit { show: "Harbor", version: hit_version }])), edit out)
+  @receive(:hits(1, Hits([show_at("Harbor", hit_version)])), edit out)
   out
 }
 
@@ -182,15 +182,15 @@ test "a debt survives a crash, and each index is sent the record until it confir
   region.crash(edit lost)
   request = ToIndex.catch_up(east, harbor(version(1), ["Ada"]))
   expect region.retried() == [:to_index(:performer, request), :to_index(:genre, request)]
-  region.reply(:caught_up(:performer, "Harbor", version(1)))
+  region.reply(:caught_up(:performer, show_at("Harbor", version(1))))
   expect region.retried() == [:to_index(:genre, request)] and not region.is_idle()
-  region.reply(:caught_up(:genre, "Harbor", version(1)))
+  region.reply(:caught_up(:genre, show_at("Harbor", version(1))))
   expect region.retried().is_empty() and region.is_idle()
 }
 
 test "a region owes its present record, however that came, unless the debt had ended" {
   var region = in_debt(["Ada"]), lost = Outbox {}
-  region.reply(:caught_up(:genre, "Harbor", version(1)))
+  region.reply(:caught_up(:genre, show_at("Harbor", version(1))))
   newer = harbor(version(2, each(east, west)), ["Ben"])
   if newer.version.author == east {
     region.write("Harbor", newer.page, edit lost)
@@ -198,12 +198,12 @@ test "a region owes its present record, however that came, unless the debt had e
     region.reply(each(ToRegion.replicate(west, newer), :fetched(1, [newer])))
   }
 
-  region.reply(:caught_up(:performer, "Harbor", version(1)))
+  region.reply(:caught_up(:performer, show_at("Harbor", version(1))))
   expect region.retried() == [:to_index(:performer, :catch_up(east, newer))]
 }
 
 fn news_of_harbor(field: Field, version: Version) -> ToRegion {
-  :news(field, Frozen.of([("Orbit", version), ("Harbor", version)]))
+  :news(field, Frozen.of([show_at("Orbit", version), show_at("Harbor", version)]))
 }
 
 test "a sweep's news ends the debt to that index alone, even for a write that lost" {
@@ -233,11 +233,13 @@ test "a batch names those of its records that are owed to the index that asked" 
     region.write("{number}", cast([]), edit lost, is_catchup_on: number >= 63)
   }
 
-  region.reply(:caught_up(:genre, "Harbor", version(1)))
+  region.reply(:caught_up(:genre, show_at("Harbor", version(1))))
   expect region.read_batch(Scan { field: :performer, sweep: 1, start: 0 }).owed
-    == [("Harbor", version(1)), ("63", version(1))]
-  expect region.read_batch(Scan { field: :genre, sweep: 1, start: 0 }).owed == [("63", version(1))]
-  expect region.read_batch(Scan { field: :genre, sweep: 1, start: 64 }).owed == [("64", version(1))]
+    == [show_at("Harbor", version(1)), show_at("63", version(1))]
+  expect region.read_batch(Scan { field: :genre, sweep: 1, start: 0 }).owed
+    == [show_at("63", version(1))]
+  expect region.read_batch(Scan { field: :genre, sweep: 1, start: 64 }).owed
+    == [show_at("64", version(1))]
 }
 
 // Begins lookup 1, and returns what's reported when the index has no hits for it.
@@ -252,7 +254,7 @@ fn Region.look_up_unlisted(edit self, meanwhile: [ToRegion]) -> List<events.Even
 test "a lookup adds a noted show even if its debt ends before the hits arrive" {
   var region = in_debt(["Ada"])
   paid = each(
-    ToRegion.caught_up(:performer, "Harbor", version(1)),
+    ToRegion.caught_up(:performer, show_at("Harbor", version(1))),
     news_of_harbor(:performer, version(1)),
   )
   expect region.look_up_unlisted([paid]) is [:answered(_, found)]
@@ -270,7 +272,7 @@ test "a lookup adds a show only if it matched both at the beginning and at the e
 test "a lookup notes only what's owed to its own index" {
   var region = in_debt(["Ada"])
   paid = each(Field.all)
-  region.reply(:caught_up(paid, "Harbor", version(1)))
+  region.reply(:caught_up(paid, show_at("Harbor", version(1))))
   expect region.look_up_unlisted([]) is [:answered(_, found)]
     and found.shows.is_empty() == (paid == :performer)
 }

@@ -1,7 +1,7 @@
 // Gathers the winning records for a repair. It reads every region to the end, a batch at a time, so
 // it finds each edit that was saved before it began, even one that was never replicated.
 import ./messages { Batch, Message, Outbox, Scan, SweepId }
-import ./records { Catalog, Field, RegionId, Version }
+import ./records { Catalog, Field, RegionId, ShowVersion }
 
 type Progress = reading(next: Size) | done
 
@@ -111,11 +111,9 @@ pub fn Sweep.receive(edit self, batch: Batch, edit out: Outbox) {
 
 // Says whether the message gives exactly the winners' versions, in the name of this sweep's index.
 pub spec fn Sweep.is_news(self, message: Message) -> Bool {
-  message is :to_region(_, :news(field, shows))
-    and field == @field
-    and every show: Text, version: Version {
-      shows.value.has((show, version)) == (@winners.get(show)?.version == version)
-    }
+  message is :to_region(_, :news(field, shows)) and field == @field and every swept: ShowVersion {
+    shows.value.has(swept) == (@winners.get(swept.show)?.version == swept.version)
+  }
 }
 
 // Tells the debtors which version of each show the index has been repaired from.
@@ -133,7 +131,7 @@ pub fn Sweep.tell_debtors(self, edit out: Outbox) {
   claim identical(out.events, old out.events)
 
   if @debtors.is_empty() { return }
-  shows = Frozen.of(@winners.records.map((show, record) => (copy show, record.version)))
+  shows = Frozen.of(@winners.records.map((_, record) => record.show_version()))
   for region in @debtors {
     invariant every told in @debtors {
       _rest.has(told) or any sent in out.messages {

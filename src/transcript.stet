@@ -6,7 +6,7 @@ import ./cluster { Cluster }
 import ./events { Cause, Event, Owed }
 import ./index { Repair }
 import ./messages { NodeId }
-import ./records { Record, Version }
+import ./records { Record, ShowVersion, Version }
 import ./script { Script, Step }
 
 // Passes each line to `print`. If the script leaves work under way, it's followed by a `settle`.
@@ -34,7 +34,9 @@ fn at_tick(tick: Int, line: Str) -> Text {
 
 fn Narrator.describe(self, event: Event) -> List<Text> {
   match event {
-    :saved(show, version) => ["{@regions[version.author]}: saved {@show(show, version)}"]
+    :saved(ShowVersion { show, version }) => [
+      "{@regions[version.author]}: saved {@show(show, version)}",
+    ]
     :crashed(node) => ["{@node(node)}: crashed"]
     :refused(node) => ["{@node(node)}: is down, so it didn't take the command"]
     :answered(id, answer) => {
@@ -52,7 +54,7 @@ fn Narrator.describe(self, event: Event) -> List<Text> {
     }
     :swept(field, repairs) =>
       ["{field.index_name}: sweep finished, and repaired {tally(repairs)}"] + @entries(repairs)
-    :caught_up(field, show, version, repairs) => {
+    :caught_up(field, ShowVersion { show, version }, repairs) => {
       summary = "caught up with {@show(show, version)}, and repaired {tally(repairs)}"
       ["{field.index_name}: {summary}"] + @entries(repairs)
     }

@@ -4,7 +4,7 @@ import ./answer { Answer }
 import ./cluster { Cluster, Happening }
 import ./events { Event }
 import ./network { Delay, Percent }
-import ./records { Version }
+import ./records { ShowVersion, Version }
 
 // A version, as (edits, author).
 type Stamp = (Int, Int)
@@ -84,7 +84,7 @@ fn Watcher.run(edit self, command: Command) {
 
 fn Watcher.check_event(edit self, command: Command, event: Event) {
   match event {
-    :saved(show, version) => {
+    :saved(ShowVersion { show, version }) => {
       :write(write) = command else panic("only a write saves a record")
       stamp = (version.edits, Int(version.author))
       expect not @edits.any(saved => saved.show == show and saved.stamp == stamp)
@@ -112,7 +112,7 @@ fn Watcher.check_event(edit self, command: Command, event: Event) {
       for repair in repairs { @seen.add("{repair.fault} repaired") }
     }
     :cleared(_, _, cause) => { @seen.add("cleared by {cause}") }
-    :caught_up(_, _, _, repairs) => for repair in repairs { @seen.add("{repair.fault} caught up") }
+    :caught_up(_, _, repairs) => for repair in repairs { @seen.add("{repair.fault} caught up") }
     :lookup_failed(id, term, why) => {
       @end_lookup(id, term)
       @seen.add("lookup failed: {why}")
