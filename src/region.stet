@@ -9,19 +9,16 @@ import ./history { History }
 import ./index { Hits, Update }
 import ./messages { Batch, LookupId, Message, Outbox, Scan, ToRegion, batch_size, versions_of }
 import ./records { Catalog, Field, Page, Record, RegionId, ShowVersion, Version }
-import ./turns { Turns }
+import ./unconfirmed { Unconfirmed }
 
 part lookups
-
-// The shows edited here that one other region hasn't confirmed.
-type Unconfirmed { shows: Set<Text> = Set(), turns: Turns = Turns() }
 
 // All but `lookups` is on disk, and survives a crash.
 pub type Region {
   pub readonly id: RegionId,
   pub readonly region_count: Size,
   pub readonly catalog: Catalog = Catalog(),
-  unconfirmed: Map<RegionId, Unconfirmed> = Map(),  // For each region that has any.
+  unconfirmed: Unconfirmed = Unconfirmed(),
   pub readonly debts: [Debts; 2] = [Debts(:performer), Debts(:genre)],  // In the order of Field.
   lookups_begun: Int = 0,
   lookups: Map<LookupId, Lookup> = Map(),
@@ -46,7 +43,7 @@ pub spec fn Region.is_true_to(self, history: History, out: Outbox) -> Bool {
 
 // Says whether the region will go on sending its record of the show to the peer.
 pub spec fn Region.will_resend(self, peer: RegionId, show: Text) -> Bool {
-  @unconfirmed.get(peer) is some(waiting) and waiting.shows.has(show)
+  @unconfirmed.has(peer, show)
 }
 
 pub spec fn Region.owes_index(self, field: Field, show: Text) -> Bool {
@@ -185,7 +182,7 @@ pub fn Region.receive(edit self, message: ToRegion, edit out: Outbox) {
     }
     :stored(from, stored) => {
       // A late confirmation of an earlier edit says nothing about the current one.
-      if stored.version >= @saved(stored.show).version { @stop_resending(from, stored.show) }
+      if stored.version >= @saved(stored.show).version { @unconfirmed.remove(from, stored.show) }
     }
     :hits(id, hits) => @receive_hits(id, hits, edit out)
     :fetch(from, id, shows) =>
@@ -205,12 +202,7 @@ pub fn Region.retry(edit self, now: Int, edit out: Outbox) {
     if (old self).is_true_to(history, old out) { @is_true_to(history, out) }
   }
 
-  for peer, edit waiting in @unconfirmed {
-    for at in waiting.turns.next(waiting.shows.size) {
-      out.to_region(peer, :replicate(@id, @catalog.records[waiting.shows.key_at(at)]))
-    }
-  }
-
+  @resend_edits(edit out)
   if @has_debts() {
     for field in Field.all { @send_debts(field, edit out) }
   }
@@ -278,9 +270,15 @@ fn Region.replicate(edit self, record: Record, edit out: Outbox) {
 
   for peer in 0..@region_count {
     if peer == @id { continue }
-    @unconfirmed.get_or_insert(peer, Unconfirmed {}).shows.add(record.show)
+    @unconfirmed.add(peer, record.show)
     out.to_region(peer, :replicate(@id, record))
   }
+}
+
+fn Region.resend_edits(edit self, edit out: Outbox) {
+  @unconfirmed.take_turn((peer, show) => {
+    out.to_region(peer, :replicate(@id, @catalog.records[show]))
+  })
 }
 
 fn Region.send_debts(edit self, field: Field, edit out: Outbox) {
@@ -291,12 +289,6 @@ fn Region.send_debts(edit self, field: Field, edit out: Outbox) {
   }
 
   for record in @debts[Int(field)].take_turn() { out.to_index(field, :catch_up(@id, record)) }
-}
-
-fn Region.stop_resending(edit self, peer: RegionId, show: Str) {
-  edit waiting = @unconfirmed.get(peer) else return
-  waiting.shows.swap_remove(show)
-  if waiting.shows.is_empty() { @unconfirmed.swap_remove(peer) }
 }
 
 fn Region.saved(self, show: Str) -> read Record {
