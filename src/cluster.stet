@@ -193,9 +193,10 @@ fn Cluster.check(edit self) {
 fn Cluster.backlog(self) -> List<Owed> {
   var backlog = List<Owed>()
   for region in @nodes.regions {
-    for debts in region.debts {
+    for field in Field.all {
+      debts = region.debts.to(field)
       if debts.records.is_empty() { continue }
-      backlog.push(Owed { region: region.id, field: debts.field, records: debts.records.values() })
+      backlog.push(Owed { region: region.id, field, records: debts.records.values() })
     }
   }
 

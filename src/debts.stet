@@ -1,9 +1,20 @@
-// The shows that a region owes one index, each with the region's present record of it.
+// The shows that a region owes the indexes, each with the region's present record of it.
 import ./groups { Groups }
 import ./messages { batch_size }
 import ./records { Field, Record, ShowVersion }
 import ./turns { Turns }
 
+// A region's debts to both indexes, in the order of Field.
+pub type Backlog { by_field: [Debts; 2] = [Debts(:performer), Debts(:genre)] }
+  claim every field: Field { @by_field[Int(field)].field == field }
+
+pub fn Backlog.new() -> Backlog { Backlog {} }
+
+pub fn Backlog.to(self, field: Field) -> edit Debts { @by_field[Int(field)] }
+
+pub fn Backlog.is_empty(self) -> Bool { @by_field.all(debts => debts.records.is_empty()) }
+
+// A region's debts to one index.
 pub type Debts {
   pub readonly field: Field,
   pub readonly records: Map<Text, Record> = Map(),

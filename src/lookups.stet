@@ -26,14 +26,14 @@ pub fn Region.look_up(edit self, term: Term, now: Int, max_delay: Int, edit out:
         and record.matches(term.field, term.value))
   }
 
-  claim if (old out).has_no_promise() { out.has_no_promise() }
+  claim out.adds_no_promise_to(old out)
   claim every history: History {
     if (old self).is_true_to(history, old out) { @is_true_to(history, out) }
   }
 
   @lookups_begun += 1
   allowance = max(min_allowance, max_trips * max_delay)
-  noted = @debts[Int(term.field)].matching(term.value)
+  noted = @debts.to(term.field).matching(term.value)
   @lookups[@lookups_begun] = Lookup { term, deadline: now + allowance, noted }
   @advance(@lookups_begun, edit out)
 }
@@ -50,7 +50,7 @@ fn Region.receive_hits(edit self, id: LookupId, hits: Hits, edit out: Outbox) {
 fn Region.receive_fetched(edit self, id: LookupId, records: [Record], edit out: Outbox) {
   claim @has_cleaned_up(old self, records, out)
   claim @has_same_debts(old self)
-  claim if (old out).has_no_promise() { out.has_no_promise() }
+  claim out.adds_no_promise_to(old out)
   claim every history: History {
     if (old self).is_true_to(history, old out) and every record in records { history.has(record) } {
       @is_true_to(history, out)
@@ -67,7 +67,7 @@ fn Region.receive_fetched(edit self, id: LookupId, records: [Record], edit out: 
 }
 
 fn Region.retry_lookups(edit self, now: Int, edit out: Outbox) {
-  claim if (old out).has_no_promise() { out.has_no_promise() }
+  claim out.adds_no_promise_to(old out)
   claim every history: History {
     if (old self).is_true_to(history, old out) { @is_true_to(history, out) }
   }
@@ -79,7 +79,7 @@ fn Region.retry_lookups(edit self, now: Int, edit out: Outbox) {
 
 // Asks for whatever the lookup still lacks, or finishes it if that's nothing.
 fn Region.advance(edit self, id: LookupId, edit out: Outbox) {
-  claim if (old out).has_no_promise() { out.has_no_promise() }
+  claim out.adds_no_promise_to(old out)
   claim every history: History {
     if (old self).is_true_to(history, old out) { @is_true_to(history, out) }
   }
@@ -114,7 +114,7 @@ fn Region.finish(edit self, id: LookupId, edit out: Outbox) {
   }
 
   claim out.keeps_updates_of(old out)
-  claim if (old out).has_no_promise() { out.has_no_promise() }
+  claim out.adds_no_promise_to(old out)
   claim every history: History {
     if (old self).is_true_to(history, old out) { @is_true_to(history, out) }
   }

@@ -193,6 +193,14 @@ pub spec fn Outbox.has_no_promise(self) -> Bool {
   every message in @messages { not message.is_promise() }
 }
 
+// Each message has to be proved sound before it goes on the network (`Nodes.is_sound`). For most,
+// it's enough that they agree with the history, but a promise must also be true of its sender. So a
+// step that makes no promise claims this, which spares it that proof. A step that does make one
+// claims that its node `can_promise` it. Every step begins with an empty outbox.
+pub spec fn Outbox.adds_no_promise_to(self, earlier: Outbox) -> Bool {
+  if earlier.has_no_promise() { @has_no_promise() }
+}
+
 pub fn Outbox.to_region(edit self, id: RegionId, take message: ToRegion) {
   @messages.push(:to_region(id, message))
 }

@@ -229,7 +229,7 @@ pub fn Nodes.receive(edit self, message: Message) -> Outbox {
   // newer one. So it's no help that the other index has, or that a sweep is under way.
   claim every id, region in old @regions {
     every field: Field, show: Text {
-      if region.debts[Int(field)].records.get(show) is some(owed)
+      if region.debts.to(field).records.get(show) is some(owed)
           and not @regions[id].owes_index(field, show) {
         @index_of(field).has_repaired(show, owed.version)
       }

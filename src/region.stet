@@ -3,7 +3,7 @@
 // catch-up on, it also owes the show to each index, and sends its record until that's confirmed
 // or a sweep has covered it.
 import ./answer { Term }
-import ./debts { Debts }
+import ./debts { Backlog }
 import ./events { Cause }
 import ./history { History }
 import ./index { Hits, Update }
@@ -19,15 +19,13 @@ pub type Region {
   pub readonly region_count: Size,
   pub readonly catalog: Catalog = Catalog(),
   unconfirmed: Unconfirmed = Unconfirmed(),
-  pub readonly debts: [Debts; 2] = [Debts(:performer), Debts(:genre)],  // In the order of Field.
+  pub readonly debts: Backlog = Backlog(),
   lookups_begun: Int = 0,
   lookups: Map<LookupId, Lookup> = Map(),
 }
-  claim every field: Field { @debts[Int(field)].field == field }
-
   // What it owes is always its present record of the show.
   claim every field: Field {
-    every show, record in @debts[Int(field)].records { identical(@catalog.get(show), some(record)) }
+    every show, record in @debts.to(field).records { identical(@catalog.get(show), some(record)) }
   }
 
   claim every method {
@@ -47,7 +45,7 @@ pub spec fn Region.will_resend(self, peer: RegionId, show: Text) -> Bool {
 }
 
 pub spec fn Region.owes_index(self, field: Field, show: Text) -> Bool {
-  @debts[Int(field)].records.has(show)
+  @debts.to(field).records.has(show)
 }
 
 pub spec fn Region.has_same_debts(self, earlier: Region) -> Bool {
@@ -129,7 +127,7 @@ pub fn Region.write(
       == ((old self).owes_index(field, other) or (is_catchup_on and other == show))
   }
 
-  claim if (old out).has_no_promise() { out.has_no_promise() }
+  claim out.adds_no_promise_to(old out)
 
   record = Record { show, version: @catalog.next_version(show, @id), page }
   for field in Field.all { @tell_index(record, field, edit out) }
@@ -189,21 +187,21 @@ pub fn Region.receive(edit self, message: ToRegion, edit out: Outbox) {
       out.to_region(from, :fetched(id, shows.map(show => copy @saved(show))))
     :fetched(id, records) => @receive_fetched(id, records, edit out)
     :scan(scan) => out.to_index(scan.field, :batch(Frozen.of(@read_batch(scan))))
-    :caught_up(field, repaired) => @debts[Int(field)].confirm(repaired)
-    :news(field, shows) => @debts[Int(field)].end_swept(shows.value)
+    :caught_up(field, repaired) => @debts.to(field).confirm(repaired)
+    :news(field, shows) => @debts.to(field).end_swept(shows.value)
   }
 }
 
 // Sends again whatever hasn't been answered.
 pub fn Region.retry(edit self, now: Int, edit out: Outbox) {
   claim @has_same_debts(old self)
-  claim if (old out).has_no_promise() { out.has_no_promise() }
+  claim out.adds_no_promise_to(old out)
   claim every history: History {
     if (old self).is_true_to(history, old out) { @is_true_to(history, out) }
   }
 
   @resend_edits(edit out)
-  if @has_debts() {
+  if not @debts.is_empty() {
     for field in Field.all { @send_debts(field, edit out) }
   }
 
@@ -213,7 +211,7 @@ pub fn Region.retry(edit self, now: Int, edit out: Outbox) {
 // Forgets what isn't on disk.
 pub fn Region.crash(edit self, edit out: Outbox) {
   claim @has_same_debts(old self)
-  claim if (old out).has_no_promise() { out.has_no_promise() }
+  claim out.adds_no_promise_to(old out)
   claim every history: History {
     if (old self).is_true_to(history, old out) { @is_true_to(history, out) }
   }
@@ -231,10 +229,8 @@ pub fn Region.is_idle(self) -> Bool {
     every field: Field, show: Text { not @owes_index(field, show) }
   }
 
-  not @has_lookups() and @unconfirmed.is_empty() and not @has_debts()
+  not @has_lookups() and @unconfirmed.is_empty() and @debts.is_empty()
 }
-
-fn Region.has_debts(self) -> Bool { @debts.any(debts => not debts.records.is_empty()) }
 
 // Sends an index the updates for an edit that's about to replace the region's record.
 fn Region.tell_index(self, record: Record, field: Field, edit out: Outbox) {
@@ -246,7 +242,7 @@ fn Region.tell_index(self, record: Record, field: Field, edit out: Outbox) {
   }
 
   claim out.keeps_updates_of(old out)
-  claim if (old out).has_no_promise() { out.has_no_promise() }
+  claim out.adds_no_promise_to(old out)
   claim every history: History {
     if (old out).is_true_to(history) and history.has(record) { out.is_true_to(history) }
   }
@@ -263,7 +259,7 @@ fn Region.replicate(edit self, record: Record, edit out: Outbox) {
   }
 
   claim out.keeps_updates_of(old out)
-  claim if (old out).has_no_promise() { out.has_no_promise() }
+  claim out.adds_no_promise_to(old out)
   claim every history: History {
     if (old out).is_true_to(history) and history.has(record) { out.is_true_to(history) }
   }
@@ -283,12 +279,12 @@ fn Region.resend_edits(edit self, edit out: Outbox) {
 
 fn Region.send_debts(edit self, field: Field, edit out: Outbox) {
   claim identical(self, Region { ..old self, debts: @debts }) and @has_same_debts(old self)
-  claim if (old out).has_no_promise() { out.has_no_promise() }
+  claim out.adds_no_promise_to(old out)
   claim every history: History {
     if (old self).is_true_to(history, old out) { @is_true_to(history, out) }
   }
 
-  for record in @debts[Int(field)].take_turn() { out.to_index(field, :catch_up(@id, record)) }
+  for record in @debts.to(field).take_turn() { out.to_index(field, :catch_up(@id, record)) }
 }
 
 fn Region.saved(self, show: Str) -> read Record {
@@ -317,7 +313,7 @@ fn Region.read_batch(self, scan: Scan) -> Batch {
   all = @catalog.records
   end = min(scan.start + batch_size, all.size)
   records = List.filled_by(end - scan.start, at => copy all.value_at(scan.start + at))
-  owed = versions_of(records.filter(record => @debts[Int(scan.field)].records.has(record.show)))
+  owed = versions_of(records.filter(record => @debts.to(scan.field).records.has(record.show)))
   Batch { from: @id, scan, records, is_last: end == all.size, owed }
 }
 
@@ -345,7 +341,7 @@ fn Region.store(edit self, record: Record, edit out: Outbox) {
   }
 
   claim out.keeps_updates_of(old out)
-  claim if (old out).has_no_promise() { out.has_no_promise() }
+  claim out.adds_no_promise_to(old out)
   claim every history: History {
     if (old self).is_true_to(history, old out) and history.has(record) { @is_true_to(history, out) }
   }
@@ -370,21 +366,21 @@ fn Region.save(edit self, record: Record, adds_debts: Bool) {
   }
 
   @catalog.merge(record)
-  for at, edit debts in @debts {
-    invariant every field: Field { @debts[Int(field)].field == field }
+  for at, each_field in Field.all {
     invariant every field: Field, show: Text {
       identical(
-        @debts[Int(field)].records.get(show),
+        @debts.to(field).records.get(show),
         if Int(field) < at
             and show == record.show
             and (adds_debts or (old self).owes_index(field, show)) {
           some(record)
         } else {
-          (old @debts)[Int(field)].records.get(show)
+          (old @debts).to(field).records.get(show)
         },
       )
     }
 
+    edit debts = @debts.to(each_field)
     if adds_debts or debts.records.has(record.show) { debts.owe(record) }
   }
 }

@@ -224,7 +224,7 @@ test "a sweep's news leaves a debt whose record is newer than it found, or that 
 
   region.write("Ferry", cast([]), edit lost, is_catchup_on: true)
   region.reply(news_of_harbor(:performer, version(1)))
-  expect region.debts[0].records.keys() == ["Harbor", "Ferry"]
+  expect region.debts.to(:performer).records.keys() == ["Harbor", "Ferry"]
 }
 
 test "a batch names those of its records that are owed to the index that asked" {

@@ -69,7 +69,7 @@ pub proof fn own_edit_is_found(begun: Nodes, asked: Nodes, ended: Nodes, own: Re
   }
 
   claim {
-    noted = begun.regions[own.version.author].debts[Int(term.field)].matching(term.value)
+    noted = begun.regions[own.version.author].debts.to(term.field).matching(term.value)
     hits = asked.index_of(term.field).hits(term.value)
     found = answer.check(term, hits, noted, ended.regions[own.version.author].catalog)
     (any record in found.shows { record.show == own.show })

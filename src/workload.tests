@@ -175,8 +175,10 @@ fn Watcher.check_entries(edit self) {
 fn Watcher.check_debts(edit self) {
   var debts = Map<Debt, Version>()
   for region in @cluster.nodes.regions {
-    for owed in region.debts {
-      for show, record in owed.records { debts[(region.id, owed.field, show)] = record.version }
+    for field in Field.all {
+      for show, record in region.debts.to(field).records {
+        debts[(region.id, field, show)] = record.version
+      }
     }
   }
 
