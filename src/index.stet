@@ -1,6 +1,6 @@
 // An index from one field's values to shows. Each entry has the version of the record that it came
 // from, so that updates can arrive late, twice or in any order.
-import ./groups { Groups }
+import ./entries { Entries, Slot }
 import ./history { History }
 import ./records { Catalog, Field, Record, ShowVersion, Version }
 
@@ -50,35 +50,15 @@ pub type Outcome =
 
 pub type Index {
   pub readonly field: Field,
-  entries: Map<Text, Map<Text, Entry>> = Map(),  // By value, and then by show.
-  // The live shows of a value, so that a query needn't go through its tombstones. They're only kept
-  // from its first tombstone on, since until then they're just its entries.
-  live_shows: Map<Text, Set<Text>> = Map(),
-  // Finds one show's entries. It's only kept from the first catch-up on, as it slows sweeps down.
-  values_by_show: Groups? = none,
+  entries: Entries = Entries(),
   // The version at which a sweep or a catch-up last repaired each show. It stands in for that
   // show's tombstones.
   repaired: Map<Text, Version> = Map(),
 }
-  claim every value: Text, show: Text {
-    entry = @entries.get(value)?.get(show)
-    match @live_shows.get(value) {
-      some(live) => live.has(show) == (entry?.is_live == true)
-      none => entry?.is_live != false
-    }
-  }
-  claim if @values_by_show is some(values) {
-    every value: Text, show: Text {
-      if @entries.get(value) is some(shows) and shows.has(show) { values.has(show, value) }
-    }
-  }
 
 pub fn Index.new(field: Field) -> Index { Index { field } }
 
-pub fn Index.entry(self, value: Str, show: Str) -> Entry? {
-  shows = try @entries.get(value)
-  try shows.get(show)
-}
+pub fn Index.entry(self, value: Str, show: Str) -> Entry? { @entries.get(value, show) }
 
 pub fn Index.lists(self, value: Str, show: Str) -> Bool {
   @entry(value, show) is some(entry) and entry.is_live
@@ -136,7 +116,7 @@ pub proof fn Index.lists_what_it_repaired(
   claim if @has_repaired(show, since) { @lists(value, show) }
 }
 
-pub fn Index.has_same_entries(self, other: Index) -> Bool { @entries == other.entries }
+pub fn Index.has_same_entries(self, other: Index) -> Bool { @entries.is_same_as(other.entries) }
 
 pub fn Index.hits(self, value: Str) -> List<ShowVersion> {
   claim never panics
@@ -151,25 +131,7 @@ pub fn Index.hits(self, value: Str) -> List<ShowVersion> {
     }
   }
 
-  shows = @entries.get(value) else return []
-
-  // Going through all the entries is quicker, unless nearly all of them are tombstones. Either way
-  // the hits keep the entries' order, which decides the order of a lookup's fetches and cleanups.
-  if @live_shows.get(value) is some(live) and live.size < shows.size / 16 {
-    var positions = live.map(show => shows.position(show) else panic("a live show has an entry"))
-    positions.sort()
-    return positions.map(at => ShowVersion {
-      show: shows.key_at(at),
-      version: shows.value_at(at).version,
-    })
-  }
-
-  var hits = List<ShowVersion>()
-  for show, entry in shows {
-    if entry.is_live { hits.push(ShowVersion { show, version: entry.version }) }
-  }
-
-  hits
+  @entries.hits(value)
 }
 
 // What someone who only compared the index before and after would say that an update did.
@@ -227,30 +189,6 @@ pub fn Index.apply(edit self, update: Update) -> ignorable Outcome {
   }
 
   was_listed = @lists(value, show)
-  @put(value, show, entry)
+  @entries.put(value, show, entry)
   if was_listed == entry.is_live { :unchanged } else if entry.is_live { :added } else { :cleared }
-}
-
-fn Index.put(edit self, value: Str, show: Str, entry: Entry) {
-  edit shows = @entries.get_or_insert(value, Map())
-  shows[show] = entry
-  if not entry.is_live {
-    @live_shows.get_or_insert_by(value, () => Set.of(shows.keys())).swap_remove(show)
-  } else if edit @live_shows.get(value) is some(live) {
-    live.add(show)
-  }
-
-  if edit @values_by_show is some(values) { values.add(show, value) }
-}
-
-fn Index.drop(edit self, value: Str, show: Str) {
-  edit shows = @entries.get(value) else return
-  shows.swap_remove(show)
-  if edit @live_shows.get(value) is some(live) { live.swap_remove(show) }
-  if shows.is_empty() {
-    @entries.swap_remove(value)
-    @live_shows.swap_remove(value)
-  }
-
-  if edit @values_by_show is some(values) { values.remove(show, value) }
 }

@@ -50,7 +50,7 @@ test "a repair reports the stray and the missing, and leaves nothing else behind
     Repair { fault: :stray, value: "Ada", show: "Harbor", version: version(2) },
     Repair { fault: :missing, value: "Cy", show: "Harbor", version: version(2) },
   ]
-  expect index.entries.keys().sorted() == ["Ben", "Cy"]
+  expect index.entries.by_value.keys().sorted() == ["Ben", "Cy"]
   expect index.hits("Ben") == [show_at("Harbor", version(2))]
   expect index.repair(winners).is_empty()
 }
@@ -59,7 +59,7 @@ test "an addition that arrives after a sweep dropped its tombstone stays cleared
   var index = Index(:performer)
   index.apply(cleanup(version(2)))
   _ = index.repair(catalog_of([harbor(version(2), [])]))
-  expect index.entries.is_empty()
+  expect index.entries.by_value.is_empty()
   expect index.apply(addition(version(1))) == :unchanged
   expect index.apply(addition(version(3))) == :added
 }
@@ -123,7 +123,7 @@ test "catching up does just what a sweep of that record would" (
         expected = swept.repair(catalog_of([record]))
         expect index.catch_up(record).sorted_by(repair => repair.value[..])
           == expected.sorted_by(repair => repair.value[..])
-        expect index.entries == swept.entries and index.repaired == swept.repaired
+        expect index.has_same_entries(swept) and index.repaired == swept.repaired
       }
     }
   }
@@ -150,8 +150,8 @@ test "the hits are those that a look at every entry would find, in the same orde
     }
 
     var expected = List<ShowVersion>()
-    if index.entries.get("Ada") is some(shows) {
-      for show, entry in shows {
+    if index.entries.by_value.get("Ada") is some(listing) {
+      for show, entry in listing.by_show {
         if entry.is_live { expected.push(ShowVersion { show, version: entry.version }) }
       }
     }

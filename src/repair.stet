@@ -8,9 +8,6 @@ pub type Fault = stray | missing
 // The version is that of the winning record.
 pub data Repair { fault: Fault, value: Text, show: Text, version: Version }
 
-// Where an entry is, or could be.
-pub data Slot { value: Text, show: Text }
-
 // What an index that's built from just these records has for a value and a show.
 pub spec fn rebuilt_entry(winners: Catalog, field: Field, value: Str, show: Str) -> Entry? {
   record = try winners.get(show)
@@ -63,7 +60,7 @@ pub fn Index.repair(edit self, winners: Catalog) -> List<Repair> {
     }
   }
 
-  repairs = @repair_slots(@slots_in_use() + slots_wanted(winners, @field), winners)
+  repairs = @repair_slots(@entries.slots() + slots_wanted(winners, @field), winners)
   @mark_repaired(winners)
   repairs
 }
@@ -116,7 +113,8 @@ pub fn Index.catch_up(edit self, record: Record) -> List<Repair> {
 
   var winners = Catalog()
   winners.merge(record)
-  repairs = @repair_slots(@slots_of(record.show) + slots_wanted(winners, @field), winners)
+  @entries.start_keeping_values_by_show()
+  repairs = @repair_slots(@entries.slots_of(record.show) + slots_wanted(winners, @field), winners)
   @mark_repaired(winners)
   repairs
 }
@@ -215,7 +213,12 @@ fn Index.repair_slot(edit self, slot: Slot, winners: Catalog) -> Repair? {
   if @is_ahead(value, show, version) { return none }
   was_listed = @lists(value, show)
   belongs = record.matches(@field, value)
-  if belongs { @put(value, show, Entry { version, is_live: true }) } else { @drop(value, show) }
+  if belongs {
+    @entries.put(value, show, Entry { version, is_live: true })
+  } else {
+    @entries.drop(value, show)
+  }
+
   if belongs == was_listed { return none }
   Repair { fault: if belongs { :missing } else { :stray }, value, show, version }
 }
@@ -238,42 +241,6 @@ fn Index.mark_repaired(edit self, winners: Catalog) {
     if @repaired.get(show) is some(repaired) and repaired > record.version { continue }
     @repaired[show] = record.version
   }
-}
-
-fn Index.slots_in_use(self) -> List<Slot> {
-  claim every value: Text, show: Text {
-    if @entry(value, show) is not none { result.has(Slot { value, show }) }
-  }
-
-  var slots = List<Slot>()
-  for value, shows in @entries {
-    for show, _ in shows { slots.push(Slot { value, show }) }
-  }
-
-  slots
-}
-
-fn Index.slots_of(edit self, show: Str) -> List<Slot> {
-  claim @field == old @field
-    and identical(@entries, old @entries)
-    and identical(@repaired, old @repaired)
-  claim every value: Text {
-    if @entry(value, show) is not none { result.has(Slot { value, show }) }
-  }
-
-  if @values_by_show is none { @values_by_show = group_by_show(@slots_in_use()) }
-  values = @values_by_show else panic("they were just grouped")
-  values.get(show).map(value => Slot { value, show })
-}
-
-fn group_by_show(slots: [Slot]) -> Groups {
-  claim every value: Text, show: Text {
-    if slots.has(Slot { value, show }) { result.has(show, value) }
-  }
-
-  var values = Groups()
-  for slot in slots { values.add(slot.show, slot.value) }
-  values
 }
 
 fn slots_wanted(winners: Catalog, field: Field) -> List<Slot> {
