@@ -51,14 +51,7 @@ pub fn Index.repair(edit self, winners: Catalog) -> List<Repair> {
     if (old self).is_true_to(history) and history.has_all(winners) { @is_true_to(history) }
   }
 
-  // It reports exactly the entries that came or went, once each, with the winner's version.
-  claim every repair in result { is_change(old self, self, winners, repair) }
-  claim has_no_repeats(result)
-  claim every value: Text, show: Text {
-    if @lists(value, show) != (old self).lists(value, show) {
-      any repair in result { repair.value == value and repair.show == show }
-    }
-  }
+  claim reports_changes(result, old self, self) and has_winning_versions(result, winners)
 
   repairs = @repair_slots(@entries.slots() + slots_wanted(winners, @field), winners)
   @mark_repaired(winners)
@@ -97,19 +90,8 @@ pub fn Index.catch_up(edit self, record: Record) -> List<Repair> {
     if (old self).is_true_to(history) and history.has(record) { @is_true_to(history) }
   }
 
-  // It reports exactly the entries that came or went, once each, with the record's version.
-  claim every repair in result {
-    (old self).lists(repair.value, repair.show) == (repair.fault == :stray)
-      and @lists(repair.value, repair.show) == (repair.fault == :missing)
-      and repair.version == record.version
-  }
-
-  claim has_no_repeats(result)
-  claim every value: Text, show: Text {
-    if @lists(value, show) != (old self).lists(value, show) {
-      any repair in result { repair.value == value and repair.show == show }
-    }
-  }
+  claim reports_changes(result, old self, self)
+  claim every repair in result { repair.version == record.version }
 
   var winners = Catalog()
   winners.merge(record)
@@ -119,11 +101,24 @@ pub fn Index.catch_up(edit self, record: Record) -> List<Repair> {
   repairs
 }
 
-spec fn is_change(before: Index, after: Index, winners: Catalog, repair: Repair) -> Bool {
-  before.lists(repair.value, repair.show) == (repair.fault == :stray)
-    and after.lists(repair.value, repair.show) == (repair.fault == :missing)
-    and winners.get(repair.show) is some(winner)
-    and repair.version == winner.version
+// Says whether the repairs are exactly the entries that came or went, once each.
+spec fn reports_changes(repairs: [Repair], before: Index, after: Index) -> Bool {
+  (every repair in repairs { repair.is_change(before, after) })
+    and has_no_repeats(repairs)
+    and every value: Text, show: Text {
+      if after.lists(value, show) != before.lists(value, show) {
+        any repair in repairs { repair.value == value and repair.show == show }
+      }
+    }
+}
+
+spec fn Repair.is_change(self, before: Index, after: Index) -> Bool {
+  before.lists(@value, @show) == (@fault == :stray)
+    and after.lists(@value, @show) == (@fault == :missing)
+}
+
+spec fn has_winning_versions(repairs: [Repair], winners: Catalog) -> Bool {
+  every repair in repairs { winners.get(repair.show)?.version == repair.version }
 }
 
 spec fn has_no_repeats(repairs: [Repair]) -> Bool {
@@ -159,13 +154,7 @@ fn Index.repair_slots(edit self, slots: [Slot], winners: Catalog) -> List<Repair
       }
   }
 
-  claim every repair in result { is_change(old self, self, winners, repair) }
-  claim has_no_repeats(result)
-  claim every value: Text, show: Text {
-    if @lists(value, show) != (old self).lists(value, show) {
-      any repair in result { repair.value == value and repair.show == show }
-    }
-  }
+  claim reports_changes(result, old self, self) and has_winning_versions(result, winners)
 
   var repairs = List<Repair>()
   for at, slot in slots {
@@ -179,13 +168,7 @@ fn Index.repair_slots(edit self, slots: [Slot], winners: Catalog) -> List<Repair
         }
     }
 
-    invariant every repair in repairs { is_change(old self, self, winners, repair) }
-    invariant has_no_repeats(repairs)
-    invariant every value: Text, show: Text {
-      if @lists(value, show) != (old self).lists(value, show) {
-        any repair in repairs { repair.value == value and repair.show == show }
-      }
-    }
+    invariant reports_changes(repairs, old self, self) and has_winning_versions(repairs, winners)
 
     if @repair_slot(slot, winners) is some(repair) { repairs.push(repair) }
   }
@@ -203,7 +186,8 @@ fn Index.repair_slot(edit self, slot: Slot, winners: Catalog) -> Repair? {
   claim match result {
     some(repair) => repair.value == slot.value
       and repair.show == slot.show
-      and is_change(old self, self, winners, repair)
+      and repair.is_change(old self, self)
+      and has_winning_versions([repair], winners)
     none => @lists(slot.value, slot.show) == (old self).lists(slot.value, slot.show)
   }
 
