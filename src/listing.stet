@@ -9,8 +9,8 @@ const entries_per_live_show = 16
 pub type Listing {
   pub readonly by_show: Map<Text, Entry> = Map(),
   // A speed-up, so that a query needn't go through the tombstones. It's only kept from the first
-  // tombstone on, since until then every entry is live.
-  live_shows: Set<Text>? = none,
+  // tombstone on, since until then every entry is live. The Box keeps the other listings small.
+  live_shows: Box<Set<Text>>? = none,
 }
   claim every show: Text {
     match @live_shows {
@@ -35,7 +35,7 @@ pub fn Listing.drop(edit self, show: Str) {
 }
 
 fn Listing.start_keeping_live_shows(edit self) {
-  if @live_shows is none { @live_shows = Set.of(@by_show.keys()) }
+  if @live_shows is none { @live_shows = Box.of(Set.of(@by_show.keys())) }
 }
 
 // Says whether the hits are exactly the live entries, once each.
