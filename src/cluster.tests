@@ -1,5 +1,5 @@
 import tasks
-import ./helpers { cast, east, version, west }
+import ./helpers { cast, east, most_turns_to_wait, version, west }
 import ./index { Repair }
 import ./network { Delay }
 
@@ -20,6 +20,23 @@ fn Cluster.lists(self, name: Str) -> Bool { @nodes.index_nodes[0].index.lists(na
 
 fn look_up(region: RegionId, name: Str) -> Command {
   :look_up(region, Term { field: :performer, value: name })
+}
+
+// East gives this page to that many shows, other than Harbor.
+fn edit_shows(count: Size, page: Frozen<Page>) -> List<Command> {
+  List.filled_by(count, number => :write(Write { region: east, show: "Show {number}", page }))
+}
+
+fn cast_of(size: Size) -> Frozen<Page> {
+  cast(List.filled_by(size, number => "Performer {number}"))
+}
+
+// The test fails if playing the commands takes more memory than that.
+fn play_within(megabytes: Int, commands: [Command]) {
+  _ = tasks.isolated(limits: tasks.Limits { memory: megabytes << 20 }, () => {
+    var cluster = Cluster(2, 1)
+    cluster.play(commands)
+  })
 }
 
 test "of two concurrent edits, only the winner's entry stays" {
@@ -79,30 +96,16 @@ test "a sweep waits for a region that's down, and that region refuses commands" 
   expect cluster.lists("Ada") and cluster.is_idle()
 }
 
-// A full batch of shows, each with this many performers.
-fn edits_with_casts_of(size: Size) -> List<Command> {
-  page = cast(List.filled_by(size, number => "Performer {number}"))
-  List.filled_by(64, number => :write(Write { region: east, show: "Show {number}", page }))
-}
-
-// The test fails if playing the commands takes more memory than that.
-fn play_within(megabytes: Int, commands: [Command]) {
-  _ = tasks.isolated(limits: tasks.Limits { memory: megabytes << 20 }, () => {
-    var cluster = Cluster(2, 1)
-    cluster.play(commands)
-  })
-}
-
 test "a sweep that waits for a held link doesn't fill the memory" {
   hold = Command.block(:held, :region(east), :index(:performer))
-  play_within(50, edits_with_casts_of(30) + [:settle, hold, :sweep, :wait(20_000), :settle])
+  play_within(50, edit_shows(64, cast_of(30)) + [:settle, hold, :sweep, :wait(20_000), :settle])
 }
 
 test "retries don't cost a page's memory each, whichever link is held and however slow it is" {
   ends: List<NodeId> = [:region(east), :region(west), :index(:performer)]
   faults = Faults { repeats: 99, max_delay: each(1, 1000) }
   storm: List<Command> = [:faults(faults), :block(:held, each(ends), each(ends))]
-  play_within(50, storm + edits_with_casts_of(300) + [:sweep, :wait(2000), :settle])
+  play_within(50, storm + edit_shows(64, cast_of(300)) + [:sweep, :wait(2000), :settle])
 }
 
 test "the longest wait behind a held link takes next to no memory, whichever link it is" {
@@ -168,12 +171,7 @@ test "debts that take turns behind a held link don't fill the memory" {
     Command.block(:held, :region(east), :index(:performer)),
     :block(:held, :index(:performer), :region(east)),
   )
-  edits = List.filled_by(201, number => Command.write(Write {
-    region: east,
-    show: "Show {number}",
-    page: cast(["Ada"]),
-  }))
-
+  edits = edit_shows(201, cast(["Ada"]))
   play_within(5, [hold, :catchup(true)] + edits + [:wait(20_000), :settle])
 }
 
@@ -238,46 +236,63 @@ data Spell {
   replies: [Blockage?; 2],  // What's wrong with the link back from each other region.
 }
 
-// East also edits the first `busy_count` shows at every tick, so that their confirmations are
-// stale.
+// Three regions, of which east makes all the edits. Its shows are named by their numbers.
+type EditTrial {
+  cluster: Cluster = Cluster(3, 1),
+  busy_count: u8,  // East edits this many shows at every tick, so their confirmations are stale.
+  show_count: Int,
+  lost_edits: List<(Int, ShowVersion)> = [],  // Each with the tick when it was saved.
+}
+
+fn EditTrial.play(edit self, spell: Spell) {
+  for at, blockage in spell.replies {
+    @cluster.run(:heal(:region(at + 1), :region(east)))
+    if blockage is some(kind) { @cluster.network.block(:region(at + 1), :region(east), kind) }
+  }
+
+  old_count = @show_count
+  @show_count += spell.new_shows
+  for number in old_count..@show_count { @make_lost_edit(number) }
+  for number in spell.old_shows {
+    if number < old_count { @make_lost_edit(number) }
+  }
+
+  for _ in 0..10 {
+    for number in 0..@busy_count {
+      @cluster.run(:write(Write { region: east, show: "{number}", page: cast([]) }))
+    }
+
+    @cluster.run(:wait(1))
+  }
+}
+
+fn EditTrial.make_lost_edit(edit self, number: Int) {
+  write = Write { region: east, show: "{number}", page: cast([]), crashes: true }
+  [:saved(saved), ..] =
+    @cluster.play([:write(write), :restart(:region(east))]) else panic("east is up")
+  @lost_edits.push((@cluster.now(), saved))
+}
+
+// The most ticks that an edit may wait to be resent.
+fn EditTrial.longest_wait(self) -> Int { 10 * most_turns_to_wait(@show_count) }
+
+fn EditTrial.expect_none_overdue(self) {
+  for (saved_at, saved) in @lost_edits {
+    if @cluster.now() <= saved_at + @longest_wait() { continue }
+    for region in @cluster.nodes.regions {
+      expect region.catalog.has_reached(saved.show, saved.version)
+    }
+  }
+}
+
+// After the spells, it waits with the links as they are until the last edit is due.
 fn expect_edits_to_arrive(busy_count: u8, spells: [Spell]) {
-  var cluster = Cluster(3, 1), show_count = Int(busy_count)
-  var awaited = List<(Int, ShowVersion)>()  // Each edit, with the tick when it was saved.
   last = spells.last() else return
   quiet = Spell { ..last, new_shows: 0, old_shows: [] }
-  while cluster.now() / 10 <= spells.size + (2 * show_count).ceil_div(64) {
-    spell = spells.get(cluster.now() / 10) else quiet
-    for at, blockage in spell.replies {
-      cluster.run(:heal(:region(at + 1), :region(east)))
-      if blockage is some(kind) { cluster.network.block(:region(at + 1), :region(east), kind) }
-    }
-
-    numbers = List.filled_by(spell.new_shows, at => show_count + at)
-      + spell.old_shows.filter(number => number < show_count).map(number => Int(number))
-    show_count += spell.new_shows
-    for number in numbers {
-      write = Write { region: east, show: "{number}", page: cast([]), crashes: true }
-      [:saved(saved), ..] =
-        cluster.play([:write(write), :restart(:region(east))]) else panic("east is up")
-      awaited.push((cluster.now(), saved))
-    }
-
-    for _ in 0..10 {
-      for number in 0..busy_count {
-        cluster.run(:write(Write { region: east, show: "{number}", page: cast([]) }))
-      }
-
-      cluster.run(:wait(1))
-    }
-
-    // At worst an edit waits for the rest of one round of turns, and is the last of the next.
-    for (saved_at, saved) in awaited {
-      if cluster.now() > saved_at + 10 * (2 * show_count).ceil_div(64) {
-        expect cluster.nodes.regions.all(
-          region => region.catalog.has_reached(saved.show, saved.version)
-        )
-      }
-    }
+  var trial = EditTrial { busy_count, show_count: busy_count }
+  while trial.cluster.now() <= 10 * spells.size + trial.longest_wait() {
+    trial.play(spells.get(trial.cluster.now() / 10) else quiet)
+    trial.expect_none_overdue()
   }
 }
 
@@ -297,15 +312,9 @@ test "an edit gets there when another's confirmation moves it to the end of the 
   expect_edits_to_arrive(89, spells)
 }
 
-// Gives the performer this many shows besides Harbor.
-fn shows_with(count: Size, region: RegionId, name: Str) -> List<Command> {
-  page = cast([copy name])
-  List.filled_by(count, number => :write(Write { region, show: "Show {number}", page }))
-}
-
 test "lookups that find one show don't fill the memory, though many owed shows once had the name" {
   first_name = each("Cy", "Ada")
-  edits = shows_with(2000, east, first_name) + shows_with(2000, east, "Ben")
+  edits = edit_shows(2000, cast([copy first_name])) + edit_shows(2000, cast(["Ben"]))
   lookups = List.filled(4000, look_up(east, "Ada"))
   play_within(25, [:catchup(true), recast(east, "Ada")] + edits + lookups + [:settle])
 }

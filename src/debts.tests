@@ -1,5 +1,5 @@
 import tasks
-import ./helpers { harbor, show_at, version, west }
+import ./helpers { harbor, most_turns_to_wait, show_at, version, west }
 
 fn numbered(number: Int) -> Record { Record { ..harbor(version(1), []), show: "{number}" } }
 
@@ -50,7 +50,7 @@ fn expect_no_missed_turn(first_count: u8, changes: List<(u8, List<u16>)>) {
   for (added, confirmed) in changes + List.filled(16, (0, [])) {
     for record in debts.take_turn() { waited[record.show] = 0 }
     for show, _ in debts.records {
-      expect waited.get_or_insert(show, 0) < (2 * most).ceil_div(64)
+      expect waited.get_or_insert(show, 0) < most_turns_to_wait(most)
       waited.increment(show)
     }
 

@@ -23,3 +23,8 @@ pub fn catalog_of(records: [Record]) -> Catalog {
   for record in records { catalog.merge(record) }
   catalog
 }
+
+// The most turns that a show waits to be sent, when this many take turns 64 at a time. That's two
+// rounds and not one: a confirmation moves another show into its place, so one that was sent first
+// in a round may be sent last in the next.
+pub fn most_turns_to_wait(show_count: Int) -> Int { (2 * show_count).ceil_div(64) }
