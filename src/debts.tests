@@ -72,11 +72,11 @@ test "a show that's first in one round of turns may be last in the next" {
   expect_no_missed_turn(209, [(0, []), (0, []), (0, [17])])
 }
 
-type Few = Int where 0 <= it <= 2
+type ZeroToTwo = Int where 0 <= it <= 2
 
 // A step either owes a record with this cast, or confirms that version of the show.
 test "the shows that match are those that a look at every debt would find" (
-  steps: List<(Few, Few, List<Few>?)>,
+  steps: List<(ZeroToTwo, ZeroToTwo, List<ZeroToTwo>?)>,
 ) {
   var debts = Debts(:performer)
   for (number, edits, names) in steps {
@@ -98,7 +98,7 @@ type Ending = recast | confirmed | swept
 
 // In each wave, that many shows are owed with the name, and then all but a few stop being so.
 test "the shows that match take room for themselves alone, however many once matched" (
-  waves: [(ShowCount, Ending, Few); 2],
+  waves: [(ShowCount, Ending, ZeroToTwo); 2],
 ) {
   set_time_limit(120s)
   var debts = Debts(:performer)

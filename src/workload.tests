@@ -9,6 +9,8 @@ import ./records { ShowVersion, Version }
 // A version, as (edits, author).
 type Stamp = (Int, Int)
 
+fn stamp_of(version: Version) -> Stamp { (version.edits, Int(version.author)) }
+
 data Edit { show: Text, stamp: Stamp, pairs: Set<(Field, Text)> }
 
 // A lookup, as (region, field, value).
@@ -86,7 +88,7 @@ fn Watcher.check_event(edit self, command: Command, event: Event) {
   match event {
     :saved(ShowVersion { show, version }) => {
       :write(write) = command else panic("only a write saves a record")
-      stamp = (version.edits, Int(version.author))
+      stamp = stamp_of(version)
       expect not @edits.any(saved => saved.show == show and saved.stamp == stamp)
       @edits.push(Edit { show, stamp, pairs: pairs_of(write.page) })
       if @is_catchup_on { @with_catchup.add((show, stamp)) }
@@ -95,7 +97,7 @@ fn Watcher.check_event(edit self, command: Command, event: Event) {
       @check_own_edits(id, found)
       @end_lookup(id, found.term)
       for record in found.shows {
-        stamp = (record.version.edits, Int(record.version.author))
+        stamp = stamp_of(record.version)
         expect @edits.any(
           saved => saved.show == record.show
             and saved.stamp == stamp
@@ -147,7 +149,7 @@ fn Watcher.check_entries(edit self) {
   var listed = Map<Place, Stamp>()
   for (field, value) in terms() {
     for hit in @cluster.nodes.index_nodes[Int(field)].index.hits(value) {
-      listed[(field, value, hit.show)] = (hit.version.edits, Int(hit.version.author))
+      listed[(field, value, hit.show)] = stamp_of(hit.version)
     }
   }
 
@@ -212,8 +214,7 @@ fn Watcher.check_caught_up(edit self) {
 fn Watcher.check_exact(self, field: Field, winner: Edit) {
   index = @cluster.nodes.index_nodes[Int(field)].index
   for term in terms().filter(term => term.0 == field) {
-    found = index.entry(term.1, winner.show)
-      .map(entry => (entry.is_live, (entry.version.edits, Int(entry.version.author))))
+    found = index.entry(term.1, winner.show).map(entry => (entry.is_live, stamp_of(entry.version)))
     expect found == if winner.pairs.has(term) { some((true, winner.stamp)) } else { none }
   }
 }
@@ -230,11 +231,7 @@ fn Watcher.check_end(edit self) {
     held = region.catalog.records.map(
       (show, record) => (
         copy show,
-        Edit {
-          show,
-          stamp: (record.version.edits, Int(record.version.author)),
-          pairs: pairs_of(record.page),
-        },
+        Edit { show, stamp: stamp_of(record.version), pairs: pairs_of(record.page) },
       )
     )
     expect Map.of_pairs(held) == winners
@@ -284,17 +281,26 @@ fn watch_day(
   watcher.seen
 }
 
-type Few = Int where 1 <= it <= 4
+type OneToFour = Int where 1 <= it <= 4
 
-test "the rules hold on any day" (seed: Int, region_count: Few, show_count: Few, steps: u8) {
+test "the rules hold on any day, without catch-up and with it" (
+  seed: Int,
+  region_count: OneToFour,
+  show_count: OneToFour,
+  steps: u8,
+  catchup: Catchup,
+) {
   set_time_limit(120s)
   watch_day(seed, region_count, show_count, steps)
+  if catchup != :off {
+    watch_day(seed, region_count, show_count, steps, catchup: catchup)
+  }
 }
 
 test "the rules hold under any faults that a script may ask for" (
   seed: Int,
-  region_count: Few,
-  show_count: Few,
+  region_count: OneToFour,
+  show_count: OneToFour,
   steps: u8,
   first: Faults,
   second: Faults,
@@ -303,10 +309,13 @@ test "the rules hold under any faults that a script may ask for" (
   watch_day(seed, region_count, show_count, steps, [first, second])
 }
 
-test "the rules hold on a day that has the worst faults throughout" {
+// Without catch-up they last all day. With it, they take turns with calm spells.
+test "the rules hold under the worst faults" {
   set_time_limit(120s)
-  faults = Faults { loss: each(0, 99), repeats: each(0, 99), max_delay: each(1, 1000) }
-  watch_day(1, 3, 2, 300, [faults])
+  catchup = each(Catchup.off, :on_without_sweeps, :switched)
+  worst = Faults { loss: each(0, 99), repeats: each(0, 99), max_delay: each(1, 1000) }
+  weather: List<Faults> = if catchup == :off { [worst] } else { [worst, Faults {}] }
+  watch_day(1, 3, 2, 300, weather, catchup)
 }
 
 // In a calm spell, many edits and sweeps overtake what was sent in a slow one.
@@ -319,41 +328,74 @@ test "the rules hold when messages come up to 1,000 ticks late" {
 
 test "the rules hold on long days, which reach every kind of repair" {
   set_time_limit(120s)
+  catchup = each(Catchup.all)
   var seen = Set<Text>()
-  for seed in 0..10 { seen.add_all(watch_day(seed, 3, 4, 1000)) }
-  expect seen.keys().sorted() == [
-    "cleared by lookup",
-    "cleared by lost_write",
-    "cleared by new_edit",
-    "hit unchecked",
-    "late cleanup",
-    "lookup failed: crashed",
-    "lookup failed: no_answer",
-    "missing repaired",
-    "show returned",
-    "stray repaired",
-  ]
+  for seed in 0..10 { seen.add_all(watch_day(seed, 3, 4, 1000, catchup: catchup)) }
+  if catchup == :off {
+    expect seen.keys().sorted() == [
+      "cleared by lookup",
+      "cleared by lost_write",
+      "cleared by new_edit",
+      "hit unchecked",
+      "late cleanup",
+      "lookup failed: crashed",
+      "lookup failed: no_answer",
+      "missing repaired",
+      "show returned",
+      "stray repaired",
+    ]
+  } else {
+    expect seen.has_all(Set.of(["missing caught up", "stray caught up", "show added"]))
+  }
+}
+
+fn Workload.write_without_crash(edit self) -> Command {
+  :write(Write { ..@write(), crashes: false })
+}
+
+// Three regions on a bad network, which have just made several batches' worth of edits.
+fn watch_rush_of_edits(edit workload: Workload, is_catchup_on: Bool) -> Watcher {
+  var watcher = Watcher { cluster: Cluster(3, 1) }
+  watcher.run(:faults(Faults { loss: 50, repeats: 20, max_delay: 15 }))
+  watcher.run(:catchup(is_catchup_on))
+  for _ in 0..=500 { watcher.run(workload.write_without_crash()) }
+  watcher
 }
 
 test "the rules hold when sweeps and retries take several batches" {
   set_time_limit(120s)
-  var workload = Workload(1, 3, 200), watcher = Watcher { cluster: Cluster(3, 1) }
-  watcher.run(:faults(Faults { loss: 50, repeats: 20, max_delay: 15 }))
-  for number in 0..600 {
-    watcher.run(:write(Write { ..workload.write(), crashes: false }))
-    if number == 500 { watcher.run(:sweep) }
-    if number > 500 { watcher.run(:wait(3)) }
+  var workload = Workload(1, 3, 200)
+  var watcher = watch_rush_of_edits(edit workload, is_catchup_on: false)
+  watcher.run(:sweep)
+  for _ in 0..99 {
+    watcher.run(workload.write_without_crash())
+    watcher.run(:wait(3))
   }
 
   expect watcher.winners().size > 128
   watcher.check_end()
 }
 
+test "the rules hold when debts take turns" {
+  set_time_limit(120s)
+  var workload = Workload(1, 3, 400)
+  var watcher = watch_rush_of_edits(edit workload, is_catchup_on: true)
+  expect watcher.cluster.run(:backlog) is [Happening { event: :backlog(backlog), .. }]
+    and backlog.count(owed => owed.records.size > 64) == 6
+  for _ in 0..99 {
+    watcher.run(workload.write_without_crash())
+    watcher.run(:look_up(workload.region(), workload.term()))
+    watcher.run(:wait(3))
+  }
+
+  watcher.check_end()
+}
+
 // A day's edits, lookups and sweeps, with nothing lost or broken, and a delay that only falls.
 test "if the network is only slow, every lookup is answered and checks all its hits" (
   seed: Int,
-  region_count: Few,
-  show_count: Few,
+  region_count: OneToFour,
+  show_count: OneToFour,
   repeats: Percent,
   first_delay: Delay,
 ) {
@@ -385,59 +427,13 @@ test "if the network is only slow, every lookup is answered and checks all its h
   expect answered == commands.count(command => command is :look_up(_, _))
 }
 
-test "the rules hold on any day with catch-up" (
-  seed: Int,
-  region_count: Few,
-  show_count: Few,
-  steps: u8,
-  catchup: Catchup,
-) {
-  set_time_limit(120s)
-  watch_day(seed, region_count, show_count, steps, catchup: catchup)
-}
-
-test "the rules hold with catch-up under the worst faults" {
-  set_time_limit(120s)
-  faults = Faults { loss: each(0, 99), repeats: each(0, 99), max_delay: each(1, 1000) }
-  watch_day(1, 3, 2, 300, [faults, Faults {}], each(:on_without_sweeps, :switched))
-}
-
-test "the rules hold on long days with catch-up, which reach each kind of its repairs" {
-  set_time_limit(120s)
-  catchup = each(Catchup.on, :on_without_sweeps, :switched, :switched_without_sweeps)
-  var seen = Set<Text>()
-  for seed in 0..10 { seen.add_all(watch_day(seed, 3, 4, 1000, catchup: catchup)) }
-  expect seen.has_all(Set.of(["missing caught up", "stray caught up", "show added"]))
-}
-
-test "the rules hold when debts take turns" {
-  set_time_limit(120s)
-  var workload = Workload(1, 3, 400), watcher = Watcher { cluster: Cluster(3, 1) }
-  watcher.run(:faults(Faults { loss: 50, repeats: 20, max_delay: 15 }))
-  watcher.run(:catchup(true))
-  for number in 0..600 {
-    watcher.run(:write(Write { ..workload.write(), crashes: false }))
-    if number == 500 {
-      expect watcher.cluster.run(:backlog) is [Happening { event: :backlog(backlog), .. }]
-        and backlog.count(owed => owed.records.size > 64) == 6
-    }
-
-    if number > 500 {
-      watcher.run(:look_up(workload.region(), workload.term()))
-      watcher.run(:wait(3))
-    }
-  }
-
-  watcher.check_end()
-}
-
 // Whatever a stormy day has left, the sweep that follows is only slowed, and edits go on during it.
 test "once a sweep's news has arrived, nothing from before the sweep is owed" (
   seed: Int,
-  region_count: Few,
+  region_count: OneToFour,
   steps: u8,
   repeats: Percent,
-  delay: Few,
+  delay: OneToFour,
 ) {
   set_time_limit(120s)
   var workload = Workload(seed, region_count, 300)
@@ -455,7 +451,7 @@ test "once a sweep's news has arrived, nothing from before the sweep is owed" (
   watcher.run(:faults(Faults { repeats, max_delay: delay }))
   watcher.run(:sweep)
   while not watcher.cluster.nodes.index_nodes.all(node => node.is_idle()) {
-    watcher.run(:write(Write { ..workload.write(), crashes: false }))
+    watcher.run(workload.write_without_crash())
     watcher.run(:wait(1))
   }
 
