@@ -1,5 +1,6 @@
 #!/bin/sh
-# Plays generated days through the built program, $PROGRAM, including a large one.
+# Runs the built program, $PROGRAM, on generated days with sweeps or with catch-up, then compares
+# what some seeds print with a checksum, and then plays large scripts of up to 110,000 edits.
 set -eu
 
 expect_all_right() {
@@ -11,35 +12,60 @@ genres: equals a rebuilt index
 END
 }
 
-# Takes a seed and then options for `generate`. The day has to end with every node right.
-# If $faults is set, it replaces the day's own, which are mild.
-faults=
-play_day() {
-  seed=$1
-  shift
-  "$PROGRAM" generate --seed "$seed" "$@" | sed "s/^network .*/${faults:-&}/" > day
+# play_day REPAIR FAULTS SEED [OPTION...] plays a day that `generate` makes with those options. The
+# day has to end with every node right.
+# - REPAIR is `sweeps`, or else `catchup`, which turns catch-up on and takes every sweep out.
+# - FAULTS is `mild` for the day's own, or else what each of its `network` lines is to say.
+play_day() (
+  repair=$1 faults=$2 seed=$3
+  shift 3
+  changes=
+  if [ "$faults" != mild ]; then changes="s/^network .*/network $faults/;"; fi
+  if [ "$repair" = catchup ]; then
+    changes="$changes/^sweep\$/d"
+    set -- --catchup "$@"
+  fi
+  "$PROGRAM" generate --seed "$seed" "$@" | sed "$changes" > day
   "$PROGRAM" run day --seed "$seed" > transcript
   expect_all_right
-}
+)
 
-for seed in $(seq 1 30); do play_day "$seed" --steps 2000; done
-play_day 1 --regions 1 --shows 1
-play_day 1 --regions 20 --steps 5000
-play_day 1 --regions 5 --shows 2000 --steps 30000
+# Days that are repaired by sweeps.
+for seed in $(seq 1 30); do play_day sweeps mild "$seed" --steps 2000; done
+play_day sweeps mild 1 --regions 1 --shows 1
+play_day sweeps mild 1 --regions 20 --steps 5000
+play_day sweeps mild 1 --regions 5 --shows 2000 --steps 30000
 grep -q ' stray .* won$' transcript
 grep -q ' missing .* won$' transcript
 
 # A seed repeats a run exactly.
 "$PROGRAM" run --seed 1 < day | cmp - transcript
 
+# Days that are repaired by catching up alone.
+for seed in $(seq 1 30); do play_day catchup mild "$seed" --steps 2000; done
+play_day catchup mild 1 --regions 5 --shows 2000 --steps 30000
+test "$(grep -c '> sweep$' transcript)" = 0
+grep -q ': caught up with ' transcript
+grep -q "which the index didn't list$" transcript
+
 # The worst networks that a script may ask for, with enough shows for several batches.
+play_worst_day() {
+  play_day "$1" "$2 delay 1000" 1 --shows 200 --steps 1000
+  grep -q "> network $2 delay 1000" transcript
+}
+
 for loss in 0 99; do
-  for repeats in 0 99; do
-    faults="network loss $loss repeats $repeats delay 1000"
-    play_day 1 --shows 200 --steps 1000
-    grep -q "> $faults" transcript
-  done
+  play_worst_day sweeps "loss $loss repeats 0"
+  play_worst_day sweeps "loss $loss repeats 99"
+  play_worst_day catchup "loss $loss repeats 99"
 done
+
+# With no catch-up, a sweep sends no news. Any such message would move the seed's faults, and change
+# the sum of what these days print.
+sum=$(for seed in $(seq 1 30); do
+  "$PROGRAM" generate --seed "$seed" --steps 2000 | "$PROGRAM" run --seed "$seed"
+done | cksum)
+test "$sum" = '2006135727 4209007'
 
 # Held links keep every update through the longest wait, while a full batch of edits is retried.
 {
@@ -47,27 +73,6 @@ done
   seq 1 110000 | sed 's/.*/edit east Show & | Performer & |/'
   printf 'wait 1000000\nsettle\ncheck\n'
 } | "$PROGRAM" run | tail -n 2 | grep -q 'performers: equals a rebuilt index'
-
-# With catch-up on and every sweep taken out, a day still ends with every node right.
-catch_up_day() {
-  seed=$1
-  shift
-  "$PROGRAM" generate --catchup --seed "$seed" "$@" |
-    sed -e '/^sweep$/d' -e "s/^network .*/${faults:-&}/" > day
-  "$PROGRAM" run day --seed "$seed" > transcript
-  expect_all_right
-}
-
-faults=
-for seed in $(seq 1 30); do catch_up_day "$seed" --steps 2000; done
-catch_up_day 1 --regions 5 --shows 2000 --steps 30000
-grep -q ': caught up with ' transcript
-grep -q "which the index didn't list$" transcript
-
-for loss in 0 99; do
-  faults="network loss $loss repeats 99 delay 1000"
-  catch_up_day 1 --shows 200 --steps 1000
-done
 
 # Neither catching up nor a lookup gets slower as the index and the backlog fill. Every update is
 # lost, and each editor then looks for their edit. This takes a few seconds.
@@ -81,13 +86,6 @@ done
 expect_all_right
 test "$(grep -c '   added Show ' transcript)" = 100000
 test "$(grep -c 'performers: caught up with ' transcript)" = 100000
-
-# With no catch-up, a sweep sends no news, which would move the seed's faults. The sum is that of
-# what these days printed before a sweep could pay debts.
-sum=$(for seed in $(seq 1 30); do
-  "$PROGRAM" generate --seed "$seed" --steps 2000 | "$PROGRAM" run --seed "$seed"
-done | cksum)
-test "$sum" = '2006135727 4209007'
 
 # After an outage, the whole backlog is gone one tick after the sweep finishes.
 {
