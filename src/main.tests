@@ -4,6 +4,7 @@ import server/scenarios { CommandResult, run_command, write_file }
 
 const examples = embed "../examples/"
 const transcripts = embed "../test/golden/"
+const readme: [u8] = embed "../README.md"
 
 pub fn with_tool(scene: fn()) {
   scenarios.run(main, autostart: false, files: [("day", "regions east\n")], scene)
@@ -60,6 +61,11 @@ test "each example prints its transcript" with scenarios {
   with_tool(() => {
     expect run_command("run", input: input) == CommandResult { stdout: expected.utf8_lossy() }
   })
+}
+
+test "the README shows the whole of an example and of its transcript" {
+  at = examples.find_where(example => example.0 == "crash.txt") else panic("it's an example")
+  expect readme.contains(examples[at].1) and readme.contains(transcripts[at].1)
 }
 
 test "it reads the file that's named" with scenarios {
