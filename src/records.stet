@@ -26,7 +26,11 @@ pub data Page { performers: Set<Text> = Set(), genres: Set<Text> = Set() }
 // Copies of a record share its page, since every retry puts another copy on the network.
 pub data Record { show: Text, version: Version, page: Frozen<Page> }
 
-pub fn Record.show_version(self) -> ShowVersion { ShowVersion { show: @show, version: @version } }
+pub fn Record.show_version(self) -> ShowVersion {
+  claim result.show == @show and result.version == @version
+
+  ShowVersion { show: @show, version: @version }
+}
 
 pub fn Record.values(self, field: Field) -> read Set<Text> {
   match field {
